@@ -1,0 +1,39 @@
+// The worked example of NREL's Solar Position Algorithm: Golden, Colorado, at 19:30:30 UTC on
+// 17 October 2003. Without refraction the sun is 39.872 degrees up, at a bearing of 194.340.
+const golden = Site { latitude: 39.742476, longitude: -105.1786, bearing: 0.0 }
+const golden_time = 1_066_419_030
+
+const midsummer_2027 = 1_813_536_000  // This is 00:00 UTC on 21 June.
+
+fn visible(site: Site, time: Int) -> Sun { site.sun_at(time) else panic("the sun is down") }
+
+test "the sun is where NREL's example puts it" {
+  sun = visible(golden, golden_time)
+  east = sun.right
+  north = visible(Site { ..golden, bearing: 270.0 }, golden_time).right
+  expect sun.up.asin().to_degrees().is_near(39.872, 0.02)
+  expect east.atan2(north).to_degrees().floor_mod(360.0).is_near(194.34, 0.02)
+}
+
+test "the June sun is to the south in Spain and to the north in South Africa" {
+  noon = midsummer_2027 + 12 * 3600
+  looking_east = Site { latitude: 37.4, longitude: 0.0, bearing: 90.0 }
+  expect visible(looking_east, noon).right > 0.2
+  expect visible(Site { ..looking_east, latitude: -34.0 }, noon).right < -0.8
+}
+
+test "in June the sun never sets at the North Pole, and never rises at the South Pole" {
+  time = midsummer_2027 + each(0..24) * 3600
+  north_pole = Site { latitude: 90.0, longitude: 0.0, bearing: 0.0 }
+  expect visible(north_pole, time).up.asin().to_degrees().is_near(23.44, 0.02)
+  expect Site { ..north_pole, latitude: -90.0 }.sun_at(time) is none
+}
+
+test "the ray points where the sun is" (site: Site, time: UnixSeconds) {
+  sun = site.sun_at(time) else return
+  expect F64(sun.ray.right).atan2(F64(sun.ray.up)).is_near(sun.right.atan2(sun.up), 1e-8)
+}
+
+test "a sun on the horizon is down" {
+  expect sun_toward(1.0, 0.0) is none and sun_toward(1.0, 1e-12) is none
+}
