@@ -31,7 +31,7 @@ pub spec fn meets(edge: Edge, origin: Point, ray: Ray) -> Bool {
 }
 
 // Whether the ray from `origin` crosses or touches this edge.
-fn Edge.blocks(self, origin: Point, ray: Ray) -> Bool {
+pub fn Edge.blocks(self, origin: Point, ray: Ray) -> Bool {
   claim result == meets(self, origin, ray)
 
   from_up = @from.z - origin.z
@@ -52,11 +52,4 @@ fn Edge.blocks(self, origin: Point, ray: Ray) -> Bool {
   spec crossing = Weights { from: to_side.abs(), to: from_side.abs() }
   prove meets_at(self, crossing, origin, ray) == (height >= 0)
   height >= 0
-}
-
-// Whether the ray from `origin` gets away without touching any of the edges.
-pub fn is_open(edges: [Edge], origin: Point, ray: Ray) -> Bool {
-  claim result == every edge in edges { not meets(edge, origin, ray) }
-
-  not edges.any(edge => edge.blocks(origin, ray))
 }

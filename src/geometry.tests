@@ -4,6 +4,10 @@ fn edge(x1: Coordinate, z1: Coordinate, x2: Coordinate, z2: Coordinate) -> Edge 
   Edge { from: at(x1, z1), to: at(x2, z2) }
 }
 
+fn is_open(edges: [Edge], origin: Point, ray: Ray) -> Bool {
+  not edges.any(side => side.blocks(origin, ray))
+}
+
 const straight_up = Ray { right: 0, up: 1 }
 
 test "a wall blocks a low ray, and one that just touches its top" {

@@ -1,0 +1,54 @@
+// Streets and their parts, for the other tests to share.
+
+import ./geometry { Coordinate, Point }
+import ./section { Awning, Cover, Layer, Material, Milliliters, Section, Stretch, Tree }
+
+pub fn at(x: Coordinate, z: Coordinate) -> Point { Point { x, z } }
+
+pub fn brick() -> Material {
+  layer = Layer { thickness_mm: 300, conductivity: 0.8, heat_capacity: 1.5e6 }
+  Material { albedo: 0.3, emissivity: 0.9, layers: [layer], back_temperature: none }
+}
+
+pub fn asphalt() -> Material {
+  top = Layer { thickness_mm: 100, conductivity: 0.9, heat_capacity: 2e6 }
+  base = Layer { thickness_mm: 900, conductivity: 1.4, heat_capacity: 1.8e6 }
+  Material { albedo: 0.1, emissivity: 0.95, layers: [top, base], back_temperature: none }
+}
+
+// A bare outline through the points, in brick.
+pub fn outline(points: [Point]) -> Section {
+  Section {
+    materials: [brick(), asphalt()],
+    start: points[0],
+    outline: points[1..].map(to => Stretch { to, material: 0 }),
+    awnings: [],
+    trees: [],
+    spots: [],
+  }
+}
+
+// Two brick walls 10 m high and 10 m apart, with asphalt between them and a spot in the middle.
+pub fn canyon() -> Section {
+  var section = outline([at(0, 10_000), at(0, 0), at(10_000, 0), at(10_000, 10_000)])
+  section.outline[1].material = 1
+  section.spots = [at(5000, 1100)]
+  section
+}
+
+pub fn awning(from: Point, to: Point) -> Awning {
+  Awning { from, to, cloth: Cover { albedo: 0.5, transmittance: 0.1, emissivity: 0.9 } }
+}
+
+// A tree whose crown is the box between two opposite corners.
+pub fn tree(low: Point, high: Point, soil_water_ml: Milliliters = 500_000) -> Tree {
+  Tree {
+    crown: [low, at(low.x, high.z), high, at(high.x, low.z)],
+    foliage: Cover { albedo: 0.18, transmittance: 0.08, emissivity: 0.96 },
+    spacing_mm: 5000,
+    leaf_area: 60.0,
+    stomatal_conductance: 0.004,
+    soil_capacity_ml: 500_000,
+    soil_water_ml,
+  }
+}

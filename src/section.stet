@@ -1,0 +1,152 @@
+// The cross section that the caller draws. The street is taken to look the same all along.
+
+import ./geometry { Edge, Point, Ray, meets }
+
+// Degrees Celsius, within a little more than the range that Earth's weather has had.
+pub type Celsius = F64 where -100.0 <= it <= 100.0
+
+// Millimeters.
+pub type Length = Int where 1 <= it <= 20_000_000
+
+// Milliliters, up to a million cubic meters.
+pub type Milliliters = Int where 0 <= it <= 1_000_000_000_000
+
+// A share of sunlight. It stops short of 1, or light could bounce forever.
+pub type LightShare = F64 where 0.0 <= it <= 0.99
+
+// How well a surface gives off and takes in infrared. Bare metal has 0.1, and most things 0.9.
+pub type Emissivity = F64 where 0.01 <= it <= 1.0
+
+// One layer of a wall or of the ground.
+pub data Layer {
+  thickness_mm: Length,
+  // W/(m K).
+  conductivity: F64,
+  // J/(m3 K).
+  heat_capacity: F64,
+} where 0.001 <= conductivity <= 1000.0 and 100.0 <= heat_capacity <= 1e8
+
+// What a wall, a roof or the paving is made of.
+pub data Material {
+  // The share of sunlight that it reflects.
+  albedo: LightShare,
+  emissivity: Emissivity,
+  // From the street inward. There has to be at least one.
+  layers: List<Layer>,
+  // The temperature of the room or the deep ground behind the last layer. With none, no heat
+  // passes there.
+  back_temperature: Celsius?,
+} where not layers.is_empty()
+
+// A straight part of the outline, which begins where the one before it ends.
+pub data Stretch {
+  to: Point,
+  // A position in the section's materials.
+  material: Size,
+}
+
+// How an awning's cloth or a tree's crown treats light.
+pub data Cover {
+  // The share of sunlight that it reflects.
+  albedo: LightShare,
+  // The share of sunlight that comes out on its far side, as scattered light.
+  transmittance: LightShare,
+  emissivity: Emissivity,
+} where albedo + transmittance <= 0.99
+
+// A thin sheet that stores no heat.
+pub data Awning { from: Point, to: Point, cloth: Cover }
+
+// A row of like trees along the street.
+pub data Tree {
+  // The corners of the crown, in either direction. It may overlap walls and other crowns.
+  crown: List<Point>,
+  foliage: Cover,
+  // The distance from one trunk to the next.
+  spacing_mm: Length,
+  // Square meters of leaves on one tree, counting one side.
+  leaf_area: F64,
+  // How easily wide-open leaves give off water, in m/s. Most trees have 0.002 to 0.008.
+  stomatal_conductance: F64,
+  // The most water that one tree's soil can hold for its roots, and what it holds at the start.
+  soil_capacity_ml: Milliliters,
+  soil_water_ml: Milliliters,
+}
+  where 0.01 <= leaf_area <= 1e5
+    and 0.0 <= stomatal_conductance <= 0.1
+    and soil_water_ml <= soil_capacity_ml
+
+pub data Section {
+  materials: List<Material>,
+  // The outline of the buildings and the ground runs from its leftmost point, `start`, to its
+  // rightmost, with the air above it. It may have overhangs.
+  start: Point,
+  outline: List<Stretch>,
+  awnings: List<Awning>,
+  trees: List<Tree>,
+  // Where pedestrians stand. Give the middle of the body, about 1,100 mm above the sidewalk.
+  spots: List<Point>,
+}
+
+pub fn Section.stretch_edge(self, index: Size) -> Edge {
+  require index < @outline.size
+
+  Edge { from: if index == 0 { @start } else { @outline[index - 1].to }, to: @outline[index].to }
+}
+
+pub fn Section.end(self) -> Point { @outline.last()?.to else @start }
+
+pub fn Awning.edge(self) -> Edge { Edge { from: @from, to: @to } }
+
+pub fn Tree.crown_edge(self, index: Size) -> Edge {
+  require index < @crown.size
+
+  Edge { from: @crown[index], to: @crown[if index + 1 == @crown.size { 0 } else { index + 1 }] }
+}
+
+// Whether the ray has no point in common with any wall, ground, awning or crown. This is written
+// from the drawing itself, and shares no helper with the code.
+pub spec fn Section.nothing_is_on(self, origin: Point, ray: Ray) -> Bool {
+  misses_first = every first in @outline.first_items(1) {
+    not meets(Edge { from: @start, to: first.to }, origin, ray)
+  }
+
+  misses_rest = every i in 1..@outline.size {
+    not meets(Edge { from: @outline[i - 1].to, to: @outline[i].to }, origin, ray)
+  }
+
+  misses_awnings = every awning in @awnings {
+    not meets(Edge { from: awning.from, to: awning.to }, origin, ray)
+  }
+
+  misses_crowns = every tree in @trees { misses_polygon(tree.crown, origin, ray) }
+  misses_first and misses_rest and misses_awnings and misses_crowns
+}
+
+spec fn misses_polygon(corners: [Point], origin: Point, ray: Ray) -> Bool {
+  every i in 0..corners.size {
+    not meets(Edge { from: corners[i], to: corners[(i + 1) % corners.size] }, origin, ray)
+  }
+}
+
+// Whether the line from `origin` to the sun is open. A tree blocks it whatever is in its soil.
+pub fn Section.is_open(self, origin: Point, ray: Ray) -> Bool {
+  claim result == @nothing_is_on(origin, ray)
+
+  for index in 0..@outline.size {
+    if @stretch_edge(index).blocks(origin, ray) { return false }
+  }
+
+  not @awnings.any(awning => awning.edge().blocks(origin, ray))
+    and not @trees.any(tree => tree.blocks(origin, ray))
+}
+
+fn Tree.blocks(self, origin: Point, ray: Ray) -> Bool {
+  claim result == not misses_polygon(@crown, origin, ray)
+
+  for index in 0..@crown.size {
+    if @crown_edge(index).blocks(origin, ray) { return true }
+  }
+
+  false
+}
