@@ -53,3 +53,40 @@ pub fn Edge.blocks(self, origin: Point, ray: Ray) -> Bool {
   prove meets_at(self, crossing, origin, ray) == (height >= 0)
   height >= 0
 }
+
+// Positive if the point is to the left of someone who walks along the edge, and 0 if it's in line.
+pub fn Edge.side_of(self, point: Point) -> Int {
+  (@to.x - @from.x) * (point.z - @from.z) - (@to.z - @from.z) * (point.x - @from.x)
+}
+
+pub fn Edge.is_point(self) -> Bool { @from == @to }
+
+pub fn Edge.has(self, point: Point) -> Bool {
+  @side_of(point) == 0
+    and min(@from.x, @to.x) <= point.x <= max(@from.x, @to.x)
+    and min(@from.z, @to.z) <= point.z <= max(@from.z, @to.z)
+}
+
+pub fn Edge.touches(self, other: Edge) -> Bool {
+  @has(other.from)
+    or @has(other.to)
+    or other.has(@from)
+    or other.has(@to)
+    or (@separates(other) and other.separates(self))
+}
+
+fn Edge.separates(self, other: Edge) -> Bool {
+  @side_of(other.from).sign() * @side_of(other.to).sign() < 0
+}
+
+// Whether the edge passes over the point. Its right end is left out, so that two edges which share
+// a corner over the point count as one crossing, or as none or two if they turn back there.
+pub fn Edge.is_over(self, point: Point) -> Bool {
+  if @from.x <= point.x < @to.x { return @side_of(point) < 0 }
+  @to.x <= point.x < @from.x and @side_of(point) > 0
+}
+
+// Twice the area inside a closed chain of edges, which is negative if it runs clockwise.
+pub fn signed_double_area(edges: [Edge]) -> i128 {
+  edges.sum(edge => i128(edge.from.x * edge.to.z - edge.to.x * edge.from.z))
+}

@@ -150,3 +150,8 @@ fn Tree.blocks(self, origin: Point, ray: Ray) -> Bool {
 
   false
 }
+
+// The crown's edges, leaving out any from a corner to a repeat of itself.
+pub fn Tree.crown_edges(self) -> List<Edge> {
+  List.filled_by(@crown.size, index => @crown_edge(index)).filter(edge => not edge.is_point())
+}

@@ -1,0 +1,86 @@
+// Finds what's wrong with a drawing, before any physics is done on it.
+
+import ./geometry { Edge, Point, signed_double_area }
+import ./section { Section, Tree }
+
+// Each number is a position in one of the section's lists, from 0.
+pub type Fault =
+  // The outline doesn't run from its leftmost point to its rightmost.
+  | outline_not_left_to_right
+  | outline_touches_itself(Size)
+  | unknown_material(Size)
+  | awning_has_no_length(Size)
+  | crown_has_no_area(Size)
+  | crown_touches_itself(Size)
+  | spot_not_in_open_air(Size)
+
+Fault is Shown {
+  fn text(self) -> Text {
+    match self {
+      :outline_not_left_to_right => "the outline must run from its leftmost point to its rightmost"
+      :outline_touches_itself(index) => "stretch {index} touches an earlier part of the outline"
+      :unknown_material(index) => "stretch {index} names a material that isn't in the list"
+      :awning_has_no_length(index) => "awning {index} has no length"
+      :crown_has_no_area(index) => "the crown of tree {index} has no area"
+      :crown_touches_itself(index) => "the crown of tree {index} touches itself"
+      :spot_not_in_open_air(index) => "spot {index} isn't in the open air of the street"
+    }
+  }
+}
+
+pub fn check_section(section: Section) fails Fault {
+  check_outline(section)
+  if section.awnings.find_where(awning => awning.edge().is_point()) is some(index) {
+    fail :awning_has_no_length(index)
+  }
+
+  for index, tree in section.trees { check_crown(tree, index) }
+
+  if section.spots.find_where(spot => not is_in_open_air(section, spot)) is some(index) {
+    fail :spot_not_in_open_air(index)
+  }
+}
+
+fn check_outline(section: Section) fails Fault {
+  (left, right) = (section.start.x, section.end().x)
+  if left >= right or section.outline.any(stretch => not left <= stretch.to.x <= right) {
+    fail :outline_not_left_to_right
+  }
+
+  var earlier = List<Edge>()
+  for index, stretch in section.outline {
+    if stretch.material >= section.materials.size { fail :unknown_material(index) }
+
+    // Drawing tools often repeat a point, which does no harm.
+    edge = section.stretch_edge(index)
+    if edge.is_point() { continue }
+
+    apart = earlier[..max(earlier.size - 1, 0)]
+    if apart.any(other => other.touches(edge)) { fail :outline_touches_itself(index) }
+    earlier.push(edge)
+  }
+}
+
+fn check_crown(tree: Tree, index: Size) fails Fault {
+  edges = tree.crown_edges()
+  for later in 2..edges.size {
+    // The last edge is also next to the first.
+    apart = edges[if later == edges.size - 1 { 1 } else { 0 }..later - 1]
+    if apart.any(other => other.touches(edges[later])) { fail :crown_touches_itself(index) }
+  }
+
+  if signed_double_area(edges) == 0 { fail :crown_has_no_area(index) }
+}
+
+fn is_in_open_air(section: Section, spot: Point) -> Bool {
+  outline = List.filled_by(section.outline.size, index => section.stretch_edge(index))
+  section.start.x < spot.x < section.end().x
+    and is_outside(outline, spot)
+    and section.trees.all(tree => is_outside(tree.crown_edges(), spot))
+    and not section.awnings.any(awning => awning.edge().has(spot))
+}
+
+// A point is outside if an even number of edges are between it and the sky.
+fn is_outside(edges: [Edge], point: Point) -> Bool {
+  not edges.any(edge => edge.has(point)) and edges.count(edge => edge.is_over(point)) % 2 == 0
+}
