@@ -1,0 +1,171 @@
+// The library in C++ terms: vectors, exceptions and a Simulation that frees itself. The generated
+// street.h gives each field's unit and range.
+#pragma once
+
+#include <memory>
+#include <new>
+#include <optional>
+#include <stdexcept>
+#include <string>
+#include <vector>
+
+// Otherwise the C types are hidden, and GCC warns of every class that has one as a field.
+#ifndef STET_HIDES_NOTHING
+#define STET_HIDES_NOTHING
+#endif
+#include "street.h"
+
+namespace street {
+
+using Awning = street_Awning;
+using Cover = street_Cover;
+using Layer = street_Layer;
+using Point = street_Point;
+using Reading = street_Reading;
+using Setup = street_Setup;
+using Stretch = street_Stretch;
+
+struct Material {
+  double albedo;
+  double emissivity;
+  std::vector<Layer> layers;
+  std::optional<double> back_temperature = {};
+};
+
+struct Tree {
+  std::vector<Point> crown;
+  Cover foliage;
+  int64_t spacing_mm;
+  double leaf_area;
+  double stomatal_conductance;
+  int64_t soil_capacity_ml;
+  int64_t soil_water_ml;
+};
+
+struct Section {
+  std::vector<Material> materials;
+  Point start;
+  std::vector<Stretch> outline;
+  std::vector<Awning> awnings = {};
+  std::vector<Tree> trees = {};
+  std::vector<Point> spots = {};
+};
+
+struct Hour {
+  int64_t start_unix_seconds;
+  std::vector<Reading> spots;
+};
+
+// The input makes no sense. Nothing has changed, and `fault` says which part to point at.
+struct Refused : std::invalid_argument {
+  Refused(const std::string &message, street_Fault fault) : invalid_argument(message), fault(fault) {}
+  street_Fault fault;
+};
+
+// A number is outside the range that street.h gives for it, or the library has a bug.
+struct Stopped : std::runtime_error {
+  using runtime_error::runtime_error;
+};
+
+namespace detail {
+
+inline void require_returned(street_TryStatus status) {
+  if (status == street_OUT_OF_MEMORY) throw std::bad_alloc();
+  if (status == street_HEAP_LOST) throw Stopped("an earlier call stopped this simulation");
+  if (status != street_RETURNED) throw Stopped(street_stopped());
+}
+
+// Drops a result of the library's when it goes out of scope.
+template <class T, street_TryStatus (*drop)(street_Heap *, T *)> struct Owned {
+  street_Heap *heap;
+  T &value;
+  ~Owned() { drop(heap, &value); }
+};
+
+[[noreturn]] inline void refuse(street_Fault fault) {
+  street_Text text;
+  require_returned(street_try_describe(nullptr, &fault, &text));
+  Owned<street_Text, street_try_drop_Text> owned{nullptr, text};
+  throw Refused(std::string(text.data, text.size), fault);
+}
+
+// A list with no capacity is only read.
+template <class List, class T> List lend(const std::vector<T> &items) {
+  return {const_cast<T *>(items.data()), items.size(), 0};
+}
+
+template <class List> auto to_vector(const List &list) { return std::vector(list.data, list.data + list.size); }
+
+inline street_Material lend(const Material &material) {
+  return {
+      .albedo = material.albedo,
+      .emissivity = material.emissivity,
+      .layers = lend<street_LayerList>(material.layers),
+      .back_temperature = {material.back_temperature.has_value(), material.back_temperature.value_or(0)},
+  };
+}
+
+inline street_Tree lend(const Tree &tree) {
+  return {
+      .crown = lend<street_PointList>(tree.crown),
+      .foliage = tree.foliage,
+      .spacing_mm = tree.spacing_mm,
+      .leaf_area = tree.leaf_area,
+      .stomatal_conductance = tree.stomatal_conductance,
+      .soil_capacity_ml = tree.soil_capacity_ml,
+      .soil_water_ml = tree.soil_water_ml,
+  };
+}
+
+struct FreeHeap {
+  void operator()(street_Heap *heap) const {
+    street_free_heap(heap);
+    delete heap;
+  }
+};
+
+}  // namespace detail
+
+// One design of a street, on its way through the weather. Different simulations can run on
+// different threads.
+class Simulation {
+ public:
+  // A call that would take it past `memory_limit` bytes throws std::bad_alloc. 0 means no limit.
+  Simulation(const Section &section, const Setup &setup, size_t memory_limit = 0) : heap_(new street_Heap{}) {
+    using namespace detail;
+    heap_->limit = memory_limit;
+
+    std::vector<street_Material> materials;
+    for (const Material &material : section.materials) materials.push_back(lend(material));
+    std::vector<street_Tree> trees;
+    for (const Tree &tree : section.trees) trees.push_back(lend(tree));
+    street_Section lent = {
+        .materials = lend<street_MaterialList>(materials),
+        .start = section.start,
+        .outline = lend<street_StretchList>(section.outline),
+        .awnings = lend<street_AwningList>(section.awnings),
+        .trees = lend<street_TreeList>(trees),
+        .spots = lend<street_PointList>(section.spots),
+    };
+
+    street_SimulationOrFault made;
+    require_returned(street_try_Simulation_new(heap_.get(), &lent, &setup, &made));
+    if (made.kind == street_SimulationOrFault_failed) refuse(made.failed);
+    handle_ = made.ok;
+  }
+
+  Hour step() {
+    using namespace detail;
+    street_Hour hour;
+    require_returned(street_try_Simulation_step(heap_.get(), &handle_, &hour));
+    Owned<street_Hour, street_try_drop_Hour> owned{heap_.get(), hour};
+    return {hour.start_unix_seconds, to_vector(hour.spots)};
+  }
+
+ private:
+  // Freeing the heap frees all that the handle holds.
+  std::unique_ptr<street_Heap, detail::FreeHeap> heap_;
+  street_Simulation handle_;
+};
+
+}  // namespace street
