@@ -1,0 +1,93 @@
+// Cuts a drawing into short patches, each of which is taken to be evenly lit and evenly warm.
+
+import ./geometry { Edge, Point, signed_double_area }
+import ./section { Length, Section }
+
+// A place in the cross section, in meters.
+pub data Place { x: F64, z: F64 }
+
+// One side of something solid. The air is on the left of someone who walks from `from` to `to`.
+pub data Face {
+  from: Place,
+  to: Place,
+  // Where two shapes lie flush, the one with the higher rank is in front.
+  rank: Size,
+}
+
+// What a surface was drawn as, with its position in the section's outline, awnings or trees.
+pub type Part = stretch(Size) | awning(Size) | crown(Size)
+
+// The patches from `first` up to `end`, which share one temperature. They're a piece of the
+// outline, the two sides of a piece of awning, or a whole crown.
+pub data Body { part: Part, first: Size, end: Size }
+
+pub data Mesh {
+  patches: List<Face> = [],
+  bodies: List<Body> = [],
+  // Two sides and a bottom, which close the outline. They stand for the rest of the city.
+  base: List<Face> = [],
+}
+
+// The section has to have passed `check_section`.
+pub fn Mesh.new(section: Section, patch_mm: Length) -> Mesh {
+  var mesh = Mesh { base: base_under(section) }
+  for index in 0..section.outline.size {
+    for face in cut(section.stretch_edge(index), patch_mm, 0) { mesh.add(:stretch(index), [face]) }
+  }
+
+  for index, awning in section.awnings {
+    for face in cut(awning.edge(), patch_mm, 1 + index) {
+      mesh.add(:awning(index), [face, face.reversed()])
+    }
+  }
+
+  for index, tree in section.trees {
+    edges = tree.crown_edges()
+    faces = edges.flat_map(edge => cut(edge, patch_mm, 1 + section.awnings.size + index))
+    is_clockwise = signed_double_area(edges) < 0
+    mesh.add(:crown(index), faces.map(face => if is_clockwise { face } else { face.reversed() }))
+  }
+
+  mesh
+}
+
+fn Mesh.add(edit self, part: Part, faces: [Face]) {
+  @bodies.push(Body { part, first: @patches.size, end: @patches.size + faces.size })
+  @patches.extend(faces)
+}
+
+// Neighbors get exactly the same corner, so no light leaks between them.
+fn cut(edge: Edge, patch_mm: Length, rank: Size) -> List<Face> {
+  length_mm = F64(edge.to.x - edge.from.x).hypot(F64(edge.to.z - edge.from.z))
+  count =
+    (length_mm / F64(patch_mm)).ceil().to_int(0, 1 << 30) else panic("a drawing is 20 km wide")
+  (from, to) = (place_of(edge.from), place_of(edge.to))
+  List.filled_by(count, index => Face {
+    from: between(from, to, F64(index) / F64(count)),
+    to: between(from, to, F64(index + 1) / F64(count)),
+    rank,
+  })
+}
+
+fn between(from: Place, to: Place, share: F64) -> Place {
+  Place { x: from.x * (1.0 - share) + to.x * share, z: from.z * (1.0 - share) + to.z * share }
+}
+
+fn base_under(section: Section) -> List<Face> {
+  var lowest = section.start.z
+  for stretch in section.outline { lowest = min(lowest, stretch.to.z) }
+
+  z = F64(lowest) / 1000.0 - 1.0
+  (start, end) = (place_of(section.start), place_of(section.end()))
+  corners = [end, Place { x: end.x, z }, Place { x: start.x, z }, start]
+  List.filled_by(3, index => Face { from: corners[index], to: corners[index + 1], rank: 0 })
+}
+
+pub fn place_of(point: Point) -> Place {
+  Place { x: F64(point.x) / 1000.0, z: F64(point.z) / 1000.0 }
+}
+
+// In meters, which is also its area for each meter of street.
+pub fn Face.length(self) -> F64 { (@to.x - @from.x).hypot(@to.z - @from.z) }
+
+fn Face.reversed(self) -> Face { Face { from: @to, to: @from, rank: @rank } }

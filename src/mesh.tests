@@ -1,0 +1,28 @@
+import ./samples { at, awning, canyon, outline, tree }
+
+test "the outline is cut evenly into patches of at most the given size" {
+  mesh = Mesh.new(canyon(), 3000)
+  expect mesh.patches.size == 12 and mesh.patches.all(patch => patch.length().is_near(2.5, 1e-12))
+  expect mesh.bodies[4] == Body { part: :stretch(1), first: 4, end: 5 }
+  for index in 1..12 {
+    expect mesh.patches[index].from == mesh.patches[index - 1].to
+  }
+}
+
+test "a repeated point makes no patch" {
+  expect Mesh.new(outline([at(0, 0), at(0, 0), at(500, 0)]), 500).patches.size == 1
+}
+
+test "each piece of an awning has two sides" {
+  mesh = Mesh.new(Section { ..canyon(), awnings: [awning(at(0, 3000), at(2000, 3000))] }, 10_000)
+  expect mesh.bodies[3] == Body { part: :awning(0), first: 3, end: 5 }
+  expect mesh.patches[3] == mesh.patches[4].reversed()
+}
+
+test "a crown faces outward, whichever way it was drawn" {
+  var drawn = tree(at(4000, 3000), at(6000, 6000))
+  if each(false, true) { drawn.crown.reverse() }
+  mesh = Mesh.new(Section { ..canyon(), trees: [drawn] }, 10_000)
+  expect mesh.bodies[3] == Body { part: :crown(0), first: 3, end: 7 }
+  expect mesh.patches.any(top => top.from == Place { x: 4.0, z: 6.0 } and top.to.x == 6.0)
+}
