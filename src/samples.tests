@@ -52,3 +52,29 @@ pub fn tree(low: Point, high: Point, soil_water_ml: Milliliters = 500_000) -> Tr
     soil_water_ml,
   }
 }
+
+// A place on a coarse grid, so that generated shapes often touch, overlap or lie flush.
+pub type Cell = Int where 0 <= it <= 10
+
+pub type Extra = awning(Cell, Cell, Cell, Cell) | tree(Cell, Cell, Cell, Cell)
+pub type Extras = List<Extra> where it.size <= 5
+
+// The canyon with an arcade on the left, a lower building on the right, and anything at all in it.
+pub fn cluttered(extras: Extras) -> Section {
+  left: List<Point> = [at(0, 12_000), at(2000, 12_000), at(2000, 4000), at(0, 4000), at(0, 0)]
+  var section = outline(left + [at(9000, 0), at(9000, 6000), at(10_000, 7000)])
+  for extra in extras {
+    match extra {
+      :awning(x1, z1, x2, z2) => if (x1, z1) != (x2, z2) {
+        section.awnings.push(awning(at(1000 * x1, 1000 * z1), at(1000 * x2, 1000 * z2)))
+      }
+      :tree(x, z, width, height) => {
+        high = at(1000 * (x + width + 1), 1000 * (z + height + 2))
+        section.trees.push(tree(at(1000 * x, 1000 * (z + 1)), high))
+      }
+    }
+  }
+
+  section.spots = [at(4501, 703)]
+  section
+}
