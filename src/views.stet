@@ -1,0 +1,68 @@
+// How much of each patch's view is filled by each other patch, by the sky, and by the city beyond.
+
+import math
+import ./mesh { Mesh }
+import ./sweep { Direction, Sight, sweep }
+
+// The shares of one view, which add up to 1.
+pub data View { patches: List<F64>, sky: F64 = 0.0, beyond: F64 = 0.0 }
+
+// What everything gives off, in W/m2.
+pub data Glow { patches: List<F64>, sky: F64, beyond: F64 }
+
+pub fn View.new(patch_count: Size) -> View { View { patches: List.filled(patch_count, 0.0) } }
+
+pub fn View.add(edit self, sight: Sight, share: F64) {
+  match sight {
+    :patch(index) => @patches[index] += share
+    :sky => @sky += share
+    :beyond => @beyond += share
+  }
+}
+
+// Makes the shares add up to 1, and returns what they added up to before.
+pub fn View.normalize(edit self) -> F64 {
+  total = math.sum(@patches) + @sky + @beyond
+  for edit share in @patches { share /= total }
+  @sky /= total
+  @beyond /= total
+  total
+}
+
+// W/m2 that arrive from everything but the sky.
+pub fn View.from_surfaces(self, glow: Glow) -> F64 {
+  math.dot(@patches, glow.patches) + @beyond * glow.beyond
+}
+
+pub fn View.from_sky(self, glow: Glow) -> F64 { @sky * glow.sky }
+
+pub const direction_count = 360
+
+// The directions are half a degree apart, from the right horizon to the left.
+pub fn direction(index: Size) -> Direction {
+  angle = (F64(index) + 0.5) * math.pi / F64(direction_count)
+  Direction { x: angle.cos(), z: angle.sin() }
+}
+
+pub data Views {
+  of: List<View>,
+  // Each patch's square meters for each meter of street. They're measured by the same sweeps as the
+  // views, so that what one patch sends to another is exactly what arrives.
+  areas: List<F64>,
+}
+
+pub fn Views.new(mesh: Mesh) -> Views {
+  var views = mesh.patches.map(_ => View.new(mesh.patches.size))
+  half_angle = math.pi / F64(2 * direction_count)
+  for index in 0..direction_count {
+    sweep(
+      mesh,
+      direction(index),
+      (patch, sight, width) => views[patch].add(sight, width * half_angle),
+    )
+  }
+
+  var areas = List<F64>()
+  for edit view in views { areas.push(view.normalize()) }
+  Views { of: views, areas }
+}
