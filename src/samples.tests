@@ -2,6 +2,7 @@
 
 import ./geometry { Coordinate, Point }
 import ./section { Awning, Cover, Layer, Material, Milliliters, Section, Stretch, Tree }
+import ./weather { Weather }
 
 pub fn at(x: Coordinate, z: Coordinate) -> Point { Point { x, z } }
 
@@ -77,4 +78,16 @@ pub fn cluttered(extras: Extras) -> Section {
 
   section.spots = [at(4501, 703)]
   section
+}
+
+// A hot, dry, clear day with a light wind.
+pub fn hot_day() -> Weather {
+  Weather {
+    air_temperature: 35.0,
+    relative_humidity: 30.0,
+    wind_speed: 2.0,
+    direct_normal: 800.0,
+    diffuse_horizontal: 100.0,
+    sky_infrared: none,
+  }
 }
