@@ -1,0 +1,94 @@
+// Sunlight and infrared in one section, given the sun, the weather and how warm each body is.
+
+import ./bounce { Bounce, Bounced, Scattering }
+import ./mesh { Mesh, Part }
+import ./section { Cover, Section }
+import ./sun { Sun }
+import ./sweep { Direction, lit_widths }
+import ./views { Glow, Views }
+import ./weather { Weather, black_body }
+
+// The city beyond the drawing is an open plain at the air's temperature, with this albedo.
+const albedo_beyond = 0.2
+
+pub type Radiation {
+  pub readonly mesh: Mesh,
+  // One for each body.
+  pub readonly emissivities: List<F64>,
+  views: Views,
+  light: Bounce,
+  infrared: Bounce,
+}
+
+pub fn Radiation.new(section: Section, take mesh: Mesh) -> Radiation {
+  views = Views.new(mesh)
+  light = Bounce.new(mesh, views, body => {
+    cover = cover_of(section, body.part)
+    Scattering { reflected: cover.albedo, transmitted: cover.transmittance }
+  })
+
+  infrared = Bounce.new(mesh, views, body => {
+    Scattering { reflected: 1.0 - cover_of(section, body.part).emissivity }
+  })
+
+  emissivities = mesh.bodies.map(body => F64(cover_of(section, body.part).emissivity))
+  Radiation { mesh, emissivities, views, light, infrared }
+}
+
+fn cover_of(section: Section, part: Part) -> Cover {
+  match part {
+    :stretch(index) => {
+      material = section.materials[section.outline[index].material]
+      Cover { albedo: material.albedo, transmittance: 0.0, emissivity: material.emissivity }
+    }
+    :awning(index) => section.awnings[index].cloth
+    :crown(index) => section.trees[index].foliage
+  }
+}
+
+pub fn Radiation.sunlight(self, sun: Sun?, weather: Weather) -> Bounced {
+  dark = List.filled(@mesh.patches.size, 0.0)
+  sky = weather.diffuse_horizontal
+  up = sun else return @light.spread(
+    @views,
+    Glow { patches: dark, sky, beyond: albedo_beyond * sky },
+    dark,
+  )
+
+  // A sun that's partly along the street spreads its beam over more of it.
+  in_plane = up.right.hypot(up.up)
+  var beam = lit_widths(@mesh, Direction { x: up.right / in_plane, z: up.up / in_plane })
+  for patch, edit lit in beam {
+    lit *= weather.direct_normal * in_plane / @views.areas[patch]
+  }
+
+  beyond = albedo_beyond * (sky + weather.direct_normal * up.up)
+  @light.spread(@views, Glow { patches: dark, sky, beyond }, beam)
+}
+
+// Takes one temperature for each body.
+pub fn Radiation.warmth(self, temperatures: [F64], weather: Weather) -> Bounced {
+  var patches = List<F64>()
+  for index, body in @mesh.bodies {
+    patches.grow_to(body.end, @emissivities[index] * black_body(temperatures[index]))
+  }
+
+  beyond = black_body(weather.air_temperature)
+  own = Glow { patches, sky: weather.infrared_from_sky(), beyond }
+  @infrared.spread(@views, own, List.filled(@mesh.patches.size, 0.0))
+}
+
+// A body's square meters of surface for each meter of street.
+pub fn Radiation.area_of(self, body: Size) -> F64 {
+  @views.areas[@mesh.bodies[body].first..@mesh.bodies[body].end].sum()
+}
+
+// The watts that a body takes in for each meter of street.
+pub fn Radiation.absorbed_by(self, body: Size, bounced: Bounced) -> F64 {
+  var total = 0.0
+  for patch in @mesh.bodies[body].first..@mesh.bodies[body].end {
+    total += @views.areas[patch] * bounced.absorbed[patch]
+  }
+
+  total
+}
