@@ -155,3 +155,8 @@ fn Tree.blocks(self, origin: Point, ray: Ray) -> Bool {
 pub fn Tree.crown_edges(self) -> List<Edge> {
   List.filled_by(@crown.size, index => @crown_edge(index)).filter(edge => not edge.is_point())
 }
+
+pub fn Tree.spacing_meters(self) -> F64 { F64(@spacing_mm) / 1000.0 }
+
+// Square meters of leaves for each meter of street.
+pub fn Tree.leaves_per_meter(self) -> F64 { @leaf_area / @spacing_meters() }

@@ -1,0 +1,57 @@
+// The air in the street, which is one well-mixed body that stores no heat. Surfaces warm it, and
+// the wind swaps it for the air above the roofs.
+
+import ./weather { Weather }
+
+// J/(m3 K), for warm air near sea level.
+pub const air_heat_capacity = 1160.0
+
+// The hPa of vapor that it takes as much heat to evaporate as to warm the same air by 1 K.
+pub const psychrometric_constant = 0.67
+
+// The air that a pedestrian is in.
+pub data Air {
+  // Celsius.
+  temperature: F64,
+  // hPa.
+  vapor_pressure: F64,
+  // m/s.
+  wind_speed: F64,
+}
+
+// W/(m2 K) between the street's air and the air above. It isn't 0 in a calm, since warm air rises.
+pub fn ventilation(weather: Weather) -> F64 {
+  air_heat_capacity * (0.05 + 0.04 * weather.wind_speed)
+}
+
+// W/(m2 K) between a flat surface and the air, by ISO 6946.
+pub fn surface_convection(wind_speed: F64) -> F64 { 4.0 + 4.0 * wind_speed }
+
+// W/(m2 K) between one side of a leaf and the air, for a small leaf in the shelter of a crown.
+pub fn leaf_convection(wind_speed: F64) -> F64 { 4.0 + 12.0 * wind_speed.sqrt() }
+
+// One body's heat balance over a step, for each meter of street. At a temperature t, it gains
+// `drive - hold * t` watts from radiation and from its inside, and gives `convection * (t - air)`
+// to the air. Evaporation takes whatever is left.
+pub data Balance { drive: F64, hold: F64, convection: F64 }
+
+pub fn Balance.temperature(self, air: F64, cooling: F64) -> F64 {
+  (@drive - cooling + @convection * air) / (@hold + @convection)
+}
+
+// The share of a watt given to the body that ends up in the air.
+pub fn Balance.share_to_air(self) -> F64 { @convection / (@hold + @convection) }
+
+// The air's own balance, with each body's temperature solved for and put in. At a temperature t, it
+// gains `drive - hold * t` watts, which has to come to nothing.
+pub data AirBalance { drive: F64, hold: F64 }
+
+// `ventilation` is in W/K for each meter of street.
+pub fn AirBalance.new(bodies: [Balance], above: F64, ventilation: F64) -> AirBalance {
+  AirBalance {
+    drive: ventilation * above + bodies.sum(body => body.share_to_air() * body.drive),
+    hold: ventilation + bodies.sum(body => body.share_to_air() * body.hold),
+  }
+}
+
+pub fn AirBalance.temperature(self) -> F64 { @drive / @hold }
