@@ -76,21 +76,17 @@ pub fn Slab.begin_step(edit self) -> Uptake {
   Uptake { admittance: @nodes[0].admittance, temperature: behind }
 }
 
-// Ends a step, once the surface's new temperature is known.
-pub fn Slab.finish_step(edit self, surface: F64) {
+// Ends a step, once the surface's new temperature is known. Returns the W/m2 that it stored.
+pub fn Slab.finish_step(edit self, surface: F64) -> F64 {
+  taken_in = @nodes[0].admittance * (surface - @temperatures[0])
   @temperatures[0] = surface
   for index in 1..@nodes.size {
     link = @nodes[index - 1].conductance
     pull = link / (link + @nodes[index].admittance)
     @temperatures[index] += (@temperatures[index - 1] - @temperatures[index]) * pull
   }
-}
 
-// J/m2 that it holds, above what it would at 0 C.
-pub fn Slab.heat(self) -> F64 {
-  var total = 0.0
-  for index, node in @nodes { total += node.capacity * @temperatures[index] }
-  total
+  taken_in - @loss_behind()
 }
 
 // W/m2 that pass out of its back.

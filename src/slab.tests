@@ -6,8 +6,16 @@ import ./section { Celsius, Layer }
 fn Slab.warm(edit self, flux: F64) -> F64 {
   uptake = @begin_step()
   surface = uptake.temperature + flux / uptake.admittance
-  @finish_step(surface)
+  stored = @finish_step(surface)
+  expect (stored + @loss_behind()).is_near(flux, 1e-6)
   surface
+}
+
+// J/m2 that it holds, above what it would at 0 C.
+fn Slab.heat(self) -> F64 {
+  var total = 0.0
+  for index, node in @nodes { total += node.capacity * @temperatures[index] }
+  total
 }
 
 test "a thick wall under steady sun warms as the textbook's solution says" {

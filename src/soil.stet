@@ -48,11 +48,17 @@ pub fn Soil.wetness(self) -> F64 {
   min(2.0 * F64(@water_ml) / F64(@capacity_ml), 1.0).sqrt()
 }
 
+// Whether the two differ only in how much has evaporated.
+pub spec fn Soil.has_supply_of(self, other: Soil) -> Bool {
+  @supply_ml == other.supply_ml
+    and @drained_ml == other.drained_ml
+    and @capacity_ml == other.capacity_ml
+}
+
 // Evaporates water for one step, and returns how many of the wanted watts of cooling that gave.
 pub fn Soil.evaporate(edit self, wanted_watts: F64) -> F64 {
   claim if old @water_ml == 0 { result == 0.0 }
-  claim @supply_ml == old @supply_ml and @drained_ml == old @drained_ml
-  claim @capacity_ml == old @capacity_ml
+  claim @has_supply_of(old self)
 
   wanted_ml = wanted_watts * F64(step_seconds) / joules_per_ml
   drawn_ml = wanted_ml.ceil().to_int(0, @water_ml)

@@ -1,0 +1,164 @@
+// Steps the temperature of every body, and of the street's air.
+//
+// A step is implicit in conduction, in convection, in evaporation and in what a body radiates. Only
+// the infrared that it gets from the others is from the step's start.
+
+import ./air {
+  Air, AirBalance, Balance, leaf_convection, psychrometric_constant, surface_convection,
+  ventilation,
+}
+import ./bounce { Bounced }
+import ./leaves { Thirst, crown_openness, watered_air }
+import ./mesh { Mesh }
+import ./radiation { Radiation }
+import ./section { Length, Section, Tree }
+import ./slab { Slab }
+import ./soil { Soil }
+import ./sun { Sun }
+import ./views { Glow }
+import ./weather { Weather, black_body, black_body_slope }
+
+// Where the energy went, in watts for each meter of street. The first field is the sum of the
+// others, but for a little that's in transit between surfaces while they warm or cool.
+pub data Budget {
+  sunlight_in: F64 = 0.0,
+  sunlight_out: F64 = 0.0,
+  // Infrared that left, less what came in.
+  infrared_out: F64 = 0.0,
+  carried_off_by_air: F64 = 0.0,
+  evaporation: F64 = 0.0,
+  // Into the walls and the ground. It's negative while they give heat back.
+  stored: F64 = 0.0,
+  // Through to rooms and to deep ground.
+  passed_behind: F64 = 0.0,
+}
+
+pub fn Budget.add(edit self, other: Budget, weight: F64) {
+  @sunlight_in += weight * other.sunlight_in
+  @sunlight_out += weight * other.sunlight_out
+  @infrared_out += weight * other.infrared_out
+  @carried_off_by_air += weight * other.carried_off_by_air
+  @evaporation += weight * other.evaporation
+  @stored += weight * other.stored
+  @passed_behind += weight * other.passed_behind
+}
+
+// The street during one step.
+pub data Scene { light: Glow, warmth: Glow, air: Air, budget: Budget }
+
+pub type Heat {
+  pub readonly radiation: Radiation,
+  // One for each of the mesh's bodies. Those of the outline come first, and the crowns last.
+  pub readonly temperatures: List<F64>,
+  // One for each body of the outline.
+  slabs: List<Slab>,
+  trees: List<Tree>,
+  width_meters: F64,
+}
+
+pub fn Heat.new(section: Section, patch_mm: Length, temperature: F64) -> Heat {
+  mesh = Mesh.new(section, patch_mm)
+  slabs = mesh.bodies.filter_map(body => {
+    :stretch(index) = body.part else return none
+    Slab.new(section.materials[section.outline[index].material], temperature)
+  })
+
+  Heat {
+    temperatures: List.filled(mesh.bodies.size, temperature),
+    radiation: Radiation.new(section, mesh),
+    slabs,
+    trees: section.trees,
+    width_meters: F64(section.end().x - section.start.x) / 1000.0,
+  }
+}
+
+// The body that's the crown of this tree.
+pub fn Heat.crown_of(self, tree: Size) -> Size { @temperatures.size - @trees.size + tree }
+
+// `soils` has one for each tree. It plays no part in where the light goes.
+pub fn Heat.step(
+  edit self,
+  sun: Sun?,
+  weather: Weather,
+  street_wind: F64,
+  edit soils: [Soil],
+) -> Scene {
+  claim every tree in 0..soils.size { soils[tree].has_supply_of((old soils)[tree]) }
+
+  light = @radiation.sunlight(sun, weather)
+  warmth = @radiation.warmth(@temperatures, weather)
+  balances = @begin_step(light, warmth, street_wind)
+  exchange = ventilation(weather) * @width_meters
+  var air = AirBalance.new(balances, weather.air_temperature, exchange)
+
+  thirsts = List.filled_by(@trees.size, tree => {
+    crown = @crown_of(tree)
+    brightness = @radiation.absorbed_by(crown, light) / @radiation.area_of(crown)
+    openness = crown_openness(@trees[tree], brightness, soils[tree].wetness(), street_wind)
+    Thirst.new(balances[crown], openness, @temperatures[crown], weather.vapor_pressure())
+  })
+
+  air_if_watered = watered_air(air, thirsts)
+  var coolings = List.filled(balances.size, 0.0)
+  for tree in 0..soils.size {
+    spacing = @trees[tree].spacing_meters()
+    cooling = soils[tree].evaporate(thirsts[tree].watts(air_if_watered) * spacing) / spacing
+    coolings[@crown_of(tree)] = cooling
+    air.drive -= thirsts[tree].share_from_air * cooling
+  }
+
+  for body, balance in balances {
+    @temperatures[body] = balance.temperature(air.temperature(), coolings[body])
+  }
+
+  var budget = Budget {
+    sunlight_in: light.entering,
+    sunlight_out: light.leaving,
+    infrared_out: warmth.leaving - warmth.entering,
+    carried_off_by_air: exchange * (air.temperature() - weather.air_temperature),
+    evaporation: coolings.sum(),
+  }
+
+  @finish_step(edit budget)
+  vapor_pressure = weather.vapor_pressure() + psychrometric_constant * budget.evaporation / exchange
+  street_air = Air { temperature: air.temperature(), vapor_pressure, wind_speed: street_wind }
+  Scene { light: light.glow, warmth: warmth.glow, air: street_air, budget }
+}
+
+fn Heat.begin_step(edit self, light: Bounced, warmth: Bounced, wind: F64) -> List<Balance> {
+  var balances = List<Balance>()
+  for body, temperature in @temperatures {
+    area = @radiation.area_of(body)
+    emitting = area * @radiation.emissivities[body]
+    absorbed = @radiation.absorbed_by(body, light) + @radiation.absorbed_by(body, warmth)
+    hold = emitting * black_body_slope(temperature)
+    drive = absorbed - emitting * black_body(temperature) + hold * temperature
+    var balance = Balance { drive, hold, convection: area * surface_convection(wind) }
+
+    match @radiation.mesh.bodies[body].part {
+      :stretch(_) => {
+        uptake = @slabs[body].begin_step()
+        balance.drive += area * uptake.admittance * uptake.temperature
+        balance.hold += area * uptake.admittance
+      }
+      :awning(_) => {}
+      :crown(tree) => {
+        // A crown that blocks the sun has at least its own outside for the air to touch.
+        touched = max(2.0 * @trees[tree].leaves_per_meter(), area)
+        balance.convection = touched * leaf_convection(wind)
+      }
+    }
+
+    balances.push(balance)
+  }
+
+  balances
+}
+
+fn Heat.finish_step(edit self, edit budget: Budget) {
+  for body, edit slab in @slabs {
+    area = @radiation.area_of(body)
+    budget.stored += area * slab.finish_step(@temperatures[body])
+    budget.passed_behind += area * slab.loss_behind()
+  }
+}
