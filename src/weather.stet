@@ -77,3 +77,7 @@ pub fn black_body(celsius: F64) -> F64 { stefan_boltzmann * kelvin(celsius).powi
 
 // How fast that rises, in W/(m2 K).
 pub fn black_body_slope(celsius: F64) -> F64 { 4.0 * stefan_boltzmann * kelvin(celsius).powi(3) }
+
+pub fn black_body_temperature(watts: F64) -> F64 {
+  (watts / stefan_boltzmann).sqrt().sqrt() - freezing_kelvin
+}

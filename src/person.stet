@@ -1,0 +1,125 @@
+// What a standing person takes in, and how hot that feels.
+
+import math
+import ./air { Air }
+import ./geometry { Point }
+import ./heat { Scene }
+import ./mesh { Mesh, place_of }
+import ./section { Section }
+import ./sun { Sun }
+import ./sweep { Direction, sights_from }
+import ./views { View, direction, direction_count }
+import ./weather { black_body, black_body_temperature, step_minutes, steps_per_hour }
+
+// The usual values for a clothed body, from VDI 3787.
+const light_absorptance = 0.7
+const body_emissivity = 0.97
+
+pub type Finite = F64 where it.is_finite()
+
+// The radiation that a standing person absorbs, in W/m2 of their body.
+pub data Exposure {
+  // The sum of the next three.
+  total: F64,
+  // Direct sun, and daylight from the sky.
+  sun: F64,
+  // Sunlight that has bounced off something, or has been scattered through leaves or cloth.
+  reflections: F64,
+  // Infrared from walls, paving, awnings, leaves and the sky.
+  warm_surfaces: F64,
+  // The part of `sun` that came straight from it.
+  direct_sun: F64,
+  // The part of `warm_surfaces` that came from the sky.
+  sky_infrared: F64,
+}
+
+// What it's like at one spot. The temperatures are in Celsius.
+pub data Conditions {
+  exposure: Exposure,
+  air_temperature: F64,
+  // The temperature of a dark room that would give the same exposure.
+  radiant_temperature: F64,
+  // Steadman's apparent temperature, from the air, its humidity, the wind and the exposure.
+  feels_like: Finite,
+}
+
+// How much each thing counts for a person at each of the spots.
+pub fn body_views(mesh: Mesh, spots: [Point]) -> List<View> {
+  places = spots.map(place_of)
+  var views = spots.map(_ => View.new(mesh.patches.size))
+  for index in 0..direction_count {
+    weight = body_weight(direction(index))
+    for spot, (along, against) in sights_from(mesh, places, direction(index)) {
+      views[spot].add(along, weight)
+      views[spot].add(against, weight)
+    }
+  }
+
+  for edit view in views { _ = view.normalize() }
+  views
+}
+
+// A standing body is like a box that takes 22% from each of its four sides, and 6% from above and
+// from below. The two sides that face along the street see every direction of the section alike.
+fn body_weight(toward: Direction) -> F64 {
+  0.22 * toward.x.abs() / 2.0 + 0.06 * toward.z / 2.0 + 2.0 * 0.22 / math.tau
+}
+
+// An hour's direct sun at one spot.
+pub data Sunshine {
+  minutes: Int,
+  // The hour's mean, in W/m2 of the body.
+  absorbed: F64,
+}
+
+// How many of the steps have a sun with nothing on the line to it.
+pub spec fn open_steps(section: Section, spot: Point, suns: [Sun?]) -> Int {
+  suns.count(step => step is some(sun) and section.nothing_is_on(spot, sun.ray))
+}
+
+// `suns` has the sun for each step of the hour.
+pub fn Sunshine.new(section: Section, spot: Point, suns: [Sun?], direct_normal: F64) -> Sunshine {
+  claim result.minutes == step_minutes * open_steps(section, spot, suns)
+  claim if result.minutes == 0 { result.absorbed == 0.0 }
+
+  var minutes = 0, absorbed = 0.0
+  for step in suns {
+    if step is some(sun) and section.is_open(spot, sun.ray) {
+      minutes += step_minutes
+      absorbed += light_absorptance * sunlit_share(sun) * direct_normal / F64(steps_per_hour)
+    }
+  }
+
+  Sunshine { minutes, absorbed }
+}
+
+// The shadow that a standing body casts on a surface that faces the sun, as a share of the body's
+// area. This is Jendritzky's fit to Fanger's measurements.
+fn sunlit_share(sun: Sun) -> F64 {
+  degrees = min(sun.up, 1.0).asin().to_degrees()  // Rounding can take `up` just past 1.
+  0.308 * (degrees * (0.998 - degrees * degrees / 50_000.0)).to_radians().cos()
+}
+
+pub fn Conditions.new(view: View, direct_sun: F64, scene: Scene) -> Conditions {
+  claim identical(result.exposure.direct_sun, direct_sun)
+
+  sun = direct_sun + light_absorptance * view.from_sky(scene.light)
+  reflections = light_absorptance * view.from_surfaces(scene.light)
+  sky_infrared = body_emissivity * view.from_sky(scene.warmth)
+  warm_surfaces = sky_infrared + body_emissivity * view.from_surfaces(scene.warmth)
+  total = sun + reflections + warm_surfaces
+  Conditions {
+    exposure: Exposure { total, sun, reflections, warm_surfaces, direct_sun, sky_infrared },
+    air_temperature: scene.air.temperature,
+    radiant_temperature: black_body_temperature(total / body_emissivity),
+    feels_like: apparent_temperature(scene.air, total),
+  }
+}
+
+// Steadman's (1994) formula. Its radiation is what's absorbed beyond what surroundings at the air's
+// temperature would give.
+fn apparent_temperature(air: Air, absorbed: F64) -> F64 {
+  extra = absorbed - body_emissivity * black_body(air.temperature)
+  in_shade = air.temperature + 0.348 * air.vapor_pressure - 0.7 * air.wind_speed - 4.25
+  in_shade + 0.7 * extra / (air.wind_speed + 10.0)
+}
