@@ -1,31 +1,92 @@
-import ./src/samples { at, awning, canyon }
+import ./src/samples { at, awning, canyon, hot_day, tree }
 
 // A street that runs north on the equator, from midnight at the March equinox of 2027.
 fn equator() -> Setup {
   Setup {
     site: Site { latitude: 0.0, longitude: 0.0, bearing: 0.0 },
     start_unix_seconds: 1_805_500_800,
+    start_temperature: 33.0,
+    street_wind_share: 0.5,
+    patch_mm: 2500,
   }
 }
 
-fn sunny_minutes_by_hour(section: Section) -> List<Int> {
+fn weather_at(hour: Size) -> Weather {
+  if 6 <= hour % 24 < 18 { return hot_day() }
+  Weather { ..hot_day(), air_temperature: 28.0, direct_normal: 0.0, diffuse_horizontal: 0.0 }
+}
+
+fn Simulation.run(edit self, hours: Size) -> List<Hour> {
+  var results = List<Hour>()
+  for _ in 0..hours { results.push(@step(weather_at(@hours), [])) }
+  results
+}
+
+fn first_day(section: Section) -> List<Hour> {
   var simulation = Simulation.new(section, equator())
-  List.filled_by(24, _ => simulation.step().spots[0].sunny_minutes)
+  simulation.run(24)
+}
+
+fn with_tree(water_ml: Int) -> Section {
+  Section { ..canyon(), trees: [tree(at(2500, 3000), at(7500, 8000), water_ml)] }
 }
 
 // The gap spans 29.3 degrees on each side of the zenith, and the sun is highest at 12:07:30.
 test "the sun is on a spot from 10:10 to 14:05" {
-  minutes = sunny_minutes_by_hour(canyon())
+  day = first_day(canyon())
+  minutes = day.map(hour => hour.spots[0].sunny_minutes)
   expect minutes[10..15] == [50, 60, 60, 60, 5] and minutes.sum() == 235
+
+  for index, hour in day {
+    expect (hour.spots[0].conditions.exposure.direct_sun > 0.0) == (10 <= index < 15)
+    expect hour.is_day == (6 <= index <= 18)
+  }
 }
 
 test "an awning over the east half of the street takes the morning's sun" {
-  section = Section { ..canyon(), awnings: [awning(at(5000, 4000), at(10_000, 4000))] }
-  expect sunny_minutes_by_hour(section)[10..12] == [0, 0]
-  expect sunny_minutes_by_hour(section)[13] == 60
+  day = first_day(Section { ..canyon(), awnings: [awning(at(5000, 4000), at(10_000, 4000))] })
+  minutes = day.map(hour => hour.spots[0].sunny_minutes)
+  expect minutes[10..12] == [0, 0] and minutes[13] == 60
+}
+
+test "a tree dries its soil, stops cooling, and starts again when it's watered" {
+  var simulation = Simulation.new(with_tree(30_000), equator())
+  hours = simulation.run(36)
+  expect hours[..6].all(hour => hour.trees[0].evaporated_ml == 0)
+  expect hours[7].trees[0].cooling_watts > 2000.0
+  expect hours[7].budget.evaporation.is_near(hours[7].trees[0].cooling_watts / 5.0, 1e-6)
+  expect hours.sum(hour => hour.trees[0].evaporated_ml) == 30_000
+  expect hours[35].trees[0].cooling_watts == 0.0 and hours[35].spots[0].sunny_minutes == 0
+
+  watered = simulation.step(hot_day(), [100_000]).trees[0]
+  expect watered.cooling_watts > 3000.0
+  expect watered.leaf_temperature < hours[35].trees[0].leaf_temperature - 1.0
+}
+
+test "each hour's energy budget closes, and what's in transit is small and comes back" {
+  var simulation = Simulation.new(with_tree(500_000), equator())
+  budgets = simulation.run(72).map(hour => hour.budget)
+  for budget in budgets {
+    sent_back = budget.sunlight_out + budget.infrared_out + budget.carried_off_by_air
+    kept = budget.evaporation + budget.stored + budget.passed_behind
+    expect budget.sunlight_in.is_near(sent_back + kept + budget.in_transit, 1e-5)
+  }
+
+  sunlight = budgets[48..].sum(budget => budget.sunlight_in)
+  expect sunlight > 50_000.0 and budgets.all(budget => budget.in_transit.abs() < 200.0)
+  expect budgets[48..].sum(budget => budget.in_transit).abs() < 0.001 * sunlight
 }
 
 test "a bad drawing is refused" {
   section = Section { ..canyon(), spots: [at(5000, 0)] }
   expect Simulation.new(section, equator()) fails :spot_not_in_open_air(0)
+}
+
+test "a bad hour is refused, and changes nothing" {
+  var simulation = Simulation.new(with_tree(0), equator())
+  gap = Weather { ..hot_day(), direct_normal: 9999.0 }
+  expect simulation.step(gap, [5000]) fails :weather_out_of_range(:direct_normal)
+  expect simulation.step(hot_day(), [5000, 5000]) fails :watering_not_one_for_each_tree
+  expect simulation.step(hot_day(), [-1]) fails :watering_out_of_range(0)
+  expect simulation.run(24) == first_day(with_tree(0))
 }

@@ -1,9 +1,10 @@
-// Finds what's wrong with a drawing, before any physics is done on it.
+// Finds what's wrong with the caller's input, before any physics is done on it.
 
 import ./geometry { Edge, Point, signed_double_area }
-import ./section { Section, Tree }
+import ./section { Milliliters, Section, Tree }
+import ./weather { Measure, Weather }
 
-// Each number is a position in one of the section's lists, from 0.
+// Why a call was refused. Each number is a position in one of the section's lists, from 0.
 pub type Fault =
   // The outline doesn't run from its leftmost point to its rightmost.
   | outline_not_left_to_right
@@ -13,6 +14,9 @@ pub type Fault =
   | crown_has_no_area(Size)
   | crown_touches_itself(Size)
   | spot_not_in_open_air(Size)
+  | weather_out_of_range(Measure)
+  | watering_not_one_for_each_tree
+  | watering_out_of_range(Size)
 
 Fault is Shown {
   fn text(self) -> Text {
@@ -24,6 +28,9 @@ Fault is Shown {
       :crown_has_no_area(index) => "the crown of tree {index} has no area"
       :crown_touches_itself(index) => "the crown of tree {index} touches itself"
       :spot_not_in_open_air(index) => "spot {index} isn't in the open air of the street"
+      :weather_out_of_range(measure) => "the weather's {measure.name} is out of range"
+      :watering_not_one_for_each_tree => "the watering must have one amount for each tree, or none"
+      :watering_out_of_range(index) => "the watering of tree {index} is out of range"
     }
   }
 }
@@ -38,6 +45,17 @@ pub fn check_section(section: Section) fails Fault {
 
   if section.spots.find_where(spot => not is_in_open_air(section, spot)) is some(index) {
     fail :spot_not_in_open_air(index)
+  }
+}
+
+pub fn check_hour(weather: Weather, watering_ml: [Int], tree_count: Size) fails Fault {
+  if weather.bad_measure() is some(measure) { fail :weather_out_of_range(measure) }
+  if watering_ml.size != 0 and watering_ml.size != tree_count {
+    fail :watering_not_one_for_each_tree
+  }
+
+  if watering_ml.find_where(amount => Milliliters.of(amount) is none) is some(index) {
+    fail :watering_out_of_range(index)
   }
 }
 

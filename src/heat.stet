@@ -18,8 +18,7 @@ import ./sun { Sun }
 import ./views { Glow }
 import ./weather { Weather, black_body, black_body_slope }
 
-// Where the energy went, in watts for each meter of street. The first field is the sum of the
-// others, but for a little that's in transit between surfaces while they warm or cool.
+// Where the energy went, in watts for each meter of street. The first is the sum of the others.
 pub data Budget {
   sunlight_in: F64 = 0.0,
   sunlight_out: F64 = 0.0,
@@ -31,9 +30,12 @@ pub data Budget {
   stored: F64 = 0.0,
   // Through to rooms and to deep ground.
   passed_behind: F64 = 0.0,
+  // The extra infrared that surfaces give off as they warm, which gets to the others a step later.
+  // It's small, and negative while they cool.
+  in_transit: F64 = 0.0,
 }
 
-pub fn Budget.add(edit self, other: Budget, weight: F64) {
+fn Budget.add(edit self, other: Budget, weight: F64) {
   @sunlight_in += weight * other.sunlight_in
   @sunlight_out += weight * other.sunlight_out
   @infrared_out += weight * other.infrared_out
@@ -41,9 +43,10 @@ pub fn Budget.add(edit self, other: Budget, weight: F64) {
   @evaporation += weight * other.evaporation
   @stored += weight * other.stored
   @passed_behind += weight * other.passed_behind
+  @in_transit += weight * other.in_transit
 }
 
-// The street during one step.
+// The street during one step, or on average over several.
 pub data Scene { light: Glow, warmth: Glow, air: Air, budget: Budget }
 
 pub type Heat {
@@ -75,8 +78,34 @@ pub fn Heat.new(section: Section, patch_mm: Length, temperature: F64) -> Heat {
 // The body that's the crown of this tree.
 pub fn Heat.crown_of(self, tree: Size) -> Size { @temperatures.size - @trees.size + tree }
 
-// `soils` has one for each tree. It plays no part in where the light goes.
-pub fn Heat.step(
+// Takes a step for each of the suns, and returns the mean scene. `soils` has one for each tree, and
+// plays no part in where the light goes.
+pub fn Heat.run(
+  edit self,
+  suns: [Sun?],
+  weather: Weather,
+  street_wind: F64,
+  edit soils: [Soil],
+) -> Scene {
+  claim every tree in 0..soils.size { soils[tree].has_supply_of((old soils)[tree]) }
+
+  dark = Glow.dark(@radiation.mesh.patches.size)
+  air = Air { temperature: 0.0, vapor_pressure: 0.0, wind_speed: street_wind }
+  var mean = Scene { light: dark, warmth: dark, air, budget: Budget {} }
+  weight = 1.0 / F64(suns.size)
+  for sun in suns {
+    scene = @step(sun, weather, street_wind, edit soils)
+    mean.light.add(scene.light, weight)
+    mean.warmth.add(scene.warmth, weight)
+    mean.air.temperature += weight * scene.air.temperature
+    mean.air.vapor_pressure += weight * scene.air.vapor_pressure
+    mean.budget.add(scene.budget, weight)
+  }
+
+  mean
+}
+
+fn Heat.step(
   edit self,
   sun: Sun?,
   weather: Weather,
@@ -107,10 +136,6 @@ pub fn Heat.step(
     air.drive -= thirsts[tree].share_from_air * cooling
   }
 
-  for body, balance in balances {
-    @temperatures[body] = balance.temperature(air.temperature(), coolings[body])
-  }
-
   var budget = Budget {
     sunlight_in: light.entering,
     sunlight_out: light.leaving,
@@ -119,7 +144,10 @@ pub fn Heat.step(
     evaporation: coolings.sum(),
   }
 
-  @finish_step(edit budget)
+  for body, balance in balances {
+    @settle(body, balance.temperature(air.temperature(), coolings[body]), edit budget)
+  }
+
   vapor_pressure = weather.vapor_pressure() + psychrometric_constant * budget.evaporation / exchange
   street_air = Air { temperature: air.temperature(), vapor_pressure, wind_speed: street_wind }
   Scene { light: light.glow, warmth: warmth.glow, air: street_air, budget }
@@ -129,7 +157,7 @@ fn Heat.begin_step(edit self, light: Bounced, warmth: Bounced, wind: F64) -> Lis
   var balances = List<Balance>()
   for body, temperature in @temperatures {
     area = @radiation.area_of(body)
-    emitting = area * @radiation.emissivities[body]
+    emitting = @emitting_area(body)
     absorbed = @radiation.absorbed_by(body, light) + @radiation.absorbed_by(body, warmth)
     hold = emitting * black_body_slope(temperature)
     drive = absorbed - emitting * black_body(temperature) + hold * temperature
@@ -155,10 +183,18 @@ fn Heat.begin_step(edit self, light: Bounced, warmth: Bounced, wind: F64) -> Lis
   balances
 }
 
-fn Heat.finish_step(edit self, edit budget: Budget) {
-  for body, edit slab in @slabs {
+fn Heat.emitting_area(self, body: Size) -> F64 {
+  @radiation.area_of(body) * @radiation.emissivities[body]
+}
+
+// Ends a body's step at its new temperature.
+fn Heat.settle(edit self, body: Size, temperature: F64, edit budget: Budget) {
+  before = replace(edit @temperatures[body], temperature)
+  budget.in_transit += @emitting_area(body) * black_body_slope(before) * (temperature - before)
+
+  if edit @slabs.get(body) is some(slab) {
     area = @radiation.area_of(body)
-    budget.stored += area * slab.finish_step(@temperatures[body])
+    budget.stored += area * slab.finish_step(temperature)
     budget.passed_behind += area * slab.loss_behind()
   }
 }

@@ -48,20 +48,10 @@ test "the sunlight that comes in is all accounted for" (extras: Extras) {
   var section = cluttered(extras)
   section.materials[0].back_temperature = 24.0
   var trial = Trial(section, 20_000)
-  _ = trial.run(3, high_sun(), hot_day())
-  before = copy trial.heat.temperatures
-  budget = trial.run(1, high_sun(), hot_day()).budget
-
-  // A body that warmed during the step gave off a little more than the others have received yet.
-  var in_transit = 0.0
-  for body, was in before {
-    emitting = trial.heat.radiation.area_of(body) * trial.heat.radiation.emissivities[body]
-    in_transit += emitting * black_body_slope(was) * (trial.heat.temperatures[body] - was)
-  }
-
+  budget = trial.run(4, high_sun(), hot_day()).budget
   sent_back = budget.sunlight_out + budget.infrared_out + budget.carried_off_by_air
   kept = budget.evaporation + budget.stored + budget.passed_behind
-  expect budget.sunlight_in.is_near(sent_back + kept + in_transit, 1e-5)
+  expect budget.sunlight_in.is_near(sent_back + kept + budget.in_transit, 1e-5)
 }
 
 test "a watered tree is cooler than a dry one, and so is its street, in the same shade" {

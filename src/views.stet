@@ -10,6 +10,17 @@ pub data View { patches: List<F64>, sky: F64 = 0.0, beyond: F64 = 0.0 }
 // What everything gives off, in W/m2.
 pub data Glow { patches: List<F64>, sky: F64, beyond: F64 }
 
+// Adds a share of another, which has the same patches.
+pub fn Glow.add(edit self, other: Glow, weight: F64) {
+  for index, edit watts in @patches { watts += weight * other.patches[index] }
+  @sky += weight * other.sky
+  @beyond += weight * other.beyond
+}
+
+pub fn Glow.dark(patch_count: Size) -> Glow {
+  Glow { patches: List.filled(patch_count, 0.0), sky: 0.0, beyond: 0.0 }
+}
+
 pub fn View.new(patch_count: Size) -> View { View { patches: List.filled(patch_count, 0.0) } }
 
 pub fn View.add(edit self, sight: Sight, share: F64) {

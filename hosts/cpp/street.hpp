@@ -18,12 +18,16 @@
 namespace street {
 
 using Awning = street_Awning;
+using Budget = street_Budget;
+using Conditions = street_Conditions;
 using Cover = street_Cover;
 using Layer = street_Layer;
 using Point = street_Point;
 using Reading = street_Reading;
 using Setup = street_Setup;
 using Stretch = street_Stretch;
+using TreeReading = street_TreeReading;
+using Weather = street_Weather;
 
 struct Material {
   double albedo;
@@ -53,7 +57,10 @@ struct Section {
 
 struct Hour {
   int64_t start_unix_seconds;
+  bool is_day;
   std::vector<Reading> spots;
+  std::vector<TreeReading> trees;
+  Budget budget;
 };
 
 // The input makes no sense. Nothing has changed, and `fault` says which part to point at.
@@ -154,12 +161,17 @@ class Simulation {
     handle_ = made.ok;
   }
 
-  Hour step() {
+  // `watering_ml` has what each tree gets as the hour begins, or is empty.
+  Hour step(const Weather &weather, const std::vector<int64_t> &watering_ml = {}) {
     using namespace detail;
-    street_Hour hour;
-    require_returned(street_try_Simulation_step(heap_.get(), &handle_, &hour));
+    street_HourOrFault stepped;
+    street_IntSlice watering = {watering_ml.data(), watering_ml.size()};
+    require_returned(street_try_Simulation_step(heap_.get(), &handle_, &weather, watering, &stepped));
+    if (stepped.kind == street_HourOrFault_failed) refuse(stepped.failed);
+
+    street_Hour &hour = stepped.ok;
     Owned<street_Hour, street_try_drop_Hour> owned{heap_.get(), hour};
-    return {hour.start_unix_seconds, to_vector(hour.spots)};
+    return {hour.start_unix_seconds, hour.is_day, to_vector(hour.spots), to_vector(hour.trees), hour.budget};
   }
 
  private:

@@ -34,13 +34,21 @@ static street::Section canyon() {
 
 // A street that runs north on the equator, from midnight at the March equinox of 2027.
 static street::Setup equator() {
-  return {.site = {.latitude = 0, .longitude = 0, .bearing = 0}, .start_unix_seconds = 1805500800};
+  return {
+      .site = {.latitude = 0, .longitude = 0, .bearing = 0},
+      .start_unix_seconds = 1805500800,
+      .start_temperature = 30,
+      .street_wind_share = 0.5,
+      .patch_mm = 1000,
+  };
 }
+
+static const street::Weather hot = {35, 30, 2, 800, 100, {}};
 
 static void the_sun_crosses_the_gap_around_noon() {
   street::Simulation simulation(canyon(), equator());
   int64_t minutes = 0;
-  for (int hour = 0; hour < 24; hour++) minutes += simulation.step().spots.at(0).sunny_minutes;
+  for (int hour = 0; hour < 24; hour++) minutes += simulation.step(hot).spots.at(0).sunny_minutes;
   EXPECT(minutes == 235);  // The gap is 58.7 degrees wide, and the sun takes 4 minutes for each.
 }
 
@@ -55,8 +63,42 @@ static void a_bad_drawing_is_refused_with_the_reason() {
   EXPECT(thrown<street::Stopped>(make).find("LightShare") != std::string::npos);
 }
 
+static void a_tree_drinks_what_it_is_given_and_then_only_shades() {
+  street::Section section = canyon();
+  section.trees = {{
+      .crown = {{1000, 3000}, {9000, 3000}, {9000, 8000}, {1000, 8000}},
+      .foliage = {.albedo = 0.18, .transmittance = 0.08, .emissivity = 0.96},
+      .spacing_mm = 8000,
+      .leaf_area = 150,
+      .stomatal_conductance = 0.004,
+      .soil_capacity_ml = 20000,
+      .soil_water_ml = 0,
+  }};
+  street::Simulation simulation(section, equator());
+
+  street::Hour hour = simulation.step(hot, {25000});
+  EXPECT(hour.trees.at(0).drained_ml == 5000 && hour.trees.at(0).cooling_watts > 0);
+  int64_t evaporated = 0;
+  for (int count = 0; count < 12; count++) {
+    evaporated += hour.trees.at(0).evaporated_ml;
+    hour = simulation.step(hot);
+  }
+  EXPECT(evaporated == 20000 && hour.trees.at(0).cooling_watts == 0 && hour.budget.evaporation == 0);
+  EXPECT(hour.is_day && hour.spots.at(0).conditions.exposure.direct_sun == 0);
+}
+
+static void a_simulation_carries_on_after_a_refused_hour() {
+  street::Simulation simulation(canyon(), equator());
+  street::Weather gap = hot;
+  gap.wind_speed = 999;
+  EXPECT(thrown<street::Refused>([&] { simulation.step(gap); }) == "the weather's wind_speed is out of range");
+  EXPECT(simulation.step(hot).start_unix_seconds == equator().start_unix_seconds);
+}
+
 int main() {
   the_sun_crosses_the_gap_around_noon();
   a_bad_drawing_is_refused_with_the_reason();
+  a_tree_drinks_what_it_is_given_and_then_only_shades();
+  a_simulation_carries_on_after_a_refused_hour();
   std::puts("The C++ tests passed.");
 }
