@@ -1,10 +1,12 @@
 // Steps sunlight and stored heat around a street's cross section, for a caller in C++.
 
+import ./src/bands { Bands }
 import ./src/faults { Fault, check_hour, check_section }
 import ./src/heat { Budget, Heat, Scene }
-import ./src/person { Conditions, Sunshine, body_views, open_steps }
+import ./src/person { Conditions, Finite, Sunshine, body_views, open_steps }
 import ./src/section { Celsius, Length, Section }
 import ./src/soil { Soil }
+import ./src/summary { Entry, Summary }
 import ./src/sun { Site, Sun, UnixSeconds }
 import ./src/views { View }
 import ./src/weather { Weather, step_minutes, step_seconds, steps_per_hour }
@@ -20,6 +22,9 @@ pub data Setup {
   // Surfaces are cut into patches no longer than this, and 500 suits most streets. Half the size
   // takes about four times the memory and the time.
   patch_mm: Length,
+  // The "feels like" temperatures, in Celsius, at which one heat band ends and the next begins. The
+  // US National Weather Service uses about 27, 32, 41 and 54, which make five bands.
+  band_limits: List<Finite>,
 } where 0.0 <= street_wind_share <= 1.0
 
 // What a pedestrian at one spot met in one hour.
@@ -28,6 +33,8 @@ pub data Reading {
   sunny_minutes: Int,
   // The hour's mean.
   conditions: Conditions,
+  // The heat band of its "feels like" temperature. 0 is the coolest.
+  band: Size,
 }
 
 // What one tree of a row did in one hour.
@@ -57,20 +64,23 @@ pub data Hour {
 pub type Simulation {
   section: Section,
   setup: Setup,
+  bands: Bands,
   heat: Heat,
   // One for each tree.
   soils: List<Soil>,
-  // One for each spot.
+  // These have one for each spot.
   views: List<View>,
+  histories: List<List<Entry>>,
   hours: Size = 0,
 }
 
 export fn Simulation.new(section: Section, setup: Setup) -> Simulation fails Fault {
   check_section(section)
+  bands = Bands.of(setup.band_limits) else fail Fault.band_limits_not_rising
   heat = Heat.new(section, setup.patch_mm, setup.start_temperature)
   views = body_views(heat.radiation.mesh, section.spots)
   soils = section.trees.map(tree => Soil.new(tree.soil_capacity_ml, tree.soil_water_ml))
-  Simulation { section, setup, heat, soils, views }
+  Simulation { section, setup, bands, heat, soils, views, histories: section.spots.map(_ => []) }
 }
 
 // Moves on by one hour. `watering_ml` has what each tree of each row gets as the hour begins, from
@@ -82,15 +92,16 @@ export fn Simulation.step(edit self, weather: Weather, watering_ml: [Int]) -> Ho
   suns = suns_of_hour(@setup.site, start_unix_seconds)
   @soils = List.filled_by(@soils.size, tree => @soils[tree].watered(poured_ml(watering_ml, tree)))
   scene = @heat.run(suns, weather, @setup.street_wind_share * weather.wind_speed, edit @soils)
-  @hours += 1
 
-  Hour {
-    start_unix_seconds,
-    is_day: suns.any(sun => sun is not none),
-    spots: List.filled_by(@section.spots.size, spot => @reading(spot, suns, weather, scene)),
-    trees: List.filled_by(@soils.size, tree => @tree_reading(tree)),
-    budget: scene.budget,
+  is_day = suns.any(sun => sun is not none)
+  spots = List.filled_by(@section.spots.size, spot => @reading(spot, suns, weather, scene))
+  for spot, edit history in @histories {
+    history.push(Entry { is_day, conditions: spots[spot].conditions })
   }
+
+  @hours += 1
+  trees = List.filled_by(@soils.size, tree => @tree_reading(tree))
+  Hour { start_unix_seconds, is_day, spots, trees, budget: scene.budget }
 }
 
 fn poured_ml(watering_ml: [Int], tree: Size) -> Int {
@@ -107,7 +118,11 @@ fn suns_of_hour(site: Site, start_unix_seconds: Int) -> List<Sun?> {
 fn Simulation.reading(self, spot: Size, suns: [Sun?], weather: Weather, scene: Scene) -> Reading {
   sunshine = Sunshine.new(@section, @section.spots[spot], suns, weather.direct_normal)
   conditions = Conditions.new(@views[spot], sunshine.absorbed, scene)
-  Reading { sunny_minutes: sunshine.minutes, conditions }
+  Reading {
+    sunny_minutes: sunshine.minutes,
+    conditions,
+    band: @bands.band_of(conditions.feels_like),
+  }
 }
 
 fn Simulation.tree_reading(self, tree: Size) -> TreeReading {
@@ -119,6 +134,13 @@ fn Simulation.tree_reading(self, tree: Size) -> TreeReading {
     cooling_watts: soil.cooling_joules / 3600.0,
     leaf_temperature: @heat.temperatures[@heat.crown_of(tree)],
   }
+}
+
+// Sums up each spot's hours from `first_hour` up to, but not including, `end_hour`. The first hour
+// that was stepped is 0.
+export fn Simulation.summaries(self, first_hour: Int, end_hour: Int) -> List<Summary> fails Fault {
+  if not 0 <= first_hour <= end_hour <= @hours { fail :hours_not_stepped }
+  @histories.map(history => Summary.new(@bands, history[first_hour..end_hour]))
 }
 
 // Words a refusal for a person.

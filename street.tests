@@ -8,6 +8,7 @@ fn equator() -> Setup {
     start_temperature: 33.0,
     street_wind_share: 0.5,
     patch_mm: 2500,
+    band_limits: [27.0, 32.0, 41.0, 54.0],
   }
 }
 
@@ -77,7 +78,31 @@ test "each hour's energy budget closes, and what's in transit is small and comes
   expect budgets[48..].sum(budget => budget.in_transit).abs() < 0.001 * sunlight
 }
 
-test "a bad drawing is refused" {
+test "a summary counts each hour of its span in the band that it was reported in" {
+  (first, end) = each((0, 30), (7, 20), (30, 30))
+  section = Section { ..canyon(), spots: [at(5000, 1100), at(500, 1100)] }
+  var simulation = Simulation.new(section, equator())
+  span = copy simulation.run(30)[first..end]
+  for spot, summary in simulation.summaries(first, end) {
+    for band in 0..5 {
+      in_band = span.filter(hour => hour.spots[spot].band == band)
+      expect summary.day.band_hours[band] == in_band.count(hour => hour.is_day)
+      expect summary.night.band_hours[band] == in_band.count(hour => not hour.is_day)
+    }
+  }
+}
+
+test "only hours that have been stepped can be summed up" {
+  var simulation = Simulation.new(canyon(), equator())
+  _ = simulation.run(2)
+  (first, end) = each((-1, 1), (0, 3), (2, 1))
+  expect simulation.summaries(first, end) fails :hours_not_stepped
+}
+
+test "a bad drawing or bad bands are refused" {
+  tied = Setup { ..equator(), band_limits: [32.0, 32.0] }
+  expect Simulation.new(canyon(), tied) fails :band_limits_not_rising
+
   section = Section { ..canyon(), spots: [at(5000, 0)] }
   expect Simulation.new(section, equator()) fails :spot_not_in_open_air(0)
 }

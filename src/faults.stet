@@ -14,9 +14,11 @@ pub type Fault =
   | crown_has_no_area(Size)
   | crown_touches_itself(Size)
   | spot_not_in_open_air(Size)
+  | band_limits_not_rising
   | weather_out_of_range(Measure)
   | watering_not_one_for_each_tree
   | watering_out_of_range(Size)
+  | hours_not_stepped
 
 Fault is Shown {
   fn text(self) -> Text {
@@ -28,9 +30,11 @@ Fault is Shown {
       :crown_has_no_area(index) => "the crown of tree {index} has no area"
       :crown_touches_itself(index) => "the crown of tree {index} touches itself"
       :spot_not_in_open_air(index) => "spot {index} isn't in the open air of the street"
+      :band_limits_not_rising => "each heat band's limit must be above the one before"
       :weather_out_of_range(measure) => "the weather's {measure.name} is out of range"
       :watering_not_one_for_each_tree => "the watering must have one amount for each tree, or none"
       :watering_out_of_range(index) => "the watering of tree {index} is out of range"
+      :hours_not_stepped => "that isn't a span of the hours that have been stepped"
     }
   }
 }

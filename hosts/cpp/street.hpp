@@ -24,7 +24,7 @@ using Cover = street_Cover;
 using Layer = street_Layer;
 using Point = street_Point;
 using Reading = street_Reading;
-using Setup = street_Setup;
+using Site = street_Site;
 using Stretch = street_Stretch;
 using TreeReading = street_TreeReading;
 using Weather = street_Weather;
@@ -55,12 +55,32 @@ struct Section {
   std::vector<Point> spots = {};
 };
 
+struct Setup {
+  Site site;
+  int64_t start_unix_seconds;
+  double start_temperature;
+  double street_wind_share = 0.4;
+  int64_t patch_mm = 500;
+  std::vector<double> band_limits = {27, 32, 41, 54};
+};
+
 struct Hour {
   int64_t start_unix_seconds;
   bool is_day;
   std::vector<Reading> spots;
   std::vector<TreeReading> trees;
   Budget budget;
+};
+
+struct Period {
+  int64_t hours;
+  std::vector<int64_t> band_hours;
+  std::optional<Conditions> mean;
+};
+
+struct Summary {
+  Period day;
+  Period night;
 };
 
 // The input makes no sense. Nothing has changed, and `fault` says which part to point at.
@@ -78,7 +98,6 @@ namespace detail {
 
 inline void require_returned(street_TryStatus status) {
   if (status == street_OUT_OF_MEMORY) throw std::bad_alloc();
-  if (status == street_HEAP_LOST) throw Stopped("an earlier call stopped this simulation");
   if (status != street_RETURNED) throw Stopped(street_stopped());
 }
 
@@ -124,6 +143,34 @@ inline street_Tree lend(const Tree &tree) {
   };
 }
 
+inline street_Setup lend(const Setup &setup) {
+  return {
+      .site = setup.site,
+      .start_unix_seconds = setup.start_unix_seconds,
+      .start_temperature = setup.start_temperature,
+      .street_wind_share = setup.street_wind_share,
+      .patch_mm = setup.patch_mm,
+      .band_limits = lend<street_F64List>(setup.band_limits),
+  };
+}
+
+inline Period to_period(const street_Period &period) {
+  auto mean = period.mean.is_some ? std::optional(period.mean.value) : std::nullopt;
+  return {period.hours, to_vector(period.band_hours), mean};
+}
+
+// Takes a result that was made with no heap.
+inline std::vector<Summary> to_summaries(street_SummaryListOrFault result) {
+  if (result.kind == street_SummaryListOrFault_failed) refuse(result.failed);
+
+  Owned<street_SummaryList, street_try_drop_SummaryList> owned{nullptr, result.ok};
+  std::vector<Summary> summaries;
+  for (const street_Summary &each : to_vector(result.ok)) {
+    summaries.push_back({to_period(each.day), to_period(each.night)});
+  }
+  return summaries;
+}
+
 struct FreeHeap {
   void operator()(street_Heap *heap) const {
     street_free_heap(heap);
@@ -155,8 +202,9 @@ class Simulation {
         .spots = lend<street_PointList>(section.spots),
     };
 
+    street_Setup lent_setup = lend(setup);
     street_SimulationOrFault made;
-    require_returned(street_try_Simulation_new(heap_.get(), &lent, &setup, &made));
+    require_returned(street_try_Simulation_new(heap_.get(), &lent, &lent_setup, &made));
     if (made.kind == street_SimulationOrFault_failed) refuse(made.failed);
     handle_ = made.ok;
   }
@@ -166,7 +214,10 @@ class Simulation {
     using namespace detail;
     street_HourOrFault stepped;
     street_IntSlice watering = {watering_ml.data(), watering_ml.size()};
-    require_returned(street_try_Simulation_step(heap_.get(), &handle_, &weather, watering, &stepped));
+    require_alive();
+    street_TryStatus status = street_try_Simulation_step(heap_.get(), &handle_, &weather, watering, &stepped);
+    if (status != street_RETURNED) heap_.reset();
+    require_returned(status);
     if (stepped.kind == street_HourOrFault_failed) refuse(stepped.failed);
 
     street_Hour &hour = stepped.ok;
@@ -174,7 +225,19 @@ class Simulation {
     return {hour.start_unix_seconds, hour.is_day, to_vector(hour.spots), to_vector(hour.trees), hour.budget};
   }
 
+  // One for each spot, over the hours from `first_hour` up to `end_hour`, counting from 0.
+  std::vector<Summary> summaries(int64_t first_hour, int64_t end_hour) const {
+    require_alive();
+    street_SummaryListOrFault result;
+    detail::require_returned(street_try_Simulation_summaries(nullptr, &handle_, first_hour, end_hour, &result));
+    return detail::to_summaries(result);
+  }
+
  private:
+  void require_alive() const {
+    if (!heap_) throw Stopped("this simulation was moved, or lost when an earlier step stopped");
+  }
+
   // Freeing the heap frees all that the handle holds.
   std::unique_ptr<street_Heap, detail::FreeHeap> heap_;
   street_Simulation handle_;

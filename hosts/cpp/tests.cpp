@@ -95,10 +95,43 @@ static void a_simulation_carries_on_after_a_refused_hour() {
   EXPECT(simulation.step(hot).start_unix_seconds == equator().start_unix_seconds);
 }
 
+static void each_hour_is_counted_in_one_band() {
+  street::Simulation simulation(canyon(), equator());
+  std::vector<int64_t> counts(5);
+  for (int hour = 0; hour < 48; hour++) counts.at(simulation.step(hot).spots.at(0).band)++;
+
+  street::Summary summary = simulation.summaries(0, 48).at(0);
+  for (size_t band = 0; band < 5; band++) {
+    EXPECT(summary.day.band_hours.at(band) + summary.night.band_hours.at(band) == counts[band]);
+  }
+  EXPECT(summary.day.mean.value().feels_like > summary.night.mean.value().feels_like);
+  EXPECT(!simulation.summaries(0, 3).at(0).day.mean);
+  EXPECT(thrown<street::Refused>([&] { simulation.summaries(0, 49); }) != "");
+}
+
+static void running_out_of_memory_loses_only_that_simulation() {
+  street::Setup too_fine = equator();
+  too_fine.patch_mm = 1;
+  EXPECT(thrown<std::bad_alloc>([&] { street::Simulation(canyon(), too_fine, 50'000'000); }) != "");
+
+  street::Simulation other(canyon(), equator()), cramped(canyon(), equator(), 300'000);
+  auto step_for_years = [&] {
+    for (int hour = 0; hour < 20'000; hour++) cramped.step(hot);
+  };
+  EXPECT(thrown<std::bad_alloc>(step_for_years) != "");
+  EXPECT(thrown<street::Stopped>([&] { cramped.summaries(0, 1); }) != "");
+  EXPECT(thrown<street::Stopped>([&] { cramped.step(hot); }) != "");
+
+  street::Simulation moved = std::move(other);
+  EXPECT(moved.step(hot).spots.size() == 1);
+}
+
 int main() {
   the_sun_crosses_the_gap_around_noon();
   a_bad_drawing_is_refused_with_the_reason();
   a_tree_drinks_what_it_is_given_and_then_only_shades();
   a_simulation_carries_on_after_a_refused_hour();
+  each_hour_is_counted_in_one_band();
+  running_out_of_memory_loses_only_that_simulation();
   std::puts("The C++ tests passed.");
 }

@@ -1,0 +1,76 @@
+// Sums up one spot's hours, by day and by night.
+
+import ./bands { Bands }
+import ./person { Conditions, Exposure }
+
+// One hour at one spot.
+pub data Entry { is_day: Bool, conditions: Conditions }
+
+// The day hours or the night hours of a span.
+pub data Period {
+  hours: Int,
+  // How many of them were in each heat band, from the coolest.
+  band_hours: List<Int>,
+  // None if there were no such hours.
+  mean: Conditions?,
+}
+
+pub data Summary { day: Period, night: Period }
+
+// Whether each band has just the day hours, or the night hours, whose temperature is in it.
+pub spec fn Period.is_count_of(self, bands: Bands, entries: [Entry], is_day: Bool) -> Bool {
+  @band_hours.size == bands.limits.size + 1
+    and @band_hours.sum() == @hours
+    and every band, hours in @band_hours {
+      hours == entries.count(
+        entry => entry.is_day == is_day and bands.has(band, entry.conditions.feels_like)
+      )
+    }
+}
+
+pub spec fn Summary.is_count_of(self, bands: Bands, entries: [Entry]) -> Bool {
+  @day.is_count_of(bands, entries, true)
+    and @night.is_count_of(bands, entries, false)
+    and @day.hours + @night.hours == entries.size
+}
+
+pub fn Summary.new(bands: Bands, entries: [Entry]) -> Summary {
+  claim result.is_count_of(bands, entries)
+
+  Summary { day: Period.new(bands, entries, true), night: Period.new(bands, entries, false) }
+}
+
+fn Period.new(bands: Bands, entries: [Entry], is_day: Bool) -> Period {
+  claim result.is_count_of(bands, entries, is_day)
+  claim result.hours == entries.count(entry => entry.is_day == is_day)
+
+  chosen = entries.filter(entry => entry.is_day == is_day)
+  band_hours = bands.tally(chosen.map(entry => entry.conditions.feels_like))
+  Period { hours: chosen.size, band_hours, mean: mean_of(chosen) }
+}
+
+fn mean_of(entries: [Entry]) -> Conditions? {
+  var mean = (try entries.first()).conditions
+  for index, entry in entries {
+    mean =
+      combine(mean, entry.conditions, (so_far, next) => so_far + (next - so_far) / F64(index + 1))
+  }
+
+  mean
+}
+
+fn combine(a: Conditions, b: Conditions, each: fn(F64, F64) -> F64) -> Conditions {
+  Conditions {
+    exposure: Exposure {
+      total: each(a.exposure.total, b.exposure.total),
+      sun: each(a.exposure.sun, b.exposure.sun),
+      reflections: each(a.exposure.reflections, b.exposure.reflections),
+      warm_surfaces: each(a.exposure.warm_surfaces, b.exposure.warm_surfaces),
+      direct_sun: each(a.exposure.direct_sun, b.exposure.direct_sun),
+      sky_infrared: each(a.exposure.sky_infrared, b.exposure.sky_infrared),
+    },
+    air_temperature: each(a.air_temperature, b.air_temperature),
+    radiant_temperature: each(a.radiant_temperature, b.radiant_temperature),
+    feels_like: each(a.feels_like, b.feels_like),
+  }
+}

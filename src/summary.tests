@@ -1,0 +1,28 @@
+// Every measure is a different multiple of the temperature, so that a mix-up shows.
+fn conditions(t: F64) -> Conditions {
+  exposure = Exposure {
+    total: 15.0 * t,
+    sun: 4.0 * t,
+    reflections: 5.0 * t,
+    warm_surfaces: 6.0 * t,
+    direct_sun: 2.0 * t,
+    sky_infrared: 3.0 * t,
+  }
+
+  Conditions { exposure, air_temperature: 7.0 * t, radiant_temperature: 8.0 * t, feels_like: t }
+}
+
+fn summary(hours: [(Bool, F64)]) -> Summary {
+  bands = Bands.of([30.0, 40.0]) else panic("the limits rise")
+  Summary.new(bands, hours.map(((is_day, t)) => Entry { is_day, conditions: conditions(t) }))
+}
+
+test "day and night are counted and averaged apart" {
+  both = summary([(false, 26.0), (true, 36.0), (true, 44.0), (false, 30.0), (true, 46.0)])
+  expect both.day == Period { hours: 3, band_hours: [0, 1, 2], mean: conditions(42.0) }
+  expect both.night == Period { hours: 2, band_hours: [1, 1, 0], mean: conditions(28.0) }
+}
+
+test "a span with no night has no mean for it" {
+  expect summary([(true, 36.0)]).night == Period { hours: 0, band_hours: [0, 0, 0], mean: none }
+}
