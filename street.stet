@@ -143,5 +143,24 @@ export fn Simulation.summaries(self, first_hour: Int, end_hour: Int) -> List<Sum
   @histories.map(history => Summary.new(@bands, history[first_hour..end_hour]))
 }
 
+// What a design changes at each spot: its summary less the baseline's. So a negative mean is
+// cooler, and each band has the hours that it gained or lost. Give the two the same weather.
+export fn compare(
+  baseline: Simulation,
+  design: Simulation,
+  first_hour: Int,
+  end_hour: Int,
+) -> List<Summary> fails Fault {
+  is_comparable = baseline.setup.site == design.setup.site
+    and baseline.setup.start_unix_seconds == design.setup.start_unix_seconds
+    and baseline.setup.band_limits == design.setup.band_limits
+    and baseline.section.spots.size == design.section.spots.size
+  if not is_comparable { fail :not_comparable }
+
+  before = baseline.summaries(first_hour, end_hour)
+  after = design.summaries(first_hour, end_hour)
+  List.filled_by(after.size, spot => after[spot].change_from(before[spot]))
+}
+
 // Words a refusal for a person.
 export fn describe(fault: Fault) -> Text { "{fault}" }

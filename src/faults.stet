@@ -19,6 +19,8 @@ pub type Fault =
   | watering_not_one_for_each_tree
   | watering_out_of_range(Size)
   | hours_not_stepped
+  // Two simulations differ in their site, their start, their bands or how many spots they have.
+  | not_comparable
 
 Fault is Shown {
   fn text(self) -> Text {
@@ -35,6 +37,7 @@ Fault is Shown {
       :watering_not_one_for_each_tree => "the watering must have one amount for each tree, or none"
       :watering_out_of_range(index) => "the watering of tree {index} is out of range"
       :hours_not_stepped => "that isn't a span of the hours that have been stepped"
+      :not_comparable => "the two need the same site, start, heat bands and number of spots"
     }
   }
 }

@@ -49,6 +49,21 @@ fn Period.new(bands: Bands, entries: [Entry], is_day: Bool) -> Period {
   Period { hours: chosen.size, band_hours, mean: mean_of(chosen) }
 }
 
+// This summary less the baseline's, which is for the same hours and bands. It keeps `hours`.
+pub fn Summary.change_from(self, baseline: Summary) -> Summary {
+  Summary { day: @day.change_from(baseline.day), night: @night.change_from(baseline.night) }
+}
+
+fn Period.change_from(self, baseline: Period) -> Period {
+  band_hours =
+    List.filled_by(@band_hours.size, band => @band_hours[band] - baseline.band_hours[band])
+  Period { hours: @hours, band_hours, mean: difference(@mean, baseline.mean) }
+}
+
+fn difference(design: Conditions?, baseline: Conditions?) -> Conditions? {
+  combine(try design, try baseline, (a, b) => a - b)
+}
+
 fn mean_of(entries: [Entry]) -> Conditions? {
   var mean = (try entries.first()).conditions
   for index, entry in entries {

@@ -26,3 +26,9 @@ test "day and night are counted and averaged apart" {
 test "a span with no night has no mean for it" {
   expect summary([(true, 36.0)]).night == Period { hours: 0, band_hours: [0, 0, 0], mean: none }
 }
+
+test "a change is the design less the baseline" {
+  change = summary([(true, 36.0), (true, 38.0)]).change_from(summary([(true, 38.0), (true, 46.0)]))
+  expect change.day == Period { hours: 2, band_hours: [0, 1, -1], mean: conditions(-5.0) }
+  expect change.night.mean is none
+}

@@ -233,6 +233,15 @@ class Simulation {
     return detail::to_summaries(result);
   }
 
+  // What this design changes at each spot: its summaries less the baseline's.
+  std::vector<Summary> change_from(const Simulation &baseline, int64_t first_hour, int64_t end_hour) const {
+    require_alive();
+    baseline.require_alive();
+    street_SummaryListOrFault result;
+    detail::require_returned(street_try_compare(nullptr, &baseline.handle_, &handle_, first_hour, end_hour, &result));
+    return detail::to_summaries(result);
+  }
+
  private:
   void require_alive() const {
     if (!heap_) throw Stopped("this simulation was moved, or lost when an earlier step stopped");

@@ -1,6 +1,7 @@
 // Tests the built library from C++.
 #include <cstdio>
 #include <cstdlib>
+#include <thread>
 
 #include "street.hpp"
 
@@ -126,6 +127,23 @@ static void running_out_of_memory_loses_only_that_simulation() {
   EXPECT(moved.step(hot).spots.size() == 1);
 }
 
+static void designs_run_side_by_side_and_are_compared() {
+  street::Section shaded = canyon();
+  shaded.awnings = {{{0, 9000}, {10000, 9000}, {.albedo = 0.6, .transmittance = 0.1, .emissivity = 0.9}}};
+  street::Simulation baseline(canyon(), equator()), same(canyon(), equator()), design(shaded, equator());
+
+  auto run = [](street::Simulation *simulation) {
+    for (int hour = 0; hour < 240; hour++) simulation->step(hot);
+  };
+  std::thread first(run, &baseline), second(run, &same), third(run, &design);
+  first.join(), second.join(), third.join();
+
+  EXPECT(same.change_from(baseline, 0, 240).at(0).day.mean.value().feels_like == 0);
+  street::Conditions change = design.change_from(baseline, 0, 240).at(0).day.mean.value();
+  EXPECT(change.feels_like < -2);
+  EXPECT(change.exposure.direct_sun == -baseline.summaries(0, 240).at(0).day.mean.value().exposure.direct_sun);
+}
+
 int main() {
   the_sun_crosses_the_gap_around_noon();
   a_bad_drawing_is_refused_with_the_reason();
@@ -133,5 +151,6 @@ int main() {
   a_simulation_carries_on_after_a_refused_hour();
   each_hour_is_counted_in_one_band();
   running_out_of_memory_loses_only_that_simulation();
+  designs_run_side_by_side_and_are_compared();
   std::puts("The C++ tests passed.");
 }
