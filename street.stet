@@ -1,7 +1,8 @@
 // Steps sunlight and stored heat around a street's cross section, for a caller in C++.
 
 import ./src/bands { Bands }
-import ./src/faults { Fault, check_hour, check_section }
+import ./src/faults { Fault, check_hour, check_section, is_good_hour }
+import ./src/geometry { Point }
 import ./src/heat { Budget, Heat, Scene }
 import ./src/person { Conditions, Finite, Sunshine, body_views, open_steps }
 import ./src/section { Celsius, Length, Section }
@@ -73,8 +74,20 @@ pub type Simulation {
   histories: List<List<Entry>>,
   hours: Size = 0,
 }
+  claim @histories.size == @section.spots.size and @soils.size == @section.trees.size
+  claim every history in @histories { history.size == @hours }
+  claim identical(@bands.limits, @setup.band_limits)
 
 export fn Simulation.new(section: Section, setup: Setup) -> Simulation fails Fault {
+  claim if succeeds {
+    identical(result.section, section) and identical(result.setup, setup)
+  }
+
+  claim if succeeds { result.hours == 0 }
+  claim if succeeds {
+    every index, tree in section.trees { result.soils[index].water_ml == tree.soil_water_ml }
+  }
+
   check_section(section)
   bands = Bands.of(setup.band_limits) else fail Fault.band_limits_not_rising
   heat = Heat.new(section, setup.patch_mm, setup.start_temperature)
@@ -86,6 +99,45 @@ export fn Simulation.new(section: Section, setup: Setup) -> Simulation fails Fau
 // Moves on by one hour. `watering_ml` has what each tree of each row gets as the hour begins, from
 // 0 to 10^12, or is empty.
 export fn Simulation.step(edit self, weather: Weather, watering_ml: [Int]) -> Hour fails Fault {
+  // An hour is only refused for its weather or its watering, and then nothing changes.
+  claim fails == not is_good_hour(weather, watering_ml, @soils.size)
+  claim if fails { identical(self, old self) }
+  claim identical(@section, old @section) and identical(@setup, old @setup)
+
+  // A spot is in the sun for just the steps when nothing is on its line to it, and if there are
+  // none it gets no direct sun.
+  claim if succeeds {
+    result.start_unix_seconds == @setup.start_unix_seconds + 3600 * old @hours
+      and result.spots.size == @section.spots.size
+      and every index, reading in result.spots {
+        reading.is_lit_as(
+          @section,
+          @section.spots[index],
+          suns_of_hour(@setup.site, result.start_unix_seconds),
+        )
+      }
+  }
+
+  // Each tree's water is accounted for, and without any there's no cooling.
+  claim if succeeds {
+    result.trees.size == @section.trees.size and every index, tree in result.trees {
+      tree.accounts_for((old @soils)[index].water_ml + poured_ml(watering_ml, index))
+        and tree.soil_water_ml == @soils[index].water_ml
+    }
+  }
+
+  // Each spot's hour is in the band that holds its temperature, and is recorded once.
+  claim if succeeds {
+    @hours == old @hours + 1 and every index, reading in result.spots {
+      @bands.has(reading.band, reading.conditions.feels_like)
+        and identical(
+          @histories[index],
+          (old @histories)[index]
+            + [Entry { is_day: result.is_day, conditions: reading.conditions }],
+        )
+    }
+  }
+
   check_hour(weather, watering_ml, @soils.size)
 
   start_unix_seconds = @setup.start_unix_seconds + 3600 * @hours
@@ -102,6 +154,19 @@ export fn Simulation.step(edit self, weather: Weather, watering_ml: [Int]) -> Ho
   @hours += 1
   trees = List.filled_by(@soils.size, tree => @tree_reading(tree))
   Hour { start_unix_seconds, is_day, spots, trees, budget: scene.budget }
+}
+
+spec fn Reading.is_lit_as(self, section: Section, spot: Point, suns: [Sun?]) -> Bool {
+  @sunny_minutes == step_minutes * open_steps(section, spot, suns)
+    and (@sunny_minutes > 0 or @conditions.exposure.direct_sun == 0.0)
+}
+
+spec fn TreeReading.accounts_for(self, supply_ml: Int) -> Bool {
+  @soil_water_ml >= 0
+    and @evaporated_ml >= 0
+    and @drained_ml >= 0
+    and @soil_water_ml + @evaporated_ml + @drained_ml == supply_ml
+    and (supply_ml > 0 or @cooling_watts == 0.0)
 }
 
 fn poured_ml(watering_ml: [Int], tree: Size) -> Int {
@@ -139,6 +204,15 @@ fn Simulation.tree_reading(self, tree: Size) -> TreeReading {
 // Sums up each spot's hours from `first_hour` up to, but not including, `end_hour`. The first hour
 // that was stepped is 0.
 export fn Simulation.summaries(self, first_hour: Int, end_hour: Int) -> List<Summary> fails Fault {
+  claim fails == not 0 <= first_hour <= end_hour <= @hours
+
+  // Each of a spot's hours is counted once, in the band that holds its temperature.
+  claim if succeeds {
+    result.size == @section.spots.size and every spot, summary in result {
+      summary.is_count_of(@bands, @histories[spot][first_hour..end_hour])
+    }
+  }
+
   if not 0 <= first_hour <= end_hour <= @hours { fail :hours_not_stepped }
   @histories.map(history => Summary.new(@bands, history[first_hour..end_hour]))
 }

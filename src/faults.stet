@@ -55,7 +55,15 @@ pub fn check_section(section: Section) fails Fault {
   }
 }
 
+pub spec fn is_good_hour(weather: Weather, watering_ml: [Int], tree_count: Int) -> Bool {
+  weather.bad_measure() is none
+    and (watering_ml.size == 0 or watering_ml.size == tree_count)
+    and every amount in watering_ml { 0 <= amount <= 1_000_000_000_000 }
+}
+
 pub fn check_hour(weather: Weather, watering_ml: [Int], tree_count: Size) fails Fault {
+  claim fails == not is_good_hour(weather, watering_ml, tree_count)
+
   if weather.bad_measure() is some(measure) { fail :weather_out_of_range(measure) }
   if watering_ml.size != 0 and watering_ml.size != tree_count {
     fail :watering_not_one_for_each_tree
