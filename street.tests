@@ -1,4 +1,5 @@
-import ./src/samples { at, awning, canyon, hot_day, tree }
+import ./src/samples { Extras, at, awning, canyon, cluttered, hot_day, tree }
+import ./src/section { Cover, Layer, Material }
 
 // A street that runs north on the equator, from midnight at the March equinox of 2027.
 fn equator() -> Setup {
@@ -76,6 +77,60 @@ test "each hour's energy budget closes, and what's in transit is small and comes
   sunlight = budgets[48..].sum(budget => budget.sunlight_in)
   expect sunlight > 50_000.0 and budgets.all(budget => budget.in_transit.abs() < 200.0)
   expect budgets[48..].sum(budget => budget.in_transit).abs() < 0.001 * sunlight
+}
+
+// Weather at the ends of its ranges.
+fn wild_weather(dice: u8) -> Weather {
+  Weather {
+    air_temperature: if (dice & 1) == 0 { -100.0 } else { 70.0 },
+    relative_humidity: if (dice & 2) == 0 { 0.0 } else { 100.0 },
+    wind_speed: if (dice & 4) == 0 { 0.0 } else { 120.0 },
+    direct_normal: if (dice & 8) == 0 { 0.0 } else { 1500.0 },
+    diffuse_horizontal: if (dice & 16) == 0 { 0.0 } else { 1500.0 },
+    sky_infrared: if (dice & 32) == 0 { 0.0 } else { 1500.0 },
+  }
+}
+
+test "any materials in any weather give parts that add up" (
+  extras: Extras,
+  cover: Cover,
+  layer: Layer,
+  site: Site,
+  dice: [u8; 4],
+) {
+  var section = cluttered(extras)
+  section.materials[0] = Material {
+    albedo: cover.albedo,
+    emissivity: cover.emissivity,
+    layers: [layer],
+    back_temperature: none,
+  }
+
+  for edit each in section.awnings { each.cloth = cover }
+  for edit each in section.trees { each.foliage = cover }
+
+  var simulation = Simulation.new(section, Setup { ..equator(), site, patch_mm: 20_000 })
+  for roll in dice {
+    exposure = simulation.step(wild_weather(roll), []).spots[0].conditions.exposure
+    expect exposure.total == exposure.sun + exposure.reflections + exposure.warm_surfaces
+    expect 0.0 <= exposure.direct_sun <= exposure.sun and exposure.reflections >= 0.0
+    expect 0.0 <= exposure.sky_infrared <= exposure.warm_surfaces < 10_000.0
+  }
+}
+
+test "a street and its mirror image, seen from the other end, give the same hours" {
+  var facing_north = Section { ..canyon(), spots: [at(2000, 1100)] }
+  facing_north.trees = [tree(at(1000, 3000), at(4000, 7000))]
+  var facing_south = Section { ..canyon(), spots: [at(8000, 1100)] }
+  facing_south.trees = [tree(at(6000, 3000), at(9000, 7000))]
+
+  turned = Setup { ..equator(), site: Site { ..equator().site, bearing: 180.0 } }
+  var simulation = Simulation.new(facing_south, turned)
+  mirrored = simulation.run(24)
+  for index, hour in first_day(facing_north) {
+    feels_like = mirrored[index].spots[0].conditions.feels_like
+    expect hour.spots[0].conditions.feels_like.is_near(feels_like, 1e-3)
+  }
 }
 
 test "a summary counts each hour of its span in the band that it was reported in" {

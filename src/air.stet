@@ -19,7 +19,8 @@ pub data Air {
   wind_speed: F64,
 }
 
-// W/(m2 K) between the street's air and the air above. It isn't 0 in a calm, since warm air rises.
+// W/(m2 K) through the street's opening to the air above. It isn't 0 in a calm, since warm air
+// rises.
 pub fn ventilation(weather: Weather) -> F64 {
   air_heat_capacity * (0.05 + 0.04 * weather.wind_speed)
 }

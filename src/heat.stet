@@ -56,7 +56,6 @@ pub type Heat {
   // One for each body of the outline.
   slabs: List<Slab>,
   trees: List<Tree>,
-  width_meters: F64,
 }
 
 pub fn Heat.new(section: Section, patch_mm: Length, temperature: F64) -> Heat {
@@ -71,7 +70,6 @@ pub fn Heat.new(section: Section, patch_mm: Length, temperature: F64) -> Heat {
     radiation: Radiation.new(section, mesh),
     slabs,
     trees: section.trees,
-    width_meters: F64(section.end().x - section.start.x) / 1000.0,
   }
 }
 
@@ -117,7 +115,7 @@ fn Heat.step(
   light = @radiation.sunlight(sun, weather)
   warmth = @radiation.warmth(@temperatures, weather)
   balances = @begin_step(light, warmth, street_wind)
-  exchange = ventilation(weather) * @width_meters
+  exchange = ventilation(weather) * @radiation.opening()
   var air = AirBalance.new(balances, weather.air_temperature, exchange)
 
   thirsts = List.filled_by(@trees.size, tree => {

@@ -44,6 +44,12 @@ test "open ground settles where radiation and convection balance" {
   expect gained.is_near(1160.0 * 0.13 * (air - 35.0), 0.01)
 }
 
+test "a tower beside a lane doesn't pour all of its heat into the lane's air" {
+  var trial = Trial(outline([at(0, 200_000), at(0, 0), at(4000, 0), at(4000, 5000)]), 20_000)
+  air = trial.run(48, sun_toward(0.8, 0.6), hot_day()).air.temperature
+  expect 35.0 < air < 38.0
+}
+
 test "the sunlight that comes in is all accounted for" (extras: Extras) {
   var section = cluttered(extras)
   section.materials[0].back_temperature = 24.0
