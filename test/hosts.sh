@@ -17,3 +17,6 @@ build heat_wave
 dist/heat_wave > dist/heat_wave.txt
 grep -q '^Watered trees: .* on day 10 of 10' dist/heat_wave.txt
 grep -q '^Unwatered trees: .* on day [4-8] of 10' dist/heat_wave.txt
+
+build large
+dist/large

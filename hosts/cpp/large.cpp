@@ -1,0 +1,59 @@
+// Runs the built library at the largest sizes that a heat office is likely to ask for.
+#include <chrono>
+#include <cmath>
+#include <cstdio>
+
+#include "street.hpp"
+
+// A street 12 m wide with an arcade, an awning, two rows of trees that overlap, and 50 spots.
+static street::Section busy_street() {
+  street::Cover cover = {.albedo = 0.2, .transmittance = 0.1, .emissivity = 0.95};
+  street::Section section = {
+      .materials = {{.albedo = 0.3, .emissivity = 0.9, .layers = {{400, 1.0, 1.8e6}}, .back_temperature = 25}},
+      .start = {0, 18000},
+      .outline = {{{2000, 18000}, 0}, {{2000, 4000}, 0}, {{0, 4000}, 0}, {{0, 0}, 0}, {{14000, 0}, 0},
+                  {{14000, 12000}, 0}},
+      .awnings = {{{14000, 3500}, {12000, 3000}, cover}},
+  };
+  for (int64_t x : {4000, 8000}) {
+    std::vector<street::Point> crown = {{x - 2500, 6000}, {x, 9000}, {x + 2500, 6000}, {x, 4000}};
+    section.trees.push_back({crown, cover, 6000, 60, 0.003, 900'000, 900'000});
+  }
+  for (int spot = 0; spot < 50; spot++) section.spots.push_back({250 + 275 * spot, 1100});
+  return section;
+}
+
+static street::Simulation run(int64_t patch_mm, int hours) {
+  auto start = std::chrono::steady_clock::now();
+  street::Simulation simulation(busy_street(), {{37.39, -5.99, 30}, 1816041600, 30, 0.4, patch_mm});
+  for (int hour = 0; hour < hours; hour++) {
+    double warmth = std::cos((hour % 24 - 16) * 0.2618);
+    simulation.step({32 + 8 * warmth, 30, 2, 800, 6 <= hour % 24 && hour % 24 < 19 ? 100.0 : 0.0, {}}, {5000, 0});
+  }
+  std::chrono::duration<double> taken = std::chrono::steady_clock::now() - start;
+  std::printf("%d hours with %d mm patches took %.2f s.\n", hours, int(patch_mm), taken.count());
+  return simulation;
+}
+
+int main() {
+  street::Simulation year = run(500, 8760);
+  for (const street::Summary &summary : year.summaries(0, 8760)) {
+    int64_t counted = 0;
+    for (const street::Period &period : {summary.day, summary.night}) {
+      for (int64_t hours : period.band_hours) counted += hours;
+    }
+    if (counted != 8760) return 1;
+  }
+
+  // Patches a tenth of the usual size should hardly change any hour at any spot.
+  street::Simulation fine = run(50, 48);
+  double largest_gap = 0;
+  for (int hour = 0; hour < 48; hour++) {
+    for (const street::Summary &change : fine.change_from(year, hour, hour + 1)) {
+      street::Conditions gap = (change.day.mean ? change.day : change.night).mean.value();
+      largest_gap = std::fmax(largest_gap, std::fabs(gap.feels_like));
+    }
+  }
+  std::printf("They differ by at most %.3f C.\n", largest_gap);
+  return largest_gap < 0.1 ? 0 : 1;
+}
