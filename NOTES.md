@@ -17,3 +17,20 @@
 5. The street neither makes nor loses energy: what comes in is sent back, carried off or stored.
 6. Sun, reflections and warm surfaces add up to a spot's whole exposure.
 7. Input that makes no sense is refused with the reason, and a refused hour changes nothing.
+
+## Other rules that a user would notice
+- The sun is placed at the middle of each five-minute step, so sunny minutes come in fives. A line
+  that only grazes an edge is blocked. Nothing outside the drawing casts a shadow.
+- An hour is a day hour if the sun is up in any of its steps.
+- A temperature that's right on a band's limit is in the hotter band.
+- Awnings and crowns may overlap each other and the walls. The outline, and each crown, may not
+  touch itself. A repeated point is ignored.
+- A spot has to be strictly between the outline's ends, above it, and outside every crown and awning.
+- Beyond the outline's ends is an open plain at the air's temperature, with an albedo of 0.2.
+- All that's drawn warms one body of air, roofs included, so end the outline at the roofs' edges.
+  It's swapped with the air above at 0.05 m/s plus 4% of the wind, across the whole opening.
+- A tree's pores close in the dark, and as the soil falls below half full. It recovers as soon as
+  it's watered, and never drops its leaves. Its water use goes by the humidity above the roofs.
+- Watering arrives as its hour begins, and what the soil can't hold drains away. There's no rain,
+  no dew and no evaporation from the ground, so pass rain as watering.
+- A step that evaporates part of a milliliter uses up a whole one.

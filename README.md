@@ -1,3 +1,93 @@
 # One Street Through a Heat Wave
 
-A library for C++ that steps sunlight and stored heat around a street's cross section.
+A library for C++ that shows what trees, awnings and pale paving do for pedestrians by day and
+night. You supply a street's cross section, its materials, the weather and the watering. It casts
+shadows, bounces sunlight, stores heat in walls and dries the trees' soil, in steps of five minutes.
+For each hour and each sidewalk spot, it returns the exposure from sun, reflections and warm
+surfaces, how hot that feels, and its heat band.
+
+## Build it, and run the sample
+```sh
+stet release street.stet --lib c -o dist/c
+(cd dist/c && cc -O2 -c street_rt.c street_try.c)
+c++ -std=c++20 -O2 -Idist/c hosts/cpp/heat_wave.cpp dist/c/*.o dist/c/libstreet.a -pthread -o dist/heat_wave
+dist/heat_wave
+```
+It compares five designs for a street in Seville, through a made-up heat wave. Here is part of what
+it prints. Pale paving cools the surfaces, but sends more than it saves at the pedestrian.
+```text
+North sidewalk by day
+                   Absorbed, W/m2            Celsius         Hours that feel like
+                  sun reflect surfaces    air  feels  change   <27 27+ 32+ 41+ 54+
+As built           75      35      537   35.6   45.6    +0.0     0  16  16  56  32
+Pale paving        75      73      524   35.5   47.2    +1.6     0  16  16  40  48
+Awning              1      20      526   35.6   39.3    -6.4     0  24  32  64   0
+Watered trees       0       9      497   35.2   36.7    -8.9     0  24  72  24   0
+Unwatered trees     0       9      505   35.8   37.4    -8.3     0  24  54  42   0
+```
+
+## Call it
+Include hosts/cpp/street.hpp. The generated dist/c/street.h gives each field's unit and range.
+Lengths are whole millimeters, with x to the right and z up.
+```cpp
+#include <cstdio>
+
+#include "street.hpp"
+
+int main() {
+  street::Section section = {
+      .materials = {{.albedo = 0.2, .emissivity = 0.9, .layers = {{300, 0.8, 1.5e6}}}},
+      // Down the left wall, across the road and up the right wall, all in material 0.
+      .start = {0, 10000},
+      .outline = {{{0, 0}, 0}, {{9000, 0}, 0}, {{9000, 10000}, 0}},
+      .spots = {{1500, 1100}},
+  };
+  street::Setup setup = {
+      .site = {.latitude = 37.39, .longitude = -5.99, .bearing = 90},
+      .start_unix_seconds = 1816084800,  // Noon UTC on 20 July 2027.
+      .start_temperature = 32,
+  };
+  street::Simulation simulation(section, setup);
+
+  street::Weather weather = {.air_temperature = 39, .relative_humidity = 20, .wind_speed = 2,
+                             .direct_normal = 850, .diffuse_horizontal = 110, .sky_infrared = {}};
+  street::Conditions noon = simulation.step(weather).spots[0].conditions;
+  std::printf("Sun %.0f, reflections %.0f and warm surfaces %.0f W/m2 feel like %.1f C.\n",
+              noon.exposure.sun, noon.exposure.reflections, noon.exposure.warm_surfaces, noon.feels_like);
+}
+```
+| Call | What it gives |
+|-|-|
+| `step(weather, watering_ml)` | The next hour: each spot's exposure and band, each tree's water and cooling, and where the energy went |
+| `summaries(first_hour, end_hour)` | Each spot's hours in each band, and its means, by day and by night. Leave out the first two days, while the walls settle |
+| `change_from(baseline, first_hour, end_hour)` | The same, less those of another design that had the same weather |
+
+A bad drawing, hour or span throws `street::Refused`, which says what's wrong. A number outside its
+range in a section or a setup throws `street::Stopped`. With the usual 500 mm patches, a year of a
+busy street takes about 5 s. Time and memory grow with the square of the number of patches, and the
+time to set up with its cube. The constructor takes an optional memory limit.
+
+## What's proved
+- **Direct sun.** A spot's sunny minutes are exactly the steps in which its line to the sun touches
+  no wall, ground, awning or crown, whatever water a tree has. An hour with no such step has no
+  direct sun. The sun's position, and how much sun an open step gives, are only tested.
+- **Water.** Each hour, a tree's soil water and watering equal what's left, what evaporated and what
+  drained, to the milliliter. A tree with neither gets no evaporative cooling. That the temperatures
+  follow from that cooling, and that a dry crown shades walls and paving too, are only tested.
+- **Bands.** Each hour at each spot is in exactly one band, the one that holds its "feels like"
+  temperature. A summary counts each hour of its span once, in that band, as day or as night.
+- **Refusals.** An hour is refused just when the check of its weather finds a bad measure, or its
+  watering is the wrong length or out of range. A refused hour changes nothing.
+
+The proofs are about calls that return. That "feels like" is a finite number is checked on every call.
+
+## What's only tested
+The physics: shadows and views against exact geometry and Hottel's formula, bounces against a plain
+version, conduction against textbook solutions, and the sun against NREL's example. So are the energy
+budget's closing, the parts of an exposure adding up, the means and comparisons, the checks on a
+drawing and on the weather's ranges, and the C++ wrapper.
+
+**It hasn't been checked against measurements in a real street.** Use it to rank designs, and not to
+forecast temperatures. The street is the same all along, so a row of trees has no gaps. Surfaces are
+matte, the street's air is well mixed, and trees and awnings don't slow the wind. NOTES.md has the
+model's other choices.
