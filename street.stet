@@ -121,7 +121,7 @@ export fn Simulation.step(edit self, weather: Weather, watering_ml: [Int]) -> Ho
   // Each tree's water is accounted for, and without any there's no cooling.
   claim if succeeds {
     result.trees.size == @section.trees.size and every index, tree in result.trees {
-      tree.accounts_for((old @soils)[index].water_ml + poured_ml(watering_ml, index))
+      tree.accounts_for((old @soils)[index].water_ml + (watering_ml.get(index) else 0))
         and tree.soil_water_ml == @soils[index].water_ml
     }
   }

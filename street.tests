@@ -65,6 +65,22 @@ test "a tree dries its soil, stops cooling, and starts again when it's watered" 
   expect watered.leaf_temperature < hours[35].trees[0].leaf_temperature - 1.0
 }
 
+test "water cools only the tree that it's given to" {
+  section = Section {
+    ..canyon(),
+    awnings: [awning(at(0, 2500), at(2000, 2500))],
+    trees: [tree(at(1000, 7000), at(4000, 10_000), 0), tree(at(6000, 7000), at(9000, 10_000), 0)],
+  }
+
+  (wet, dry) = each((0, 1), (1, 0))
+  var simulation = Simulation.new(section, equator()), watering_ml = [0, 0]
+  _ = simulation.run(12)
+  watering_ml[wet] = 400_000
+  trees = simulation.step(hot_day(), watering_ml).trees
+  expect trees[wet].cooling_watts > 0.0 and trees[dry].cooling_watts == 0.0
+  expect trees[wet].leaf_temperature < trees[dry].leaf_temperature - 2.0
+}
+
 test "each hour's energy budget closes, and what's in transit is small and comes back" {
   var simulation = Simulation.new(with_tree(500_000), equator())
   budgets = simulation.run(72).map(hour => hour.budget)
