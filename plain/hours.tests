@@ -1,7 +1,8 @@
 // Holds whole hours of the library's to the plain model's.
 
 import math
-import /street { Simulation }
+import /street { Hour, Simulation }
+import ./heat { Model }
 import ./lane { lane, seville, weather_at }
 import ./light { Drawing }
 
@@ -30,4 +31,63 @@ test "a day's sunlight at each spot is the plain model's" {
       expect exposure.reflections.is_near(scattered - daylight, 0.002)
     }
   }
+}
+
+// The two differ by about a millionth, since the library measures a patch's area by its sweeps.
+// That can also round a step's water to the next milliliter.
+fn expect_same(found: Hour, wanted: Hour) {
+  expect (found.start_unix_seconds, found.is_day) == (wanted.start_unix_seconds, wanted.is_day)
+  expect (found.spots.size, found.trees.size) == (wanted.spots.size, wanted.trees.size)
+  for index, spot in found.spots {
+    expect (spot.sunny_minutes, spot.band)
+      == (wanted.spots[index].sunny_minutes, wanted.spots[index].band)
+
+    (a, b) = (spot.conditions, wanted.spots[index].conditions)
+    expect a.exposure.total.is_near(b.exposure.total, 0.01)
+    expect a.exposure.sun.is_near(b.exposure.sun, 0.002)
+    expect a.exposure.reflections.is_near(b.exposure.reflections, 0.002)
+    expect a.exposure.warm_surfaces.is_near(b.exposure.warm_surfaces, 0.01)
+    expect a.exposure.direct_sun.is_near(b.exposure.direct_sun, 1e-9)
+    expect a.exposure.sky_infrared.is_near(b.exposure.sky_infrared, 0.002)
+    expect a.air_temperature.is_near(b.air_temperature, 0.001)
+    expect a.radiant_temperature.is_near(b.radiant_temperature, 0.001)
+    expect a.feels_like.is_near(b.feels_like, 0.001)
+  }
+
+  for index, a in found.trees {
+    b = wanted.trees[index]
+    expect (a.soil_water_ml - b.soil_water_ml).abs() <= 3
+    expect (a.evaporated_ml - b.evaporated_ml).abs() <= 3
+    expect (a.drained_ml - b.drained_ml).abs() <= 3
+    expect a.cooling_watts.is_near(b.cooling_watts, 2.0)
+    expect a.leaf_temperature.is_near(b.leaf_temperature, 0.01)
+  }
+
+  (a, b) = (found.budget, wanted.budget)
+  expect a.sunlight_in.is_near(b.sunlight_in, 0.05)
+  expect a.sunlight_out.is_near(b.sunlight_out, 0.05)
+  expect a.infrared_out.is_near(b.infrared_out, 0.1)
+  expect a.carried_off_by_air.is_near(b.carried_off_by_air, 0.5)
+  expect a.evaporation.is_near(b.evaporation, 0.5)
+  expect a.stored.is_near(b.stored, 0.1)
+  expect a.passed_behind.is_near(b.passed_behind, 0.1)
+  expect a.in_transit.is_near(b.in_transit, 0.01)
+}
+
+test "every number of every hour of a day is the plain model's" {
+  var simulation = Simulation.new(lane(), seville()), model = Model.new(lane(), seville())
+  var hours = List<Hour>()
+  for index in 0..24 {
+    watering_ml: List<Int> = if index == 13 { [5000, 9000] } else { [] }
+    hours.push(simulation.step(weather_at(index), watering_ml))
+    expect_same(hours[index], model.step(weather_at(index), watering_ml))
+  }
+
+  // The day is worth comparing: each spot has sun, and the small tree runs dry and then overflows.
+  for spot in 0..3 {
+    expect hours.any(hour => 0 < hour.spots[spot].sunny_minutes < 60)
+  }
+
+  expect hours[12].trees[1].cooling_watts == 0.0 and hours[12].trees[0].cooling_watts > 0.0
+  expect hours[13].trees[1].drained_ml == 1000
 }

@@ -54,6 +54,10 @@ pub type Drawing {
 pub fn Drawing.sky(self) -> Size { @patches.size }
 pub fn Drawing.beyond(self) -> Size { @patches.size + 1 }
 
+pub fn Drawing.area_of(self, body: Size) -> F64 {
+  @patches.sum(patch => if patch.body == body { patch.length } else { 0.0 })
+}
+
 pub fn Drawing.new(section: Section, patch_mm: Int) -> Drawing {
   var drawing = Drawing {}, corner = section.start
   for stretch in section.outline {
@@ -180,7 +184,7 @@ pub fn Drawing.is_sunny(self, spot: Point, sun: Sun) -> Bool {
 }
 
 // The share of the beam's strength that lands on each patch.
-pub fn Drawing.sunlit(self, sun: Sun) -> List<F64> {
+fn Drawing.sunlit(self, sun: Sun) -> List<F64> {
   toward = Vector { x: sun.right, z: sun.up }
   @patches.map(patch => {
     var lit = 0.0
