@@ -33,15 +33,15 @@ fn Column.new(material: Material?, area: F64, temperature: F64) -> Column {
   var capacities: List<F64> = [0.0], links = List<F64>(), depth = 0.0
   solid = material else return Column { temperatures: [temperature], capacities, links, back: none }
   for layer in solid.layers {
-    bottom = depth + F64(layer.thickness_mm) / 1e3
-    while depth < bottom {
+    // A layer can be just one and a half cells thick, so this has to round as the library does.
+    var left = F64(layer.thickness_mm) / 1e3
+    while left > 0.0 {
       usual = 0.004 + depth / 4.0
-      next = if depth + 1.5 * usual > bottom { bottom } else { depth + usual }
-      half = area * layer.heat_capacity * (next - depth) / 2.0
-      capacities[links.size] += half
-      capacities.push(half)
-      links.push(area * layer.conductivity / (next - depth))
-      depth = next
+      cell = if left < 1.5 * usual { left } else { usual }
+      capacities[links.size] += area * layer.heat_capacity * cell / 2.0
+      capacities.push(area * layer.heat_capacity * cell / 2.0)
+      links.push(area * layer.conductivity / cell)
+      (depth, left) = (depth + cell, left - cell)
     }
   }
 

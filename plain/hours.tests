@@ -1,10 +1,12 @@
 // Holds whole hours of the library's to the plain model's.
 
 import math
+import random
 import /street { Hour, Simulation }
 import ./heat { Model }
 import ./lane { lane, seville, weather_at }
 import ./light { Drawing }
+import ./random_streets { random_section, random_setup, random_weather }
 
 test "a day's sunlight at each spot is the plain model's" {
   (section, setup) = (lane(), seville())
@@ -33,7 +35,7 @@ test "a day's sunlight at each spot is the plain model's" {
   }
 }
 
-// The two differ by about a millionth, since the library measures a patch's area by its sweeps.
+// The two differ by a few millionths, since the library measures a patch's area by its sweeps.
 // That can also round a step's water to the next milliliter.
 fn expect_same(found: Hour, wanted: Hour) {
   expect (found.start_unix_seconds, found.is_day) == (wanted.start_unix_seconds, wanted.is_day)
@@ -64,13 +66,14 @@ fn expect_same(found: Hour, wanted: Hour) {
   }
 
   (a, b) = (found.budget, wanted.budget)
-  expect a.sunlight_in.is_near(b.sunlight_in, 0.05)
-  expect a.sunlight_out.is_near(b.sunlight_out, 0.05)
-  expect a.infrared_out.is_near(b.infrared_out, 0.1)
-  expect a.carried_off_by_air.is_near(b.carried_off_by_air, 0.5)
+  slack = 1e-5 * (b.sunlight_in + b.stored.abs() + b.passed_behind.abs())
+  expect a.sunlight_in.is_near(b.sunlight_in, slack)
+  expect a.sunlight_out.is_near(b.sunlight_out, slack)
+  expect a.infrared_out.is_near(b.infrared_out, 0.05 + slack)
+  expect a.carried_off_by_air.is_near(b.carried_off_by_air, 0.5 + slack)
   expect a.evaporation.is_near(b.evaporation, 0.5)
-  expect a.stored.is_near(b.stored, 0.1)
-  expect a.passed_behind.is_near(b.passed_behind, 0.1)
+  expect a.stored.is_near(b.stored, 0.05 + slack)
+  expect a.passed_behind.is_near(b.passed_behind, 0.05 + slack)
   expect a.in_transit.is_near(b.in_transit, 0.01)
 }
 
@@ -90,4 +93,27 @@ test "every number of every hour of a day is the plain model's" {
 
   expect hours[12].trees[1].cooling_watts == 0.0 and hours[12].trees[0].cooling_watts > 0.0
   expect hours[13].trees[1].drained_ml == 1000
+}
+
+fn expect_same_hours(seed: u64) {
+  var rng = random.new(seed)
+  (section, setup) = (random_section(edit rng), random_setup(edit rng))
+  var simulation = Simulation.new(section, setup), model = Model.new(section, setup)
+  for _ in 0..3 {
+    var watering_ml = List<Int>()
+    if rng.below(2) == 0 {
+      for _ in section.trees { watering_ml.push(rng.below(20_000)) }
+    }
+
+    weather = random_weather(edit rng)
+    expect_same(simulation.step(weather, watering_ml), model.step(weather, watering_ml))
+  }
+}
+
+test "any street, at any place and time, gives the plain model's hours" (seed: u64) {
+  expect_same_hours(seed)
+}
+
+test "so does one with a layer just one and a half cells thick, and one that loses heat fast" {
+  expect_same_hours(each(14_021_449_107_101_505_978, 1_221_383_537_341_339_119))
 }

@@ -1,0 +1,115 @@
+// Makes up streets, setups and weather from a seed. Each shape keeps to a zone of its own, since
+// the plain model is only for shapes that don't overlap.
+
+import random { Rng }
+import /src/geometry { Point }
+import /src/samples { at }
+import /src/section { Awning, Cover, Layer, Material, Section, Stretch, Tree }
+import /src/sun { Site }
+import /src/weather { Weather }
+import /street { Setup }
+
+fn between(edit rng: Rng, low: F64, high: F64) -> F64 { low + (high - low) * rng.float() }
+
+// A point in the square meter above and to the right of this one.
+fn near(edit rng: Rng, x: Int, z: Int) -> Point { at(x + rng.below(1000), z + rng.below(1000)) }
+
+fn cover(edit rng: Rng) -> Cover {
+  Cover {
+    albedo: between(edit rng, 0.0, 0.6),
+    transmittance: between(edit rng, 0.0, 0.3),
+    emissivity: between(edit rng, 0.3, 1.0),
+  }
+}
+
+fn material(edit rng: Rng) -> Material {
+  var layers = List<Layer>()
+  for _ in 0..=rng.below(2) {
+    layers.push(Layer {
+      thickness_mm: 10 + rng.below(200),
+      conductivity: between(edit rng, 0.05, 1.5),
+      heat_capacity: between(edit rng, 1e6, 2.5e6),
+    })
+  }
+
+  surface = cover(edit rng)
+  var made = Material {
+    albedo: surface.albedo,
+    emissivity: surface.emissivity,
+    layers,
+    back_temperature: none,
+  }
+
+  if rng.below(2) == 0 { made.back_temperature = between(edit rng, -5.0, 30.0) }
+  made
+}
+
+fn tree(edit rng: Rng, x: Int) -> Tree {
+  var crown: List<Point> = [
+    near(edit rng, x, 3000),
+    near(edit rng, x + 1000, 6000),
+    near(edit rng, x + 2000, 3000),
+  ]
+  if rng.below(2) == 0 { crown.reverse() }
+  soil_capacity_ml = rng.below(30_000)
+  Tree {
+    crown,
+    foliage: cover(edit rng),
+    spacing_mm: 3000 + rng.below(7000),
+    leaf_area: between(edit rng, 1.0, 100.0),
+    stomatal_conductance: between(edit rng, 0.0, 0.01),
+    soil_capacity_ml,
+    soil_water_ml: rng.below(soil_capacity_ml + 1) * rng.below(2),
+  }
+}
+
+// The left wall has an arcade, and nothing is quite level or upright.
+pub fn random_section(edit rng: Rng) -> Section {
+  var section = Section {
+    materials: [material(edit rng), material(edit rng), material(edit rng)],
+    start: at(-3000, 5000 + rng.below(9000)),
+    outline: [],
+    awnings: [],
+    trees: [],
+    spots: [near(edit rng, -1000, 1000), near(edit rng, 5000, 1000), near(edit rng, 10_000, 1000)],
+  }
+
+  for (x, z) in [(0, 4000), (-2500, 2500), (-2500, -500), (6000, -500), (13_000, -500)] {
+    section.outline.push(Stretch { to: near(edit rng, x, z), material: rng.below(3) })
+  }
+
+  section.outline.push(Stretch { to: at(14_000, 1000 + rng.below(12_000)), material: rng.below(3) })
+  for row in 0..rng.below(3) { section.trees.push(tree(edit rng, 2000 + 4000 * row)) }
+  for level in 1..=rng.below(3) {
+    (from, to) = (near(edit rng, 10_000, 2500 * level), near(edit rng, 12_000, 2500 * level))
+    section.awnings.push(Awning { from, to, cloth: cover(edit rng) })
+  }
+
+  section
+}
+
+pub fn random_setup(edit rng: Rng) -> Setup {
+  Setup {
+    site: Site {
+      latitude: between(edit rng, -70.0, 70.0),
+      longitude: between(edit rng, -180.0, 180.0),
+      bearing: between(edit rng, 0.0, 360.0),
+    },
+    start_unix_seconds: rng.below(2_000_000_000),
+    start_temperature: between(edit rng, -10.0, 45.0),
+    street_wind_share: between(edit rng, 0.0, 1.0),
+    patch_mm: 5000 + rng.below(10_000),
+    band_limits: [0.0, 15.0, 30.0, 45.0],
+  }
+}
+
+pub fn random_weather(edit rng: Rng) -> Weather {
+  Weather {
+    air_temperature: between(edit rng, -10.0, 48.0),
+    relative_humidity: between(edit rng, 0.0, 100.0),
+    wind_speed: between(edit rng, 0.0, 8.0),
+    direct_normal: between(edit rng, 0.0, 1000.0),
+    diffuse_horizontal: between(edit rng, 0.0, 300.0),
+    sky_infrared: if rng.below(2) == 0 { between(edit rng, 200.0, 500.0) } else { none },
+  }
+}
