@@ -4,7 +4,7 @@ import math
 import random
 import /street { Hour, Simulation }
 import ./heat { Model }
-import ./lane { lane, seville, weather_at }
+import ./lane { lane, seville, watering_at, weather_at }
 import ./light { Drawing }
 import ./random_streets { random_section, random_setup, random_weather }
 
@@ -81,9 +81,8 @@ test "every number of every hour of a day is the plain model's" {
   var simulation = Simulation.new(lane(), seville()), model = Model.new(lane(), seville())
   var hours = List<Hour>()
   for index in 0..24 {
-    watering_ml: List<Int> = if index == 13 { [5000, 9000] } else { [] }
-    hours.push(simulation.step(weather_at(index), watering_ml))
-    expect_same(hours[index], model.step(weather_at(index), watering_ml))
+    hours.push(simulation.step(weather_at(index), watering_at(index)))
+    expect_same(hours[index], model.step(weather_at(index), watering_at(index)))
   }
 
   // The day is worth comparing: each spot has sun, and the small tree runs dry and then overflows.
@@ -93,6 +92,48 @@ test "every number of every hour of a day is the plain model's" {
 
   expect hours[12].trees[1].cooling_watts == 0.0 and hours[12].trees[0].cooling_watts > 0.0
   expect hours[13].trees[1].drained_ml == 1000
+}
+
+fn row(name: Str, numbers: [F64]) -> Text {
+  numbers_text = numbers.map(number => number.to_fixed(2)).join(" ")
+  "{name} {numbers_text}\n"
+}
+
+// The fields in the order that they're declared in.
+fn table_of(hour: Hour) -> Text {
+  var text = ""
+  for spot in hour.spots {
+    (felt, e) = (spot.conditions, spot.conditions.exposure)
+    text += row("minutes", [F64(spot.sunny_minutes)])
+    text += row("exposure", [
+      e.total,
+      e.sun,
+      e.reflections,
+      e.warm_surfaces,
+      e.direct_sun,
+      e.sky_infrared,
+    ])
+    text += row("temperatures", [felt.air_temperature, felt.radiant_temperature, felt.feels_like])
+    text += row("band", [F64(spot.band)])
+  }
+
+  for tree in hour.trees {
+    text += row("water", [F64(tree.soil_water_ml), F64(tree.evaporated_ml), F64(tree.drained_ml)])
+    text += row("leaves", [tree.cooling_watts, tree.leaf_temperature])
+  }
+
+  b = hour.budget
+  text += row("radiation", [b.sunlight_in, b.sunlight_out, b.infrared_out])
+  text + row("heat", [b.carried_off_by_air, b.evaporation, b.stored, b.passed_behind, b.in_transit])
+}
+
+// hosts/cpp/lane.cpp draws the same lane, and holds what comes through the wrapper to this file.
+const recorded_hour: [u8] = embed "lane_hour.txt"
+
+test "lane_hour.txt is the plain model's hour from 13:00" {
+  var model = Model.new(lane(), seville())
+  for index in 0..13 { _ = model.step(weather_at(index), watering_at(index)) }
+  expect table_of(model.step(weather_at(13), watering_at(13))) == recorded_hour.utf8_lossy()
 }
 
 fn expect_same_hours(seed: u64) {

@@ -62,8 +62,8 @@ pub fn lane() -> Section {
         spacing_mm: 6000,
         leaf_area: 45.0,
         stomatal_conductance: 0.004,
-        soil_capacity_ml: 90_000,
-        soil_water_ml: 60_000,
+        soil_capacity_ml: 240_000,
+        soil_water_ml: 150_000,
       },
       Tree {
         crown: [at(8500, 4000), at(10_000, 4200), at(10_200, 6000), at(8300, 5600)],
@@ -87,7 +87,7 @@ pub fn seville() -> Setup {
     start_temperature: 26.0,
     street_wind_share: 0.35,
     patch_mm: 4000,
-    band_limits: [24.0, 31.0, 38.0],
+    band_limits: [24.0, 38.0, 44.0, 47.0],
   }
 }
 
@@ -102,4 +102,8 @@ pub fn weather_at(hour: Size) -> Weather {
     diffuse_horizontal: if 5 <= hour < 20 { 80.0 + F64(hour) } else { 0.0 },
     sky_infrared: if hour % 3 == 0 { 370.0 + F64(hour) } else { none },
   }
+}
+
+pub fn watering_at(hour: Size) -> List<Int> {
+  if hour == 13 { [5000, 9000] } else { [] }
 }

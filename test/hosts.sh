@@ -13,6 +13,9 @@ build() {
 build tests
 dist/tests
 
+build lane
+dist/lane < plain/lane_hour.txt
+
 build heat_wave
 dist/heat_wave > dist/heat_wave.txt
 grep -q '^Watered trees: .* on day 10 of 10' dist/heat_wave.txt
