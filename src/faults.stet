@@ -90,6 +90,12 @@ fn check_outline(section: Section) fails Fault {
 
     apart = earlier[..max(earlier.size - 1, 0)]
     if apart.any(other => other.touches(edge)) { fail :outline_touches_itself(index) }
+
+    // The edge just before shares a corner with this one, and may share nothing more.
+    if earlier.last() is some(last) and (last.has(edge.to) or edge.has(last.from)) {
+      fail :outline_touches_itself(index)
+    }
+
     earlier.push(edge)
   }
 }

@@ -52,3 +52,98 @@ test "a spot has to be in the open air" {
 
   expect check_section(section) fails :spot_not_in_open_air(2)
 }
+
+test "an outline can't double back along itself, even at an end" {
+  down_the_last_wall = outline([at(0, 0), at(9, 0), at(9, 9), at(9, 5)])
+  expect check_section(down_the_last_wall) fails :outline_touches_itself(2)
+
+  up_the_first_wall = outline([at(0, 5), at(0, 0), at(0, 9), at(9, 9)])
+  expect check_section(up_the_first_wall) fails :outline_touches_itself(1)
+}
+
+// The next tests try every small drawing on a grid of three points by three. Two lines on it can
+// only meet at a multiple of a 120th of the way along each, so walking them finds every touch.
+const stride = 120
+
+// Each digit of the number, in base 9, is a point of the grid.
+fn grid_points(number: Size, count: Size) -> List<Point> {
+  List.filled_by(count, place => {
+    digit = number / Int(9).pow(place) % 9
+    at(stride * (digit / 3), stride * (digit % 3))
+  })
+}
+
+// Every step of a walk through the points, but for the one that it starts on.
+fn walk(points: [Point]) -> List<(Int, Int)> {
+  var steps = List<(Int, Int)>()
+  for index in 1..points.size {
+    (from, to) = (points[index - 1], points[index])
+    if from == to { continue }
+    for step in 1..=stride {
+      steps.push(
+        (from.x + step * (to.x - from.x) / stride, from.z + step * (to.z - from.z) / stride)
+      )
+    }
+  }
+
+  steps
+}
+
+// Whether someone at the spot turns all the way around to watch the walk, or is trodden on.
+fn is_enclosed(spot: Point, steps: [(Int, Int)], corners: [Point]) -> Bool {
+  var turned = 0.0
+  for index, from in corners {
+    to = corners[(index + 1) % corners.size]
+    (ax, az, bx, bz) = (from.x - spot.x, from.z - spot.z, to.x - spot.x, to.z - spot.z)
+    turned += F64(ax * bz - az * bx).atan2(F64(ax * bx + az * bz))
+  }
+
+  turned.abs() > 1.0 or steps.has((spot.x, spot.z))
+}
+
+fn half_grid() -> List<Point> {
+  List.filled_by(25, index => at(60 * (index / 5), 60 * (index % 5)))
+}
+
+test "every small outline is accepted just if it's simple, with spots just above it" {
+  for number in 0..Int(9).pow(5) {
+    points = grid_points(number, 5)
+    (start, end) = (points[0], points[4])
+    var section = outline(points)
+    if start.x == end.x or points.any(point => point.x < start.x or point.x > end.x) {
+      expect check_section(section) fails :outline_not_left_to_right
+      continue
+    }
+
+    steps = walk(points) + [(Int(start.x), Int(start.z))]
+    if Set.of(steps).size < steps.size {
+      expect check_section(section) fails :outline_touches_itself(_)
+      continue
+    }
+
+    expect check_section(section) succeeds
+    ground = points + [at(end.x, -1), at(start.x, -1)]
+    for spot in half_grid() {
+      is_in_air = start.x < spot.x < end.x and not is_enclosed(spot, steps, ground)
+      expect is_in_open_air(section, spot) == is_in_air
+    }
+  }
+}
+
+test "every small crown is accepted just if it's simple, with spots just outside it" {
+  for number in 0..Int(9).pow(4) {
+    crown = grid_points(number, 4)
+    steps = walk(crown + [crown[0]])
+    var section = outline([at(-1, -1), at(999, -1)])
+    section.trees = with_crown(crown).trees
+    if steps.is_empty() or Set.of(steps).size < steps.size {
+      expect check_section(section) fails :crown_touches_itself(0) | :crown_has_no_area(0)
+      continue
+    }
+
+    expect check_section(section) succeeds
+    for spot in half_grid() {
+      expect is_in_open_air(section, spot) == not is_enclosed(spot, steps, crown)
+    }
+  }
+}
