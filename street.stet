@@ -1,7 +1,7 @@
 // Steps sunlight and stored heat around a street's cross section, for a caller in C++.
 
 import ./src/bands { Bands }
-import ./src/faults { Fault, check_hour, check_section, is_good_hour }
+import ./src/faults { Fault, check_hour, check_section, is_good_hour, is_well_formed }
 import ./src/geometry { Point }
 import ./src/heat { Budget, Heat, Scene }
 import ./src/person { Conditions, Finite, Sunshine, body_views, open_steps }
@@ -79,6 +79,14 @@ pub type Simulation {
   claim identical(@bands.limits, @setup.band_limits)
 
 export fn Simulation.new(section: Section, setup: Setup) -> Simulation fails Fault {
+  // It's only refused for its drawing or its bands.
+  spec limits_rise = every i in 1..setup.band_limits.size {
+    setup.band_limits[i - 1] < setup.band_limits[i]
+  }
+
+  claim succeeds == (limits_rise and check_section(section) succeeds)
+  claim if succeeds { is_well_formed(section) }
+
   claim if succeeds {
     identical(result.section, section) and identical(result.setup, setup)
   }
@@ -99,8 +107,10 @@ export fn Simulation.new(section: Section, setup: Setup) -> Simulation fails Fau
 // Moves on by one hour. `watering_ml` has what each tree of each row gets as the hour begins, from
 // 0 to 10^12, or is empty.
 export fn Simulation.step(edit self, weather: Weather, watering_ml: [Int]) -> Hour fails Fault {
-  // An hour is only refused for its weather or its watering, and then nothing changes.
+  // An hour is only refused for its weather or its watering. The reason is true, and nothing
+  // changes.
   claim fails == not is_good_hour(weather, watering_ml, @soils.size)
+  claim if fails Fault(fault) { fault.is_true_of(weather, watering_ml, @soils.size) }
   claim if fails { identical(self, old self) }
   claim identical(@section, old @section) and identical(@setup, old @setup)
 

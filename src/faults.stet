@@ -42,7 +42,20 @@ Fault is Shown {
   }
 }
 
+// What's asked of a drawing, but for the rules on what may touch what, which are only tested.
+pub spec fn is_well_formed(section: Section) -> Bool {
+  end = section.outline.last() else return false
+  (left, right) = (section.start.x, end.to.x)
+  left < right
+    and (every stretch in section.outline { left <= stretch.to.x <= right })
+    and (every stretch in section.outline { stretch.material < section.materials.size })
+    and (every awning in section.awnings { awning.from != awning.to })
+    and every spot in section.spots { left < spot.x < right }
+}
+
 pub fn check_section(section: Section) fails Fault {
+  claim if succeeds { is_well_formed(section) }
+
   check_outline(section)
   if section.awnings.find_where(awning => awning.edge().is_point()) is some(index) {
     fail :awning_has_no_length(index)
@@ -56,13 +69,25 @@ pub fn check_section(section: Section) fails Fault {
 }
 
 pub spec fn is_good_hour(weather: Weather, watering_ml: [Int], tree_count: Int) -> Bool {
-  weather.bad_measure() is none
+  (every measure: Measure { weather.has_good(measure) })
     and (watering_ml.size == 0 or watering_ml.size == tree_count)
     and every amount in watering_ml { 0 <= amount <= 1_000_000_000_000 }
 }
 
+// Whether this is really wrong with the hour.
+pub spec fn Fault.is_true_of(self, weather: Weather, watering_ml: [Int], tree_count: Int) -> Bool {
+  match self {
+    :weather_out_of_range(measure) => not weather.has_good(measure)
+    :watering_not_one_for_each_tree => watering_ml.size != 0 and watering_ml.size != tree_count
+    :watering_out_of_range(index) =>
+      watering_ml.get(index) is some(amount) and not 0 <= amount <= 1_000_000_000_000
+    else => false
+  }
+}
+
 pub fn check_hour(weather: Weather, watering_ml: [Int], tree_count: Size) fails Fault {
   claim fails == not is_good_hour(weather, watering_ml, tree_count)
+  claim if fails Fault(fault) { fault.is_true_of(weather, watering_ml, tree_count) }
 
   if weather.bad_measure() is some(measure) { fail :weather_out_of_range(measure) }
   if watering_ml.size != 0 and watering_ml.size != tree_count {

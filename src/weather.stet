@@ -30,8 +30,23 @@ pub type Measure =
   | diffuse_horizontal
   | sky_infrared
 
+// Whether the measure is a number in the range that its field's comment gives.
+pub spec fn Weather.has_good(self, measure: Measure) -> Bool {
+  match measure {
+    :air_temperature => -100.0 <= @air_temperature <= 70.0
+    :relative_humidity => 0.0 <= @relative_humidity <= 100.0
+    :wind_speed => 0.0 <= @wind_speed <= 120.0
+    :direct_normal => 0.0 <= @direct_normal <= 1500.0
+    :diffuse_horizontal => 0.0 <= @diffuse_horizontal <= 1500.0
+    :sky_infrared => 0.0 <= (@sky_infrared else 0.0) <= 1500.0
+  }
+}
+
 // Returns the first measure that's out of its range, or isn't a number.
 pub fn Weather.bad_measure(self) -> Measure? {
+  claim (result is none) == every measure: Measure { @has_good(measure) }
+  claim if result is some(measure) { not @has_good(measure) }
+
   if not -100.0 <= @air_temperature <= 70.0 { return :air_temperature }
   if not 0.0 <= @relative_humidity <= 100.0 { return :relative_humidity }
   if not 0.0 <= @wind_speed <= 120.0 { return :wind_speed }
