@@ -128,6 +128,10 @@ export fn Simulation.step(edit self, weather: Weather, watering_ml: [Int]) -> Ho
       }
   }
 
+  claim if succeeds {
+    every reading in result.spots { reading.conditions.exposure.adds_up() }
+  }
+
   // Each tree's water is accounted for, and without any there's no cooling.
   claim if succeeds {
     result.trees.size == @section.trees.size and every index, tree in result.trees {
@@ -223,6 +227,10 @@ export fn Simulation.summaries(self, first_hour: Int, end_hour: Int) -> List<Sum
     }
   }
 
+  claim if succeeds {
+    every summary in result { summary.adds_up() }
+  }
+
   if not 0 <= first_hour <= end_hour <= @hours { fail :hours_not_stepped }
   @histories.map(history => Summary.new(@bands, history[first_hour..end_hour]))
 }
@@ -235,6 +243,10 @@ export fn compare(
   first_hour: Int,
   end_hour: Int,
 ) -> List<Summary> fails Fault {
+  claim if succeeds {
+    every change in result { change.adds_up() }
+  }
+
   is_comparable = baseline.setup.site == design.setup.site
     and baseline.setup.start_unix_seconds == design.setup.start_unix_seconds
     and baseline.setup.band_limits == design.setup.band_limits

@@ -224,6 +224,19 @@ test "a summary counts each hour of its span in the band that it was reported in
   }
 }
 
+test "the parts of a mean, and of a change, add up to the last bit" {
+  var baseline = Simulation.new(canyon(), equator())
+  var design = Simulation.new(with_tree(0), equator())
+  _ = baseline.run(24)
+  _ = design.run(24)
+  for summary in design.summaries(0, 24) + compare(baseline, design, 0, 24) {
+    for period in [summary.day, summary.night] {
+      exposure = (try period.mean).exposure
+      expect exposure.total == exposure.sun + exposure.reflections + exposure.warm_surfaces
+    }
+  }
+}
+
 test "only hours that have been stepped can be summed up" {
   var simulation = Simulation.new(canyon(), equator())
   _ = simulation.run(2)

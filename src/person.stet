@@ -33,6 +33,10 @@ pub data Exposure {
   sky_infrared: F64,
 }
 
+pub spec fn Exposure.adds_up(self) -> Bool {
+  identical(@total, @sun + @reflections + @warm_surfaces)
+}
+
 // What it's like at one spot. The temperatures are in Celsius.
 pub data Conditions {
   exposure: Exposure,
@@ -101,7 +105,7 @@ fn sunlit_share(sun: Sun) -> F64 {
 }
 
 pub fn Conditions.new(view: View, direct_sun: F64, scene: Scene) -> Conditions {
-  claim identical(result.exposure.direct_sun, direct_sun)
+  claim identical(result.exposure.direct_sun, direct_sun) and result.exposure.adds_up()
 
   sun = direct_sun + light_absorptance * view.from_sky(scene.light)
   reflections = light_absorptance * view.from_surfaces(scene.light)

@@ -34,14 +34,19 @@ pub spec fn Summary.is_count_of(self, bands: Bands, entries: [Entry]) -> Bool {
     and @day.hours + @night.hours == entries.size
 }
 
+// Whether the parts of each mean exposure make up its total.
+pub spec fn Summary.adds_up(self) -> Bool { adds_up(@day.mean) and adds_up(@night.mean) }
+
+spec fn adds_up(mean: Conditions?) -> Bool { mean?.exposure.adds_up() else true }
+
 pub fn Summary.new(bands: Bands, entries: [Entry]) -> Summary {
-  claim result.is_count_of(bands, entries)
+  claim result.is_count_of(bands, entries) and result.adds_up()
 
   Summary { day: Period.new(bands, entries, true), night: Period.new(bands, entries, false) }
 }
 
 fn Period.new(bands: Bands, entries: [Entry], is_day: Bool) -> Period {
-  claim result.is_count_of(bands, entries, is_day)
+  claim result.is_count_of(bands, entries, is_day) and adds_up(result.mean)
   claim result.hours == entries.count(entry => entry.is_day == is_day)
 
   chosen = entries.filter(entry => entry.is_day == is_day)
@@ -51,6 +56,8 @@ fn Period.new(bands: Bands, entries: [Entry], is_day: Bool) -> Period {
 
 // This summary less the baseline's, which is for the same hours and bands. It keeps `hours`.
 pub fn Summary.change_from(self, baseline: Summary) -> Summary {
+  claim result.adds_up()
+
   Summary { day: @day.change_from(baseline.day), night: @night.change_from(baseline.night) }
 }
 
@@ -65,8 +72,12 @@ fn difference(design: Conditions?, baseline: Conditions?) -> Conditions? {
 }
 
 fn mean_of(entries: [Entry]) -> Conditions? {
+  claim adds_up(result)
+
   var mean = (try entries.first()).conditions
   for index, entry in entries {
+    invariant index == 0 or mean.exposure.adds_up()
+
     mean =
       combine(mean, entry.conditions, (so_far, next) => so_far + (next - so_far) / F64(index + 1))
   }
@@ -75,12 +86,16 @@ fn mean_of(entries: [Entry]) -> Conditions? {
 }
 
 fn combine(a: Conditions, b: Conditions, each: fn(F64, F64) -> F64) -> Conditions {
+  sun = each(a.exposure.sun, b.exposure.sun)
+  reflections = each(a.exposure.reflections, b.exposure.reflections)
+  warm_surfaces = each(a.exposure.warm_surfaces, b.exposure.warm_surfaces)
   Conditions {
     exposure: Exposure {
-      total: each(a.exposure.total, b.exposure.total),
-      sun: each(a.exposure.sun, b.exposure.sun),
-      reflections: each(a.exposure.reflections, b.exposure.reflections),
-      warm_surfaces: each(a.exposure.warm_surfaces, b.exposure.warm_surfaces),
+      // Combining the two totals would round differently from the parts.
+      total: sun + reflections + warm_surfaces,
+      sun,
+      reflections,
+      warm_surfaces,
       direct_sun: each(a.exposure.direct_sun, b.exposure.direct_sun),
       sky_infrared: each(a.exposure.sky_infrared, b.exposure.sky_infrared),
     },
