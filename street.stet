@@ -4,13 +4,13 @@ import ./src/bands { Bands }
 import ./src/faults { Fault, check_hour, check_section, is_good_hour, is_well_formed }
 import ./src/geometry { Point }
 import ./src/heat { Budget, Heat, Scene }
-import ./src/person { Conditions, Finite, Sunshine, body_views, open_steps }
+import ./src/person { Conditions, Finite, Sunshine, body_views, open_beam, open_steps }
 import ./src/section { Celsius, Length, Section }
 import ./src/soil { Soil }
 import ./src/summary { Entry, Summary }
 import ./src/sun { Site, Sun, UnixSeconds }
 import ./src/views { View }
-import ./src/weather { Weather, step_minutes, step_seconds, steps_per_hour }
+import ./src/weather { Weather, step_seconds, steps_per_hour }
 
 pub data Setup {
   site: Site,
@@ -114,8 +114,8 @@ export fn Simulation.step(edit self, weather: Weather, watering_ml: [Int]) -> Ho
   claim if fails { identical(self, old self) }
   claim identical(@section, old @section) and identical(@setup, old @setup)
 
-  // A spot is in the sun for just the steps when nothing is on its line to it, and if there are
-  // none it gets no direct sun.
+  // A spot is in the sun for just the steps when nothing is on its line to it, and gets direct sun
+  // from those steps alone.
   claim if succeeds {
     result.start_unix_seconds == @setup.start_unix_seconds + 3600 * old @hours
       and result.spots.size == @section.spots.size
@@ -124,8 +124,15 @@ export fn Simulation.step(edit self, weather: Weather, watering_ml: [Int]) -> Ho
           @section,
           @section.spots[index],
           suns_of_hour(@setup.site, result.start_unix_seconds),
+          weather.direct_normal,
         )
       }
+  }
+
+  // An hour is a day hour if the sun is up in any of its steps.
+  claim if succeeds {
+    result.is_day
+      == suns_of_hour(@setup.site, result.start_unix_seconds).any(sun => sun is not none)
   }
 
   claim if succeeds {
@@ -170,8 +177,9 @@ export fn Simulation.step(edit self, weather: Weather, watering_ml: [Int]) -> Ho
   Hour { start_unix_seconds, is_day, spots, trees, budget: scene.budget }
 }
 
-spec fn Reading.is_lit_as(self, section: Section, spot: Point, suns: [Sun?]) -> Bool {
-  @sunny_minutes == step_minutes * open_steps(section, spot, suns)
+spec fn Reading.is_lit_as(self, section: Section, spot: Point, suns: [Sun?], beam: F64) -> Bool {
+  @sunny_minutes == 5 * open_steps(section, spot, suns)
+    and identical(@conditions.exposure.direct_sun, open_beam(section, spot, suns, beam))
     and (@sunny_minutes > 0 or @conditions.exposure.direct_sun == 0.0)
 }
 
@@ -189,6 +197,11 @@ fn poured_ml(watering_ml: [Int], tree: Size) -> Int {
 
 // The sun at the middle of each step.
 fn suns_of_hour(site: Site, start_unix_seconds: Int) -> List<Sun?> {
+  claim result.size == 12
+  claim every step, sun in result {
+    identical(sun, site.sun_at(start_unix_seconds + 300 * step + 150))
+  }
+
   List.filled_by(steps_per_hour, step => {
     site.sun_at(start_unix_seconds + step * step_seconds + step_seconds / 2)
   })
