@@ -75,6 +75,7 @@ pub type Simulation {
   hours: Size = 0,
 }
   claim @histories.size == @section.spots.size and @soils.size == @section.trees.size
+  claim every index, soil in @soils { soil.capacity_ml == @section.trees[index].soil_capacity_ml }
   claim every history in @histories { history.size == @hours }
   claim identical(@bands.limits, @setup.band_limits)
 
@@ -139,11 +140,14 @@ export fn Simulation.step(edit self, weather: Weather, watering_ml: [Int]) -> Ho
     every reading in result.spots { reading.conditions.exposure.adds_up() }
   }
 
-  // Each tree's water is accounted for, and without any there's no cooling.
+  // Each tree's water is accounted for. Only what its soil can't hold drains away, and there's no
+  // cooling unless some evaporates.
   claim if succeeds {
     result.trees.size == @section.trees.size and every index, tree in result.trees {
-      tree.accounts_for((old @soils)[index].water_ml + (watering_ml.get(index) else 0))
-        and tree.soil_water_ml == @soils[index].water_ml
+      tree.accounts_for(
+        (old @soils)[index].water_ml + (watering_ml.get(index) else 0),
+        @section.trees[index].soil_capacity_ml,
+      ) and tree.soil_water_ml == @soils[index].water_ml
     }
   }
 
@@ -183,12 +187,12 @@ spec fn Reading.is_lit_as(self, section: Section, spot: Point, suns: [Sun?], bea
     and (@sunny_minutes > 0 or @conditions.exposure.direct_sun == 0.0)
 }
 
-spec fn TreeReading.accounts_for(self, supply_ml: Int) -> Bool {
+spec fn TreeReading.accounts_for(self, supply_ml: Int, capacity_ml: Int) -> Bool {
   @soil_water_ml >= 0
     and @evaporated_ml >= 0
-    and @drained_ml >= 0
+    and @drained_ml == max(supply_ml - capacity_ml, 0)
     and @soil_water_ml + @evaporated_ml + @drained_ml == supply_ml
-    and (supply_ml > 0 or @cooling_watts == 0.0)
+    and (@evaporated_ml > 0 or @cooling_watts == 0.0)
 }
 
 fn poured_ml(watering_ml: [Int], tree: Size) -> Int {

@@ -1,3 +1,5 @@
+import random
+import ./plain/random_streets { random_section, random_setup, random_weather }
 import ./src/samples { Extras, at, awning, canyon, cluttered, hot_day, outline, tree }
 import ./src/section { Cover, Layer, Material }
 
@@ -140,6 +142,35 @@ test "water cools only the tree that it's given to" {
   trees = simulation.step(hot_day(), watering_ml).trees
   expect trees[wet].cooling_watts > 0.0 and trees[dry].cooling_watts == 0.0
   expect trees[wet].leaf_temperature < trees[dry].leaf_temperature - 2.0
+}
+
+test "in any street, a dry tree shades as a wet one does, and is as warm as one with shut pores" (
+  seed: u64,
+) {
+  var rng = random.new(seed)
+  var section = random_section(edit rng)
+  while section.trees.is_empty() { section = random_section(edit rng) }
+  (setup, chosen) = (random_setup(edit rng), rng.below(section.trees.size))
+
+  section.trees[chosen].soil_water_ml = 0
+  var dry = Simulation.new(section, setup)
+  section.trees[chosen].soil_water_ml = section.trees[chosen].soil_capacity_ml
+  var wet = Simulation.new(section, setup)
+  section.trees[chosen].stomatal_conductance = 0.0
+  var shut = Simulation.new(section, setup)
+
+  for _ in 0..3 {
+    weather = random_weather(edit rng)
+    (hour, wet_hour, shut_hour) =
+      (dry.step(weather, []), wet.step(weather, []), shut.step(weather, []))
+    expect hour.spots == shut_hour.spots and hour.budget == shut_hour.budget
+    expect hour.trees[chosen].leaf_temperature == shut_hour.trees[chosen].leaf_temperature
+    expect hour.budget.sunlight_out == wet_hour.budget.sunlight_out
+    for spot, reading in hour.spots {
+      (found, wanted) = (reading.conditions.exposure, wet_hour.spots[spot].conditions.exposure)
+      expect (found.sun, found.reflections) == (wanted.sun, wanted.reflections)
+    }
+  }
 }
 
 test "each hour's energy budget closes, and what's in transit is small and comes back" {

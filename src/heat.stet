@@ -86,6 +86,7 @@ pub fn Heat.run(
   edit soils: [Soil],
 ) -> Scene {
   claim every tree in 0..soils.size { soils[tree].has_supply_of((old soils)[tree]) }
+  claim identical(@radiation, old @radiation)
 
   dark = Glow.dark(@radiation.mesh.patches.size)
   air = Air { temperature: 0.0, vapor_pressure: 0.0, wind_speed: street_wind }
@@ -111,6 +112,11 @@ fn Heat.step(
   edit soils: [Soil],
 ) -> Scene {
   claim every tree in 0..soils.size { soils[tree].has_supply_of((old soils)[tree]) }
+
+  // The light goes by the drawing, the sun and the weather, so a tree that dries out shades as
+  // before.
+  claim identical(@radiation, old @radiation)
+  claim identical(result.light, @radiation.sunlight(sun, weather).glow)
 
   light = @radiation.sunlight(sun, weather)
   warmth = @radiation.warmth(@temperatures, weather)

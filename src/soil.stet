@@ -60,6 +60,9 @@ pub fn Soil.evaporate(edit self, wanted_watts: F64) -> F64 {
   claim if old @water_ml == 0 { result == 0.0 }
   claim @has_supply_of(old self)
 
+  // It never cools by more than the water that it draws can, which is 8.1 W for each milliliter.
+  claim 0.0 <= result <= 8.100001 * F64(old @water_ml - @water_ml)
+
   wanted_ml = wanted_watts * F64(step_seconds) / joules_per_ml
   drawn_ml = wanted_ml.ceil().to_int(0, @water_ml)
     else if wanted_ml > 0.0 { Int(@water_ml) } else { panic("leaves never take water in") }
