@@ -1,7 +1,7 @@
 import random
 import ./plain/random_streets { random_section, random_setup, random_weather }
 import ./src/samples { Extras, at, awning, canyon, cluttered, hot_day, outline, tree }
-import ./src/section { Cover, Layer, Material }
+import ./src/section { Cover, Layer, Material, Tree }
 
 // A street that runs north on the equator, from midnight at the March equinox of 2027.
 fn equator() -> Setup {
@@ -223,6 +223,46 @@ test "any materials in any weather give parts that add up" (
     expect exposure.total == exposure.sun + exposure.reflections + exposure.warm_surfaces
     expect 0.0 <= exposure.direct_sun <= exposure.sun and exposure.reflections >= 0.0
     expect 0.0 <= exposure.sky_infrared <= exposure.warm_surfaces < 10_000.0
+  }
+}
+
+test "any materials and trees in any weather keep the energy's books" (
+  extras: Extras,
+  wall: Material,
+  kind: Tree,
+  setup: Setup,
+  dice: [u8; 6],
+) {
+  var section = cluttered(extras)
+  section.trees.push(tree(at(3000, 5000), at(6000, 8000)))
+  section.materials[0] = wall
+  for edit each in section.awnings { each.cloth = kind.foliage }
+  for edit each in section.trees { each = Tree { ..kind, crown: each.crown } }
+
+  var simulation = Simulation.new(section, Setup { ..setup, patch_mm: 20_000, band_limits: [] })
+  for roll in dice {
+    hour = simulation.step(wild_weather(roll), section.trees.map(_ => Int(roll / 64).pow(20)))
+    b = hour.budget
+    flows = [
+      b.sunlight_out,
+      b.infrared_out,
+      b.carried_off_by_air,
+      b.evaporation,
+      b.stored,
+      b.passed_behind,
+      b.in_transit,
+    ]
+    slack = 1e-3 + 1e-6 * flows.sum(flow => flow.abs())
+    expect b.sunlight_in.is_near(flows.sum(), slack)
+    expect 0.0 <= b.sunlight_out <= b.sunlight_in
+    expect b.evaporation.is_near(
+      hour.trees.sum(each => each.cooling_watts) / kind.spacing_meters(),
+      slack,
+    )
+    for each in hour.trees {
+      expect 0.0 <= each.cooling_watts * 3600.0 <= 2430.001 * F64(each.evaporated_ml)
+      expect each.leaf_temperature > -273.15
+    }
   }
 }
 
