@@ -260,8 +260,23 @@ export fn compare(
   first_hour: Int,
   end_hour: Int,
 ) -> List<Summary> fails Fault {
+  // Like is always compared with like, over hours that both have stepped, and nothing else is.
+  claim succeeds
+    == (baseline.setup.site == design.setup.site
+      and baseline.setup.start_unix_seconds == design.setup.start_unix_seconds
+      and baseline.setup.band_limits == design.setup.band_limits
+      and baseline.section.spots.size == design.section.spots.size
+      and 0 <= first_hour <= end_hour <= min(baseline.hours, design.hours))
+
+  // Each spot is compared with its own baseline.
   claim if succeeds {
-    every change in result { change.adds_up() }
+    result.size == design.section.spots.size and every spot, change in result {
+      change.adds_up()
+        and change.is_gain_of(
+          design.summaries(first_hour, end_hour)[spot],
+          baseline.summaries(first_hour, end_hour)[spot],
+        )
+    }
   }
 
   is_comparable = baseline.setup.site == design.setup.site

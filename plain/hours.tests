@@ -2,7 +2,8 @@
 
 import math
 import random
-import /street { Hour, Simulation }
+import /src/section { Section }
+import /street { Hour, Simulation, compare }
 import ./heat { Model }
 import ./lane { lane, seville, watering_at, weather_at }
 import ./light { Drawing }
@@ -92,6 +93,32 @@ test "every number of every hour of a day is the plain model's" {
 
   expect hours[12].trees[1].cooling_watts == 0.0 and hours[12].trees[0].cooling_watts > 0.0
   expect hours[13].trees[1].drained_ml == 1000
+}
+
+test "each spot's means, and what felling the trees changes, are the plain model's" {
+  felled = Section { ..lane(), trees: [] }
+  var before = Simulation.new(lane(), seville()), after = Simulation.new(felled, seville())
+  var model_before = Model.new(lane(), seville()), model_after = Model.new(felled, seville())
+  var hours = List<(Hour, Hour)>()
+  for index in 0..16 {
+    weather = weather_at(index)
+    _ = (before.step(weather, []), after.step(weather, []))
+    hours.push((model_before.step(weather, []), model_after.step(weather, [])))
+  }
+
+  (summaries, changes) = (before.summaries(2, 15), compare(before, after, 2, 15))
+  for spot in 0..3 {
+    for is_day in [true, false] {
+      chosen = hours[2..15].filter(pair => pair.0.is_day == is_day)
+      was = chosen.sum(pair => pair.0.spots[spot].conditions.feels_like) / F64(chosen.size)
+      now = chosen.sum(pair => pair.1.spots[spot].conditions.feels_like) / F64(chosen.size)
+      period = if is_day { summaries[spot].day } else { summaries[spot].night }
+      change = if is_day { changes[spot].day } else { changes[spot].night }
+      expect (try period.mean).feels_like.is_near(was, 0.001)
+      expect (try change.mean).feels_like.is_near(now - was, 0.001)
+      expect change.hours == chosen.size and change.band_hours.sum() == 0
+    }
+  }
 }
 
 fn row(name: Str, numbers: [F64]) -> Text {

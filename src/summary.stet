@@ -54,9 +54,22 @@ fn Period.new(bands: Bands, entries: [Entry], is_day: Bool) -> Period {
   Period { hours: chosen.size, band_hours, mean: mean_of(chosen) }
 }
 
+// Whether each band has the hours that the design gained on the baseline.
+pub spec fn Summary.is_gain_of(self, design: Summary, baseline: Summary) -> Bool {
+  @day.is_gain_of(design.day, baseline.day) and @night.is_gain_of(design.night, baseline.night)
+}
+
+spec fn Period.is_gain_of(self, design: Period, baseline: Period) -> Bool {
+  @hours == design.hours
+    and @band_hours.size == design.band_hours.size <= baseline.band_hours.size
+    and every band, hours in @band_hours {
+      hours == design.band_hours[band] - baseline.band_hours[band]
+    }
+}
+
 // This summary less the baseline's, which is for the same hours and bands. It keeps `hours`.
 pub fn Summary.change_from(self, baseline: Summary) -> Summary {
-  claim result.adds_up()
+  claim result.is_gain_of(self, baseline) and result.adds_up()
 
   Summary { day: @day.change_from(baseline.day), night: @night.change_from(baseline.night) }
 }
