@@ -13,6 +13,9 @@ build() {
 build tests
 dist/tests
 
+build refusals
+dist/refusals
+
 build lane
 dist/lane < plain/lane_hour.txt
 
