@@ -37,3 +37,45 @@ test "the ray points where the sun is" (site: Site, time: UnixSeconds) {
 test "a sun on the horizon is down" {
   expect sun_toward(1.0, 0.0) is none and sun_toward(1.0, 1e-12) is none
 }
+
+// The sun's height, and how far it is toward the east and the north, by the method of NOAA's
+// calculator. That goes by the equation of time, where the library goes by sidereal time.
+fn noaa_sun(site: Site, time: Int) -> (F64, F64, F64) {
+  centuries = (F64(time) / 86_400.0 - 10_957.5) / 36_525.0
+  mean = (280.46646 + 36_000.76983 * centuries).to_radians()
+  anomaly = (357.52911 + 35_999.05029 * centuries).to_radians()
+  oval = 0.016708634 - 0.000042037 * centuries
+  center = (1.914602 - 0.004817 * centuries) * anomaly.sin() + 0.019993 * (2.0 * anomaly).sin()
+  tilt = (23.439291 - 0.0130042 * centuries).to_radians()
+  declination = (tilt.sin() * (mean + (center - 0.00569).to_radians()).sin()).asin()
+
+  y = (tilt / 2.0).tan().powi(2)
+  ahead = y * (2.0 * mean).sin()
+    - 2.0 * oval * anomaly.sin()
+    + 4.0 * oval * y * anomaly.sin() * (2.0 * mean).cos()
+    - 0.5 * y * y * (4.0 * mean).sin()
+    - 1.25 * oval * oval * (2.0 * anomaly).sin()
+  past_noon = (F64(time.floor_mod(86_400)) / 240.0 + site.longitude - 180.0).to_radians() + ahead
+
+  latitude = site.latitude.to_radians()
+  up = latitude.sin() * declination.sin() + latitude.cos() * declination.cos() * past_noon.cos()
+  north = latitude.cos() * declination.sin() - latitude.sin() * declination.cos() * past_noon.cos()
+  (up, -declination.cos() * past_noon.sin(), north)
+}
+
+// The gap is in radians, and comes to 0.02 degrees.
+test "the sun is where NOAA's method puts it, anywhere and at any time" (
+  site: Site,
+  time: UnixSeconds,
+) {
+  gap = 3.5e-4
+  (up, east, north) = noaa_sun(site, time)
+  sun = site.sun_at(time) else {
+    expect up < gap
+    return
+  }
+
+  to_the_right = (site.bearing + 90.0).to_radians()
+  expect sun.up.is_near(up, gap)
+  expect sun.right.is_near(east * to_the_right.sin() + north * to_the_right.cos(), gap)
+}
