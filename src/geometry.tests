@@ -33,3 +33,8 @@ test "the largest drawing doesn't overflow" {
   expect not is_open(top, at(far, -far), Ray { right: -ray_scale, up: ray_scale })
   expect is_open(top, at(far, -far), Ray { right: ray_scale, up: ray_scale })
 }
+
+test "edges that are in line only touch if they meet" {
+  expect not edge(0, 0, 3, 0).touches(edge(4, 0, 9, 0))
+  expect edge(0, 0, 4, 0).touches(edge(4, 0, 9, 0))
+}

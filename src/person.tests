@@ -48,3 +48,8 @@ test "extra radiation is felt less in a wind" {
   windy = Air { ..still_air, wind_speed: 4.0 }
   expect apparent_temperature(windy, absorbed).is_near(32.71 - 2.8 + 10.0, 1e-9)
 }
+
+test "a sun that has been rounded just past the zenith still shines" {
+  sunshine = Sunshine.new(canyon(), at(5000, 1100), [sun_toward(0.0, 1.0 + 3e-16)], 900.0)
+  expect sunshine.absorbed.is_near(0.7 * 0.0785 * 900.0 / 12.0, 0.05)
+}

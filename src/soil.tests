@@ -20,3 +20,8 @@ test "pores begin to close when the soil is half empty" {
   wetness = [1000, 500, 125, 0].map(water_ml => Soil.new(1000, water_ml).wetness())
   expect wetness == [1.0, 1.0, 0.5, 0.0] and Soil.new(0, 0).wetness() == 0.0
 }
+
+test "dry soil gives no cooling, however little or much is wanted" {
+  var soil = Soil.new(5000, 0)
+  expect soil.evaporate(each(0.0, 1e-9, 1e300)) == 0.0 and soil.evaporated_ml == 0
+}

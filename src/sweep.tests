@@ -88,3 +88,9 @@ test "the road is lit just where exact geometry says so" (extras: Extras, slant:
     expect (road / toward(ray).z).is_near(F64(open) / 100.0, 0.1)
   }
 }
+
+test "a line of sight can't slip between two patches" {
+  mesh = Mesh.new(canyon(), 5000)
+  sights = sights_from(mesh, [place_of(at(5000, 1100))], Direction { x: 0.0, z: 1.0 })
+  expect sights == [(:sky, :patch(3))]
+}

@@ -58,6 +58,11 @@ static void a_bad_drawing_is_refused_with_the_reason() {
   section.spots.push_back({5000, -1});
   auto make = [&] { street::Simulation(section, equator()); };
   EXPECT(thrown<street::Refused>(make) == "spot 1 isn't in the open air of the street");
+  try {
+    make();
+  } catch (const street::Refused &refused) {
+    EXPECT(refused.fault.kind == street_Fault_spot_not_in_open_air && refused.fault.spot_not_in_open_air == 1);
+  }
 
   section = canyon();
   section.materials[0].albedo = 1.5;
@@ -110,6 +115,24 @@ static void each_hour_is_counted_in_one_band() {
   EXPECT(thrown<street::Refused>([&] { simulation.summaries(0, 49); }) != "");
 }
 
+static void a_span_of_one_hour_is_that_hour() {
+  street::Section pale = canyon();
+  pale.materials[0].albedo = 0.6;
+  street::Simulation baseline(canyon(), equator()), design(pale, equator());
+  for (int index = 0; index < 24; index++) {
+    street::Hour before = baseline.step(hot), after = design.step(hot);
+    EXPECT(after.is_day == (6 <= index && index <= 18));
+    EXPECT(after.start_unix_seconds == equator().start_unix_seconds + 3600 * index);
+
+    auto period = after.is_day ? &street::Summary::day : &street::Summary::night;
+    street::Period own = design.summaries(index, index + 1).at(0).*period;
+    street::Period change = design.change_from(baseline, index, index + 1).at(0).*period;
+    double feels_like = after.spots.at(0).conditions.feels_like;
+    EXPECT(own.hours == 1 && own.mean.value().feels_like == feels_like);
+    EXPECT(change.mean.value().feels_like == feels_like - before.spots.at(0).conditions.feels_like);
+  }
+}
+
 static void running_out_of_memory_loses_only_that_simulation() {
   street::Setup too_fine = equator();
   too_fine.patch_mm = 1;
@@ -150,6 +173,7 @@ int main() {
   a_tree_drinks_what_it_is_given_and_then_only_shades();
   a_simulation_carries_on_after_a_refused_hour();
   each_hour_is_counted_in_one_band();
+  a_span_of_one_hour_is_that_hour();
   running_out_of_memory_loses_only_that_simulation();
   designs_run_side_by_side_and_are_compared();
   std::puts("The C++ tests passed.");
