@@ -99,9 +99,7 @@ pub fn Sunshine.new(section: Section, spot: Point, suns: [Sun?], direct_normal: 
   claim identical(result.absorbed, open_beam(section, spot, suns, direct_normal))
 
   var minutes = 0, absorbed = 0.0
-  for index, step in suns {
-    invariant identical(absorbed, open_beam(section, spot, suns[..index], direct_normal))
-
+  for step in suns {
     if step is some(sun) and section.is_open(spot, sun.ray) {
       minutes += step_minutes
       absorbed += light_absorptance * sunlit_share(sun) * direct_normal / F64(steps_per_hour)

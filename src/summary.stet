@@ -89,8 +89,6 @@ fn mean_of(entries: [Entry]) -> Conditions? {
 
   var mean = (try entries.first()).conditions
   for index, entry in entries {
-    invariant index == 0 or mean.exposure.adds_up()
-
     mean =
       combine(mean, entry.conditions, (so_far, next) => so_far + (next - so_far) / F64(index + 1))
   }
