@@ -24,7 +24,7 @@
 - An hour is a day hour if the sun is up in any of its steps.
 - A temperature that's right on a band's limit is in the hotter band.
 - Awnings and crowns may overlap each other and the walls. The outline, and each crown, may not
-  touch itself. A repeated point is ignored.
+  touch itself or double back along itself. A repeated point is ignored.
 - A spot has to be strictly between the outline's ends, above it, and outside every crown and awning.
 - Beyond the outline's ends is an open plain at the air's temperature, with an albedo of 0.2.
 - All that's drawn warms one body of air, roofs included, so end the outline at the roofs' edges.

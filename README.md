@@ -68,24 +68,54 @@ busy street takes about 5 s. Time and memory grow with the square of the number 
 time to set up with its cube. The constructor takes an optional memory limit.
 
 ## What's proved
-- **Direct sun.** A spot's sunny minutes are exactly the steps in which its line to the sun touches
-  no wall, ground, awning or crown, whatever water a tree has. An hour with no such step has no
-  direct sun. The sun's position, and how much sun an open step gives, are only tested.
+The proofs are about calls that return, and stop at the C interface.
+- **Direct sun.** A spot's sunny minutes are exactly the hour's five-minute steps in which its line
+  to the sun touches no wall, ground, awning or crown, whatever water a tree has. Its direct sun is
+  the weather's beam in those steps, and nothing in any other. The sun's position, and the share of
+  a body that the beam lights, are only tested.
 - **Water.** Each hour, a tree's soil water and watering equal what's left, what evaporated and what
-  drained, to the milliliter. A tree with neither gets no evaporative cooling. That the temperatures
-  follow from that cooling, and that a dry crown shades walls and paving too, are only tested.
+  drained, to the milliliter. Only what the soil can't hold drains away. A tree that evaporates
+  nothing, as one with no water must, reports no cooling. How much a tree wants, and that the
+  temperatures follow from its cooling, are only tested.
+- **Shade.** Each step's light comes from the sun, the weather and what was worked out from the
+  drawing at the start, so a tree that dries out shades as it did. That one which starts dry shades
+  walls and paving as a wet one does is only tested.
 - **Bands.** Each hour at each spot is in exactly one band, the one that holds its "feels like"
-  temperature. A summary counts each hour of its span once, in that band, as day or as night.
-- **Refusals.** An hour is refused just when the check of its weather finds a bad measure, or its
-  watering is the wrong length or out of range. A refused hour changes nothing.
+  temperature. A summary counts each hour of its span once, in that band, as day or as night. An
+  hour is day just when the sun is up in one of its steps.
+- **Parts.** Sun, reflections and warm surfaces add up to the total, to the last bit, in each hour,
+  each mean and each change. The size of each part, apart from direct sun, is only tested.
+- **Comparisons.** Two designs are compared just when they have the same site, start, bands and
+  number of spots, and both have stepped the span. Each band has the design's hours less the
+  baseline's, at the same spot. The means, and their changes, are only tested.
+- **Refused hours.** An hour is refused just when a measure of its weather is outside its range or
+  isn't a number, or its watering is the wrong length or out of range. The reason that's given is
+  true, and nothing changes.
+- **Refused streets.** A street that's accepted has rising band limits, an outline that runs from
+  its leftmost point to its rightmost in known materials, no awning without a length, and every spot
+  between the outline's ends. The rules on what may touch what, the reason that's given, and that
+  the drawing's check passes every good drawing, are only tested.
 
-The proofs are about calls that return. That "feels like" is a finite number is checked on every call.
+## What's checked on every call
+That each number in a section or a setup is in its range, and that "feels like" is a finite number.
+C++ gets `street::Stopped` if not.
 
 ## What's only tested
-The physics: shadows and views against exact geometry and Hottel's formula, bounces against a plain
-version, conduction against textbook solutions, and the sun against NREL's example. So are the energy
-budget's closing, the parts of an exposure adding up, the means and comparisons, the checks on a
-drawing and on the weather's ranges, and the C++ wrapper.
+- **Whole hours.** Every number of an hour is held to a slow, plain model in plain/, for a day in one
+  street and for made-up streets, places and weather. Temperatures at a spot agree to 0.001 C. The
+  model solves the same equations another way, and shares only the sun's position, so it catches a
+  slip but not a wrong belief about the physics. Its shapes don't overlap. One hour on open ground is
+  also held to an answer that was worked out by hand.
+- **Each piece of the physics.** Shadows and views, overlapping shapes included, are held to exact
+  geometry and Hottel's formula, conduction to textbook solutions, and the sun to NREL's example and
+  NOAA's method.
+- **Energy.** Each hour's budget closes, with materials, trees and weather at the ends of their
+  ranges. It needs `in_transit` to do so, which is the error of taking steps. In the tests' canyon
+  that comes to under 0.1% of a day's sunlight.
+- **Drawings.** Every outline of five points and crown of four, on a grid of three by three, is
+  accepted just if it keeps the rules, and so are the spots around it.
+- **The C++ wrapper.** An hour that comes through it is held to the plain model's. It's also given
+  both ends of the ranges, numbers just beyond them, and each kind of bad drawing and bad hour.
 
 **It hasn't been checked against measurements in a real street.** Use it to rank designs, and not to
 forecast temperatures. The street is the same all along, so a row of trees has no gaps. Surfaces are
