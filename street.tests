@@ -114,6 +114,14 @@ test "an awning over the east half of the street takes the morning's sun" {
   expect minutes[10..12] == [0, 0] and minutes[13] == 60
 }
 
+test "no sun reaches a crown through the back of the wall that it touches" {
+  planted = tree(at(each(0, -1000), 3000), at(4000, 8000))
+  bare = first_day(canyon())
+  for index, hour in first_day(Section { ..canyon(), trees: [planted] }) {
+    expect hour.budget.sunlight_in.is_near(bare[index].budget.sunlight_in, 1e-3)
+  }
+}
+
 test "a tree dries its soil, stops cooling, and starts again when it's watered" {
   var simulation = Simulation.new(with_tree(30_000), equator())
   hours = simulation.run(36)
