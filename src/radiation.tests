@@ -1,4 +1,4 @@
-import ./samples { Extras, at, canyon, cluttered, hot_day, outline }
+import ./samples { Extras, at, awning, canyon, cluttered, hot_day, outline, tree }
 import ./sun { sun_toward }
 
 test "open ground absorbs its share of the beam and of the sky" {
@@ -14,6 +14,41 @@ test "a canyon takes in what would land on its opening, wherever the sun is" {
   radiation = Radiation.new(canyon(), Mesh.new(canyon(), 2500))
   entering = radiation.sunlight(sun_toward(right, up), hot_day()).entering
   expect entering.is_near(10.0 * (800.0 * up + 100.0), 0.01)
+}
+
+// Meters. These reach past both ends of the samples and into the ground, but not up to a roof.
+type Across = Int where -4 <= it <= 14
+type Low = Int where -4 <= it <= 6
+data Sunken { is_tree: Bool, from: (Across, Low), to: (Across, Low) }
+type FewSunken = List<Sunken> where it.size <= 4
+
+test "nothing that's drawn below the roofs lets more light or air into the street" (
+  shapes: FewSunken,
+  has_arcade: Bool,
+) {
+  var section = if has_arcade { cluttered([]) } else { canyon() }
+  bare = Radiation.new(section, Mesh.new(section, 20_000))
+  for shape in shapes {
+    from = at(1000 * shape.from.0, 1000 * shape.from.1)
+    to = at(1000 * shape.to.0, 1000 * shape.to.1)
+    if shape.is_tree and from.x != to.x and from.z != to.z {
+      section.trees.push(tree(from, to))
+    } else if from != to {
+      section.awnings.push(awning(from, to))
+    }
+  }
+
+  filled = Radiation.new(section, Mesh.new(section, 20_000))
+  expect filled.opening().is_near(bare.opening(), 1e-6)
+  for sun in [
+    sun_toward(-0.9, 0.1),
+    sun_toward(-0.5, 0.5),
+    sun_toward(0.0, 1.0),
+    sun_toward(0.8, 0.3),
+  ] {
+    entering = filled.sunlight(sun, hot_day()).entering
+    expect entering.is_near(bare.sunlight(sun, hot_day()).entering, 1e-3)
+  }
 }
 
 test "where all is equally warm, each body takes in what it gives off" (extras: Extras) {
