@@ -26,7 +26,8 @@
 - Awnings and crowns may overlap each other and the walls. The outline, and each crown, may not
   touch itself or double back along itself. A repeated point is ignored.
 - A spot has to be strictly between the outline's ends, above it, and outside every crown and awning.
-- Beyond the outline's ends is an open plain at the air's temperature, with an albedo of 0.2.
+- Beyond each end of the outline is an open plain at that end's height and the air's temperature,
+  with an albedo of 0.2. All below it is solid, so nothing is lit through the back of a wall.
 - All that's drawn warms one body of air, roofs included, so end the outline at the roofs' edges.
   It's swapped with the air above at 0.05 m/s plus 4% of the wind, across the whole opening.
 - A tree's pores close in the dark, and as the soil falls below half full. It recovers as soon as

@@ -24,13 +24,14 @@ pub data Body { part: Part, first: Size, end: Size }
 pub data Mesh {
   patches: List<Face> = [],
   bodies: List<Body> = [],
-  // Two sides and a bottom, which close the outline. They stand for the rest of the city.
+  // The plain beyond each end, two sides and a bottom, which close the outline. They stand for the
+  // rest of the city.
   base: List<Face> = [],
 }
 
 // The section has to have passed `check_section`.
 pub fn Mesh.new(section: Section, patch_mm: Length) -> Mesh {
-  var mesh = Mesh { base: base_under(section) }
+  var mesh = Mesh {}
   for index in 0..section.outline.size {
     for face in cut(section.stretch_edge(index), patch_mm, 0) { mesh.add(:stretch(index), [face]) }
   }
@@ -48,6 +49,7 @@ pub fn Mesh.new(section: Section, patch_mm: Length) -> Mesh {
     mesh.add(:crown(index), faces.map(face => if is_clockwise { face } else { face.reversed() }))
   }
 
+  mesh.base = base_around(mesh.patches, place_of(section.start), place_of(section.end()))
   mesh
 }
 
@@ -73,14 +75,27 @@ fn between(from: Place, to: Place, share: F64) -> Place {
   Place { x: from.x * (1.0 - share) + to.x * share, z: from.z * (1.0 - share) + to.z * share }
 }
 
-fn base_under(section: Section) -> List<Face> {
-  var lowest = section.start.z
-  for stretch in section.outline { lowest = min(lowest, stretch.to.z) }
+// It reaches past all that's drawn, so that nothing can stick out behind a wall or under the ground
+// and be lit there.
+fn base_around(patches: [Face], start: Place, end: Place) -> List<Face> {
+  // Every corner but `end` begins a patch.
+  var left = start.x, right = end.x, bottom = end.z
+  for patch in patches {
+    left = min(left, patch.from.x)
+    right = max(right, patch.from.x)
+    bottom = min(bottom, patch.from.z)
+  }
 
-  z = F64(lowest) / 1000.0 - 1.0
-  (start, end) = (place_of(section.start), place_of(section.end()))
-  corners = [end, Place { x: end.x, z }, Place { x: start.x, z }, start]
-  List.filled_by(3, index => Face { from: corners[index], to: corners[index + 1], rank: 0 })
+  corners = [
+    end,
+    Place { x: right + 1.0, z: end.z },
+    Place { x: right + 1.0, z: bottom - 1.0 },
+    Place { x: left - 1.0, z: bottom - 1.0 },
+    Place { x: left - 1.0, z: start.z },
+    start,
+  ]
+
+  List.filled_by(5, index => Face { from: corners[index], to: corners[index + 1], rank: 0 })
 }
 
 pub fn place_of(point: Point) -> Place {

@@ -45,6 +45,16 @@ test "crowns that overlap cast one shadow" {
   expect lit[1].is_near(5.0, 1e-9) and lit.sum().is_near(10.0, 1e-9)
 }
 
+test "a crown that reaches past the outline's end is lit above the roof, and not below it" {
+  section = Section { ..canyon(), trees: [tree(at(-3000, 6000), at(2000, 12_000))] }
+  direction = toward(Ray { right: -1, up: 1 })
+  crown = copy lit_widths(Mesh.new(section, 2000), direction)[15..]
+
+  // Its left side has two patches below the roof and one above, and its top is 5 m wide.
+  expect is_close(crown[..3], [0.0, 0.0, 2.0 * direction.z])
+  expect crown[3..].sum().is_near(5.0 * direction.z, 1e-9)
+}
+
 test "two patches see each other equally, and each is seen over its whole width" (
   extras: Extras,
   slant: Slant,
