@@ -16,6 +16,18 @@ test "a canyon takes in what would land on its opening, wherever the sun is" {
   expect entering.is_near(10.0 * (800.0 * up + 100.0), 0.01)
 }
 
+test "light that gets through a cloth is taken in by the black ground that it lies on" {
+  var ground = outline([at(0, 0), at(4000, 0)])
+  ground.materials[0].albedo = 0.0
+  ground.awnings = [awning(at(0, 0), at(4000, 0))]
+  ground.awnings[0].cloth = Cover { albedo: 0.0, transmittance: 0.9, emissivity: 0.9 }
+
+  radiation = Radiation.new(ground, Mesh.new(ground, 4000))
+  light = radiation.sunlight(sun_toward(0.0, 1.0), hot_day())
+  expect light.leaving.is_near(0.0, 0.1)
+  expect radiation.absorbed_by(0, light).is_near(4.0 * 0.9 * 900.0, 0.1)
+}
+
 // Meters. These reach past both ends of the samples and into the ground, but not up to a roof.
 type Across = Int where -4 <= it <= 14
 type Low = Int where -4 <= it <= 6
