@@ -25,6 +25,9 @@
 - A temperature that's right on a band's limit is in the hotter band.
 - Awnings and crowns may overlap each other and the walls. The outline, and each crown, may not
   touch itself or double back along itself. A repeated point is ignored.
+- Shapes that touch or overlap trade light and infrared as they would across a thin gap. An awning
+  that lies along a wall, the ground or a crown is on its outside. Where two awnings, or two crowns,
+  are drawn in the same place, the later one hides the earlier.
 - A spot has to be strictly between the outline's ends, above it, and outside every crown and awning.
 - Beyond each end of the outline is an open plain at that end's height and the air's temperature,
   with an albedo of 0.2. All below it is solid, so nothing is lit through the back of a wall.

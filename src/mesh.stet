@@ -10,7 +10,8 @@ pub data Place { x: F64, z: F64 }
 pub data Face {
   from: Place,
   to: Place,
-  // Where two shapes lie flush, the one with the higher rank is in front.
+  // Each shape has its own, and the outline and its base are one shape. Where two lie flush, the
+  // one with the higher rank is in front: an awning before a crown, and a crown before a wall.
   rank: Size,
 }
 
@@ -37,14 +38,14 @@ pub fn Mesh.new(section: Section, patch_mm: Length) -> Mesh {
   }
 
   for index, awning in section.awnings {
-    for face in cut(awning.edge(), patch_mm, 1 + index) {
+    for face in cut(awning.edge(), patch_mm, 1 + section.trees.size + index) {
       mesh.add(:awning(index), [face, face.reversed()])
     }
   }
 
   for index, tree in section.trees {
     edges = tree.crown_edges()
-    faces = edges.flat_map(edge => cut(edge, patch_mm, 1 + section.awnings.size + index))
+    faces = edges.flat_map(edge => cut(edge, patch_mm, 1 + index))
     is_clockwise = signed_double_area(edges) < 0
     mesh.add(:crown(index), faces.map(face => if is_clockwise { face } else { face.reversed() }))
   }

@@ -16,7 +16,15 @@ fn Direction.offset_of(self, place: Place) -> F64 { place.x * @z - place.z * @x 
 fn Direction.height_of(self, place: Place) -> F64 { place.x * @x + place.z * @z }
 
 // A face, measured across the direction (offsets) and along it (heights).
-data Span { sight: Sight, left: F64, right: F64, left_height: F64, slope: F64, faces_up: Bool }
+data Span {
+  sight: Sight,
+  rank: Size,
+  left: F64,
+  right: F64,
+  left_height: F64,
+  slope: F64,
+  faces_up: Bool,
+}
 
 // Each shape is grown by this many meters for each rank. That gives an awning an inside, and puts
 // faces that lie flush in a steady order.
@@ -29,6 +37,7 @@ fn Span.new(face: Face, sight: Sight, direction: Direction) -> Span {
   growth = skin * F64(face.rank + 1)
   Span {
     sight,
+    rank: face.rank,
     left,
     right,
     left_height: direction.height_of(first) + if faces_up { growth } else { -growth },
@@ -50,8 +59,7 @@ fn spans_of(mesh: Mesh, direction: Direction) -> List<Span> {
   spans
 }
 
-// Calls `visit` with a patch, what it sees, and the width in meters over which it sees that. Where
-// a patch is buried in another shape, as a wall can be in a crown, it sees itself.
+// Calls `visit` with a patch, what it sees, and the width in meters over which it sees that.
 pub fn sweep(mesh: Mesh, direction: Direction, visit: fn(Size, Sight, F64)) {
   var spans = spans_of(mesh, direction)
   spans.sort_by(span => span.left)
@@ -92,7 +100,7 @@ fn visit_strip(strip: [Span], width: F64, visit: fn(Size, Sight, F64)) {
 
     if span.sight is :patch(patch) {
       sight: Sight = if shapes_inside != 0 {
-        span.sight
+        buried_sight(strip, index)
       } else if span.faces_up {
         strip.get(index + 1)?.sight else :sky
       } else {
@@ -104,6 +112,25 @@ fn visit_strip(strip: [Span], width: F64, visit: fn(Size, Sight, F64)) {
 
     if not span.faces_up { shapes_inside += 1 }
   }
+}
+
+// Where two shapes touch or overlap, the face at which a line enters one sees the face at which it
+// leaves the other, as it would across a thin gap. Such faces pair up like brackets, so each sees
+// the other. One whose partner is of its own shape is wholly enclosed there, and sees itself.
+fn buried_sight(strip: [Span], index: Size) -> Sight {
+  own = strip[index]
+  var at: Int = index, unmatched = 0
+  while strip.get(at) is some(span) {
+    unmatched += if span.faces_up == own.faces_up { 1 } else { -1 }
+    if unmatched == 0 {
+      return if span.rank == own.rank { own.sight } else { span.sight }
+    }
+
+    at += if own.faces_up { -1 } else { 1 }
+  }
+
+  // Rounding can misorder the faces of a strip that has next to no width.
+  own.sight
 }
 
 // For each place in the open air, what it sees along the direction, and what it sees against it.
