@@ -115,6 +115,9 @@ export fn Simulation.step(edit self, weather: Weather, watering_ml: [Int]) -> Ho
   claim if fails { identical(self, old self) }
   claim identical(@section, old @section) and identical(@setup, old @setup)
 
+  // What casts shade, and what each spot sees, stay as they were drawn, however dry a tree gets.
+  claim identical(@heat.radiation, old @heat.radiation) and identical(@views, old @views)
+
   // A spot is in the sun for just the steps when nothing is on its line to it, and gets direct sun
   // from those steps alone.
   claim if succeeds {
