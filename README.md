@@ -60,7 +60,7 @@ int main() {
 |-|-|
 | `step(weather, watering_ml)` | The next hour: each spot's exposure and band, each tree's water and cooling, and where the energy went |
 | `summaries(first_hour, end_hour)` | Each spot's hours in each band, and its means, by day and by night. Leave out the first two days, while the walls settle |
-| `change_from(baseline, first_hour, end_hour)` | The same, less those of another design that had the same weather |
+| `change_from(baseline, first_hour, end_hour)` | The same, less those of another design. Give both the same weather, and the same spots in the same order, since neither is checked |
 
 A bad drawing, hour or span throws `street::Refused`, which says what's wrong. A number outside its
 range in a section or a setup throws `street::Stopped`. With the usual 500 mm patches, a year of a
@@ -78,8 +78,9 @@ The proofs are about calls that return, and stop at the C interface.
   nothing, as one with no water must, reports no cooling. How much a tree wants, and that the
   temperatures follow from its cooling, are only tested.
 - **Shade.** Each step's light comes from the sun, the weather and what was worked out from the
-  drawing at the start, so a tree that dries out shades as it did. That one which starts dry shades
-  walls and paving as a wet one does is only tested.
+  drawing at the start, so a tree that dries out shades as it did. Adding the steps' light into an
+  hour is only tested, and so is that a tree which starts dry shades walls and paving as a wet one
+  does.
 - **Bands.** Each hour at each spot is in exactly one band, the one that holds its "feels like"
   temperature. A summary counts each hour of its span once, in that band, as day or as night. An
   hour is day just when the sun is up in one of its steps.
@@ -87,7 +88,8 @@ The proofs are about calls that return, and stop at the C interface.
   each mean and each change. The size of each part, apart from direct sun, is only tested.
 - **Comparisons.** Two designs are compared just when they have the same site, start, bands and
   number of spots, and both have stepped the span. Each band has the design's hours less the
-  baseline's, at the same spot. The means, and their changes, are only tested.
+  baseline's, pairing the spots by their order, wherever they stand. The means, and their changes,
+  are only tested.
 - **Refused hours.** An hour is refused just when a measure of its weather is outside its range or
   isn't a number, or its watering is the wrong length or out of range. The reason that's given is
   true, and nothing changes.
@@ -106,9 +108,11 @@ C++ gets `street::Stopped` if not.
   model solves the same equations another way, and shares only the sun's position, so it catches a
   slip but not a wrong belief about the physics. Its shapes don't overlap. One hour on open ground is
   also held to an answer that was worked out by hand.
-- **Each piece of the physics.** Shadows and views, overlapping shapes included, are held to exact
-  geometry and Hottel's formula, conduction to textbook solutions, and the sun to NREL's example and
-  NOAA's method.
+- **Each piece of the physics.** Shadows and views are held to exact geometry and Hottel's formula,
+  conduction to textbook solutions, and the sun to NREL's example and NOAA's method.
+- **Shapes that touch or overlap.** Their shadows are held to exact geometry, though where two
+  cross, light can be misplaced by up to a patch. A cloth or a hedge that touches something gives
+  the hour that it does from 1 mm away. Nothing below the roofs lets more light or air in.
 - **Energy.** Each hour's budget closes, with materials, trees and weather at the ends of their
   ranges. It needs `in_transit` to do so, which is the error of taking steps. In the tests' canyon
   that comes to under 0.1% of a day's sunlight.

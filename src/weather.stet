@@ -5,7 +5,7 @@ pub const step_seconds = 60 * step_minutes
 pub const steps_per_hour = 60 / step_minutes
 
 // The weather above the roofs, which is taken to hold for a whole hour. An hour with a number
-// outside its range is refused, which catches the 999s that weather files write for a gap.
+// outside its range is refused, which catches a file's 999 for a gap, or 9999 for radiation.
 pub data Weather {
   // Celsius, from -100 to 70.
   air_temperature: F64,
