@@ -112,7 +112,8 @@ C++ gets `street::Stopped` if not.
   conduction to textbook solutions, and the sun to NREL's example and NOAA's method.
 - **Shapes that touch or overlap.** Their shadows are held to exact geometry, though where two
   cross, light can be misplaced by up to a patch. A cloth or a hedge that touches something gives
-  the hour that it does from 1 mm away. Nothing below the roofs lets more light or air in.
+  the hour that it does from 1 mm away. Nothing below the roofs lets more light or air in. In the
+  sample's street, the later of two awnings or two crowns in one place hides the earlier.
 - **Energy.** Each hour's budget closes, with materials, trees and weather at the ends of their
   ranges. It needs `in_transit` to do so, which is the error of taking steps. In the tests' canyon
   that comes to under 0.1% of a day's sunlight.

@@ -1,0 +1,101 @@
+// The street, the setup and the weather of hosts/cpp/heat_wave.cpp, for the tests beside this file.
+
+import math { pi }
+import /src/samples { at }
+import /src/section { Awning, Cover, Layer, Material, Section, Stretch, Tree }
+import /src/sun { Site }
+import /src/weather { Weather }
+import /street { Hour, Setup, Simulation }
+
+// From 00:00 UTC on 20 July 2027.
+pub fn seville() -> Setup {
+  Setup {
+    site: Site { latitude: 37.39, longitude: -5.99, bearing: 90.0 },
+    start_unix_seconds: 1_816_041_600,
+    start_temperature: 32.0,
+    street_wind_share: 0.4,
+    patch_mm: 500,
+    band_limits: [27.0, 32.0, 41.0, 54.0],
+  }
+}
+
+pub fn weather_at(hour: Size) -> Weather {
+  solar_time = F64(hour % 24)
+  sun_height = max(0.214 + 0.743 * (pi * (solar_time - 12.0) / 12.0).cos(), 0.0)
+  warmth = (pi * (solar_time - 16.0) / 12.0).cos()
+  Weather {
+    air_temperature: 33.0 + 8.0 * warmth,
+    relative_humidity: 34.0 - 15.0 * warmth,
+    wind_speed: 2.0 + warmth,
+    direct_normal: if sun_height > 0.0 { 1000.0 * (-0.16 / sun_height).exp() } else { 0.0 },
+    diffuse_horizontal: 115.0 * sun_height.sqrt(),
+    sky_infrared: none,
+  }
+}
+
+fn paving(albedo: F64, emissivity: F64, conductivity: F64) -> Material {
+  top = Layer { thickness_mm: 100, conductivity, heat_capacity: 2e6 }
+  earth = Layer { thickness_mm: 900, conductivity: 1.2, heat_capacity: 1.8e6 }
+  Material { albedo, emissivity, layers: [top, earth], back_temperature: 25.0 }
+}
+
+// It's 9 m wide between 10 m walls. Spot 0 is on the north sidewalk.
+pub fn as_built() -> Section {
+  wall = Layer { thickness_mm: 300, conductivity: 0.8, heat_capacity: 1.5e6 }
+  plaster = Material { albedo: 0.35, emissivity: 0.9, layers: [wall], back_temperature: 27.0 }
+  Section {
+    materials: [plaster, paving(0.2, 0.92, 1.4), paving(0.1, 0.95, 0.9)],
+    start: at(0, 10_000),
+    outline: [
+      Stretch { to: at(0, 0), material: 0 },
+      Stretch { to: at(2500, 0), material: 1 },
+      Stretch { to: at(6500, 0), material: 2 },
+      Stretch { to: at(9000, 0), material: 1 },
+      Stretch { to: at(9000, 10_000), material: 0 },
+    ],
+    awnings: [],
+    trees: [],
+    spots: [at(1500, 1100), at(7500, 1100)],
+  }
+}
+
+pub fn north_awning() -> Awning {
+  cloth = Cover { albedo: 0.55, transmittance: 0.1, emissivity: 0.9 }
+  Awning { from: at(0, 3600), to: at(2800, 3000), cloth }
+}
+
+fn rounded(mm: F64) -> Int { mm.round().to_int() else panic("a crown is a few meters wide") }
+
+pub fn north_trees() -> Tree {
+  crown = List.filled_by(16, corner => {
+    angle = F64(corner) * pi / 8.0
+    at(2800 + rounded(2700.0 * angle.cos()), 5500 + rounded(2500.0 * angle.sin()))
+  })
+
+  Tree {
+    crown,
+    foliage: Cover { albedo: 0.18, transmittance: 0.08, emissivity: 0.96 },
+    spacing_mm: 6000,
+    leaf_area: 70.0,
+    stomatal_conductance: 0.003,
+    soil_capacity_ml: 800_000,
+    soil_water_ml: 800_000,
+  }
+}
+
+// Steps through these hours of the weather, and waters each of the rows at 05:00.
+pub fn run(edit simulation: Simulation, first: Size, end: Size, rows: Size = 0) -> List<Hour> {
+  var hours = List<Hour>()
+  for hour in first..end {
+    watering_ml = List.filled(if hour % 24 == 5 { rows } else { 0 }, 150_000)
+    hours.push(simulation.step(weather_at(hour), watering_ml))
+  }
+
+  hours
+}
+
+pub fn after_ten_days(section: Section) -> Simulation {
+  var simulation = Simulation.new(section, seville())
+  _ = run(edit simulation, 0, 240, section.trees.size)
+  simulation
+}
