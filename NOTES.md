@@ -1,27 +1,14 @@
 # Notes
 
 ## Open questions about the spec
-- **Is a line through a tree's crown open?** We say no. A crown or an awning stops all direct sun,
-  and what filters through the leaves or the cloth arrives as scattered light, under reflections.
-- **What is a heat band a band of?** We use Steadman's apparent ("feels like") temperature, which
-  takes in radiation, air temperature, humidity and wind. The caller gives the bands' limits.
-- **Where does the sky go in a split among sun, reflections and warm surfaces?** Its daylight counts
-  as sun and its infrared as a warm surface, so the three parts make up the whole. Direct sun and
-  the sky's infrared are also given by themselves.
 - **Should a comparison refuse designs whose spots or weather differ?** We don't, since a design may
   move a sidewalk or be tried in a hotter year. But spots are paired by their order, so swapping the
   sample's two shows a gain of 3.3 C from no change at all.
-- **Should a crown be cut off where it runs into something?** We keep it whole, so its hidden part
-  takes a share of the leaves and the filtered light. Drawing a crown 2.5 m into a wall makes the
-  spot under it feel 0.2 C cooler. One drawn right through a solid canopy carries light and heat
-  under it, which added 0.7 C. Until that's decided, draw only the part that's in the open air.
 - **Should a shape that's wholly hidden be refused?** We accept it. An awning or a crown inside a
   building, the ground or another crown gets no light, so such a tree never uses its water.
 - **Should weather with sunshine be refused while the sun is down?** We drop its beam and keep its
   daylight, since real files have some at dawn and dusk. But weather in local time, given as UTC,
   goes unnoticed. Two hours' error makes the sample's nights feel 2.4 C hotter.
-- **Should an awning over the whole street hold its air in?** We say it doesn't, and nor do trees,
-  so a design that closes the street's top is likely to look cooler than it would be.
 
 ## Rules that must always hold
 1. A spot receives direct sun only when its line to the sun is open.
@@ -33,6 +20,13 @@
 7. Input that makes no sense is refused with the reason, and a refused hour changes nothing.
 
 ## Other rules that a user would notice
+- A crown or an awning closes the line to the sun. What filters through the leaves or the cloth
+  arrives as scattered light, under reflections.
+- Heat bands are of Steadman's apparent ("feels like") temperature, which takes in radiation, air
+  temperature, humidity and wind. The caller gives the bands' limits.
+- The sky's daylight counts as sun and its infrared as a warm surface, so the three parts make up the
+  whole. Direct sun and the sky's infrared are also given by themselves.
+- A crown isn't cut off where it runs into something, and shade doesn't hold the street's air in.
 - The sun is placed at the middle of each five-minute step, so sunny minutes come in fives. A line
   that only grazes an edge is blocked. Nothing outside the drawing casts a shadow.
 - An hour is a day hour if the sun is up in any of its steps.

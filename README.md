@@ -125,4 +125,9 @@ C++ gets `street::Stopped` if not.
 **It hasn't been checked against measurements in a real street.** Use it to rank designs, and not to
 forecast temperatures. The street is the same all along, so a row of trees has no gaps. Surfaces are
 matte, the street's air is well mixed, and trees and awnings don't slow the wind. NOTES.md has the
-model's other choices.
+model's other choices. Two more limits bear on how you draw:
+- **A crown isn't cut off where it runs into something.** Its hidden part takes a share of the leaves
+  and the filtered light, so draw only the part that's in the open air. Drawing a crown 2.5 m into a
+  wall made the spot under it feel 0.2 C cooler, and drawing one through a solid canopy, 0.7 C hotter.
+- **Shade doesn't hold the air in.** A design that closes the street's top with awnings or trees is
+  likely to look cooler than it would be.
