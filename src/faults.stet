@@ -4,7 +4,7 @@ import ./geometry { Edge, Point, signed_double_area }
 import ./section { Milliliters, Section, Tree }
 import ./weather { Measure, Weather }
 
-// Why a call was refused. Each number is a position in one of the section's lists, from 0.
+// Why a call was refused. Each number is an hour or a position in one of the section's lists, from 0.
 pub type Fault =
   // The outline doesn't run from its leftmost point to its rightmost.
   | outline_not_left_to_right
@@ -21,6 +21,10 @@ pub type Fault =
   | hours_not_stepped
   // Two simulations differ in their site, their start, their bands or how many spots they have.
   | not_comparable
+  // The first spot that isn't at the same point in both.
+  | spot_differs(Size)
+  // The first hour whose weather isn't the same in both. The first that was stepped is 0.
+  | weather_differs(Size)
 
 Fault is Shown {
   fn text(self) -> Text {
@@ -38,6 +42,8 @@ Fault is Shown {
       :watering_out_of_range(index) => "the watering of tree {index} is out of range"
       :hours_not_stepped => "that isn't a span of the hours that have been stepped"
       :not_comparable => "the two need the same site, start, heat bands and number of spots"
+      :spot_differs(index) => "spot {index} isn't at the same point in the two"
+      :weather_differs(hour) => "the two had different weather in hour {hour}"
     }
   }
 }

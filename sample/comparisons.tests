@@ -1,0 +1,51 @@
+// Two designs are only compared at the same spots, after the same weather.
+
+import /src/samples { at }
+import /src/section { Section }
+import /src/weather { Weather }
+import /street { Setup, Simulation, compare }
+import ./seville { after_ten_days, as_built, north_trees, run, seville, weather_at }
+
+test "spots that were swapped or moved aren't compared" {
+  (north, south) = (as_built().spots[0], as_built().spots[1])
+  baseline = after_ten_days(as_built())
+
+  swapped = after_ten_days(Section { ..as_built(), spots: [south, north] })
+  expect compare(baseline, swapped, 48, 240) fails :spot_differs(0)
+
+  moved = after_ten_days(Section { ..as_built(), spots: [north, at(7500, 1101)] })
+  expect compare(baseline, moved, 48, 240) fails :spot_differs(1)
+}
+
+fn pale_paving_with(hour_100: Weather) -> Simulation {
+  var section = as_built()
+  for material in [1, 2] { section.materials[material].albedo = 0.45 }
+  var simulation = Simulation.new(section, seville())
+  _ = run(edit simulation, 0, 100)
+  _ = simulation.step(hour_100, [])
+  _ = run(edit simulation, 101, 240)
+  simulation
+}
+
+test "a span is only compared if it ends before the weather first differs" {
+  usual = weather_at(100)
+  odd = each(
+    Weather { ..usual, wind_speed: usual.wind_speed + 0.1 },
+    Weather { ..usual, sky_infrared: 400.0 },
+  )
+
+  (baseline, design) = (after_ten_days(as_built()), pale_paving_with(odd))
+  expect compare(baseline, design, 48, 100) == compare(baseline, pale_paving_with(usual), 48, 100)
+  expect compare(baseline, design, 48, 101) fails :weather_differs(100)
+  expect compare(baseline, design, 120, 240) fails :weather_differs(100)
+}
+
+test "the drawing, the watering, the rest of the setup and refused hours may all differ" {
+  setup = Setup { ..seville(), start_temperature: 30.0, street_wind_share: 0.3, patch_mm: 250 }
+  var design = Simulation.new(Section { ..as_built(), trees: [north_trees()] }, setup)
+  _ = run(edit design, 0, 10, rows: 1)
+  gap = Weather { ..weather_at(10), air_temperature: 999.0 }
+  expect design.step(gap, []) fails :weather_out_of_range(:air_temperature)
+  _ = run(edit design, 10, 240, rows: 1)
+  expect compare(after_ten_days(as_built()), design, 48, 240) succeeds
+}
