@@ -73,10 +73,13 @@ pub type Simulation {
   views: List<View>,
   histories: List<List<Entry>>,
   hours: Size = 0,
+  // One for each hour, as it was given.
+  past_weather: List<Weather> = [],
 }
   claim @histories.size == @section.spots.size and @soils.size == @section.trees.size
   claim every index, soil in @soils { soil.capacity_ml == @section.trees[index].soil_capacity_ml }
   claim every history in @histories { history.size == @hours }
+  claim @past_weather.size == @hours
   claim identical(@bands.limits, @setup.band_limits)
 
 export fn Simulation.new(section: Section, setup: Setup) -> Simulation fails Fault {
@@ -166,6 +169,9 @@ export fn Simulation.step(edit self, weather: Weather, watering_ml: [Int]) -> Ho
     }
   }
 
+  // Its weather is kept, for comparisons.
+  claim if succeeds { identical(@past_weather, old @past_weather + [weather]) }
+
   check_hour(weather, watering_ml, @soils.size)
 
   start_unix_seconds = @setup.start_unix_seconds + 3600 * @hours
@@ -179,6 +185,7 @@ export fn Simulation.step(edit self, weather: Weather, watering_ml: [Int]) -> Ho
     history.push(Entry { is_day, conditions: spots[spot].conditions })
   }
 
+  @past_weather.push(weather)
   @hours += 1
   trees = List.filled_by(@soils.size, tree => @tree_reading(tree))
   Hour { start_unix_seconds, is_day, spots, trees, budget: scene.budget }
@@ -264,12 +271,29 @@ export fn compare(
   end_hour: Int,
 ) -> List<Summary> fails Fault {
   // Like is always compared with like, over hours that both have stepped, and nothing else is.
+  spec is_set_up_alike = baseline.setup.site == design.setup.site
+    and baseline.setup.start_unix_seconds == design.setup.start_unix_seconds
+    and baseline.setup.band_limits == design.setup.band_limits
+    and baseline.section.spots.size == design.section.spots.size
+  spec is_stepped = 0 <= first_hour <= end_hour <= min(baseline.hours, design.hours)
+
   claim succeeds
-    == (baseline.setup.site == design.setup.site
-      and baseline.setup.start_unix_seconds == design.setup.start_unix_seconds
-      and baseline.setup.band_limits == design.setup.band_limits
-      and baseline.section.spots.size == design.section.spots.size
-      and 0 <= first_hour <= end_hour <= min(baseline.hours, design.hours))
+    == (is_set_up_alike
+      and is_stepped
+      and baseline.section.spots == design.section.spots
+      and every hour in 0..end_hour { baseline.past_weather[hour] == design.past_weather[hour] })
+
+  // The reason is true, and names the first spot or hour that differs.
+  claim if fails Fault(fault) {
+    match fault {
+      :not_comparable => not is_set_up_alike
+      :hours_not_stepped => not is_stepped
+      :spot_differs(spot) => first_differ_at(baseline.section.spots, design.section.spots, spot)
+      :weather_differs(hour) =>
+        hour < end_hour and first_differ_at(baseline.past_weather, design.past_weather, hour)
+      else => false
+    }
+  }
 
   // Each spot is compared with its own baseline.
   claim if succeeds {
@@ -291,6 +315,10 @@ export fn compare(
   before = baseline.summaries(first_hour, end_hour)
   after = design.summaries(first_hour, end_hour)
   List.filled_by(after.size, spot => after[spot].change_from(before[spot]))
+}
+
+spec fn first_differ_at<T: Exact + Equal>(a: [T], b: [T], index: Int) -> Bool {
+  0 <= index < min(a.size, b.size) and a[index] != b[index] and every i in 0..index { a[i] == b[i] }
 }
 
 // Words a refusal for a person.

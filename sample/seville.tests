@@ -64,7 +64,9 @@ pub fn north_awning() -> Awning {
   Awning { from: at(0, 3600), to: at(2800, 3000), cloth }
 }
 
-fn rounded(mm: F64) -> Int { mm.round().to_int() else panic("a crown is a few meters wide") }
+fn rounded(mm: F64) -> Int {
+  mm.round().to_int() else panic("a crown is a few meters wide")
+}
 
 pub fn north_trees() -> Tree {
   crown = List.filled_by(16, corner => {

@@ -4,7 +4,7 @@ import ./geometry { Edge, Point, signed_double_area }
 import ./section { Milliliters, Section, Tree }
 import ./weather { Measure, Weather }
 
-// Why a call was refused. Each number is an hour or a position in one of the section's lists, from 0.
+// Why a call was refused. Each number is a position in a list, or an hour, and counts from 0.
 pub type Fault =
   // The outline doesn't run from its leftmost point to its rightmost.
   | outline_not_left_to_right
