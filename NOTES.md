@@ -1,9 +1,6 @@
 # Notes
 
 ## Open questions about the spec
-- **Should a comparison refuse designs whose spots or weather differ?** We don't, since a design may
-  move a sidewalk or be tried in a hotter year. But spots are paired by their order, so swapping the
-  sample's two shows a gain of 3.3 C from no change at all.
 - **Should a shape that's wholly hidden be refused?** We accept it. An awning or a crown inside a
   building, the ground or another crown gets no light, so such a tree never uses its water.
 - **Should weather with sunshine be refused while the sun is down?** We drop its beam and keep its
@@ -17,7 +14,8 @@
 4. A tree never uses water that it wasn't given, and no water goes missing.
 5. The street neither makes nor loses energy: what comes in is sent back, carried off or stored.
 6. Sun, reflections and warm surfaces add up to a spot's whole exposure.
-7. Input that makes no sense is refused with the reason, and a refused hour changes nothing.
+7. Input that makes no sense is refused. The reason is true, and a refused hour changes nothing.
+8. Two designs are only compared at the same spots, after the same weather.
 
 ## Other rules that a user would notice
 - A crown or an awning closes the line to the sun. What filters through the leaves or the cloth

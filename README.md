@@ -60,12 +60,19 @@ int main() {
 |-|-|
 | `step(weather, watering_ml)` | The next hour: each spot's exposure and band, each tree's water and cooling, and where the energy went |
 | `summaries(first_hour, end_hour)` | Each spot's hours in each band, and its means, by day and by night. Leave out the first two days, while the walls settle |
-| `change_from(baseline, first_hour, end_hour)` | The same, less those of another design. Give both the same weather, and the same spots in the same order, since neither is checked |
+| `change_from(baseline, first_hour, end_hour)` | The same, less those of another design. It's refused unless the two are alike |
 
-A bad drawing, hour or span throws `street::Refused`, which says what's wrong. A number outside its
-range in a section or a setup throws `street::Stopped`. With the usual 500 mm patches, a year of a
-busy street takes about 5 s. Time and memory grow with the square of the number of patches, and the
-time to set up with its cube. The constructor takes an optional memory limit.
+Two designs are alike if they have the same site, start and bands, the same spots at the same points
+in the same order, and the same weather in every hour from 0 up to `end_hour`, since walls remember
+the hours before the span. Each measure must be equal, and a sky's infrared that's left out differs
+from any that's given. Refused hours don't count. The rest of the drawing, the watering, the starting
+temperature, the share of the wind and the patch size may differ. For moved spots or another year's
+weather, use each design's `summaries`.
+
+A bad drawing, hour, span or comparison throws `street::Refused`, which says what's wrong. A number
+outside its range in a section or a setup throws `street::Stopped`. With the usual 500 mm patches, a
+year of a busy street takes about 5 s. Time and memory grow with the square of the number of patches,
+and the time to set up with its cube. The constructor takes an optional memory limit.
 
 ## What's proved
 The proofs are about calls that return, and stop at the C interface.
@@ -87,9 +94,10 @@ The proofs are about calls that return, and stop at the C interface.
 - **Parts.** Sun, reflections and warm surfaces add up to the total, to the last bit, in each hour,
   each mean and each change. The size of each part, apart from direct sun, is only tested.
 - **Comparisons.** Two designs are compared just when they have the same site, start, bands and
-  number of spots, and both have stepped the span. Each band has the design's hours less the
-  baseline's, pairing the spots by their order, wherever they stand. The means, and their changes,
-  are only tested.
+  spots, both have stepped the span, and they had the same weather in every hour up to its end. A
+  refusal's reason is true, and a spot or an hour that it names is the first that differs. Each band
+  has the design's hours less the baseline's, at the same spot. The means, and their changes, are
+  only tested.
 - **Refused hours.** An hour is refused just when a measure of its weather is outside its range or
   isn't a number, or its watering is the wrong length or out of range. The reason that's given is
   true, and nothing changes.

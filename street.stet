@@ -263,7 +263,8 @@ export fn Simulation.summaries(self, first_hour: Int, end_hour: Int) -> List<Sum
 }
 
 // What a design changes at each spot: its summary less the baseline's. So a negative mean is
-// cooler, and each band has the hours that it gained or lost. Give the two the same weather.
+// cooler, and each band has the hours that it gained or lost. The two need the same spots, and the
+// same weather in every hour before `end_hour`.
 export fn compare(
   baseline: Simulation,
   design: Simulation,
@@ -314,11 +315,31 @@ export fn compare(
 
   before = baseline.summaries(first_hour, end_hour)
   after = design.summaries(first_hour, end_hour)
+  if first_difference(baseline.section.spots, design.section.spots) is some(spot) {
+    fail :spot_differs(spot)
+  }
+
+  // Walls remember the hours before the span.
+  if first_difference(baseline.past_weather[..end_hour], design.past_weather[..end_hour])
+      is some(hour) {
+    fail :weather_differs(hour)
+  }
+
   List.filled_by(after.size, spot => after[spot].change_from(before[spot]))
 }
 
 spec fn first_differ_at<T: Exact + Equal>(a: [T], b: [T], index: Int) -> Bool {
   0 <= index < min(a.size, b.size) and a[index] != b[index] and every i in 0..index { a[i] == b[i] }
+}
+
+fn first_difference<T: Equal>(a: [T], b: [T]) -> Size? {
+  require a.size == b.size
+
+  for index in 0..a.size {
+    if a[index] != b[index] { return index }
+  }
+
+  none
 }
 
 // Words a refusal for a person.

@@ -419,6 +419,29 @@ test "only like is compared with like" {
   expect compare(baseline, Simulation.new(section, setup), 0, 0) fails :not_comparable
 }
 
+test "a comparison names the first hour in which any measure differs" {
+  dusk = Weather { ..hot_day(), direct_normal: 0.0 }
+  odd = each(
+    Weather { ..dusk, air_temperature: 35.000001 },
+    Weather { ..dusk, relative_humidity: 30.000001 },
+    Weather { ..dusk, wind_speed: 2.000001 },
+    Weather { ..dusk, direct_normal: 0.000001 },
+    Weather { ..dusk, diffuse_horizontal: 100.000001 },
+    Weather { ..dusk, sky_infrared: 0.0 },
+    Weather { ..dusk, sky_infrared: dusk.infrared_from_sky() },
+  )
+
+  var baseline = Simulation.new(canyon(), equator()), design = Simulation.new(canyon(), equator())
+  for weather in [Weather { ..dusk, direct_normal: -0.0 }, odd, odd] {
+    _ = (baseline.step(dusk, []), design.step(weather, []))
+  }
+
+  expect compare(baseline, design, 0, 1) succeeds
+  expect compare(baseline, design, 3, 3) fails :weather_differs(1)
+  expect compare(design, baseline, 0, 3) fails :weather_differs(1)
+  expect compare(baseline, design, 0, 4) fails :hours_not_stepped
+}
+
 test "a bad drawing or bad bands are refused" {
   tied = Setup { ..equator(), band_limits: [32.0, 32.0] }
   expect Simulation.new(canyon(), tied) fails :band_limits_not_rising

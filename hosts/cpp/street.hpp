@@ -233,7 +233,8 @@ class Simulation {
     return detail::to_summaries(result);
   }
 
-  // What this design changes at each spot: its summaries less the baseline's.
+  // What this design changes at each spot: its summaries less the baseline's. The two need the same
+  // spots, and the same weather in every hour before `end_hour`.
   std::vector<Summary> change_from(const Simulation &baseline, int64_t first_hour, int64_t end_hour) const {
     require_alive();
     baseline.require_alive();

@@ -167,6 +167,23 @@ static void designs_run_side_by_side_and_are_compared() {
   EXPECT(change.exposure.direct_sun == -baseline.summaries(0, 240).at(0).day.mean.value().exposure.direct_sun);
 }
 
+static void unlike_runs_are_not_compared() {
+  street::Section moved = canyon();
+  moved.spots[0].z += 1;
+  street::Simulation baseline(canyon(), equator()), design(canyon(), equator()), elsewhere(moved, equator());
+  EXPECT(thrown<street::Refused>([&] { elsewhere.change_from(baseline, 0, 0); }) ==
+         "spot 0 isn't at the same point in the two");
+
+  // The number in a sky's infrared that's left out means nothing.
+  for (bool is_given : {false, true}) {
+    baseline.step({28, 30, 2, 0, 0, {}});
+    design.step({28, 30, 2, 0, 0, {is_given, 400}});
+  }
+  EXPECT(design.change_from(baseline, 0, 1).at(0).night.mean.value().feels_like == 0);
+  EXPECT(thrown<street::Refused>([&] { design.change_from(baseline, 0, 2); }) ==
+         "the two had different weather in hour 1");
+}
+
 int main() {
   the_sun_crosses_the_gap_around_noon();
   a_bad_drawing_is_refused_with_the_reason();
@@ -176,5 +193,6 @@ int main() {
   a_span_of_one_hour_is_that_hour();
   running_out_of_memory_loses_only_that_simulation();
   designs_run_side_by_side_and_are_compared();
+  unlike_runs_are_not_compared();
   std::puts("The C++ tests passed.");
 }
