@@ -25,6 +25,8 @@ pub type Fault =
   | spot_differs(Size)
   // The first hour whose weather isn't the same in both. The first that was stepped is 0.
   | weather_differs(Size)
+  // The beam is above 50 W/m2, and the sun is up in none of the hour's steps.
+  | sunshine_at_night
 
 Fault is Shown {
   fn text(self) -> Text {
@@ -44,6 +46,8 @@ Fault is Shown {
       :not_comparable => "the two need the same site, start, heat bands and number of spots"
       :spot_differs(index) => "spot {index} isn't at the same point in the two"
       :weather_differs(hour) => "the two had different weather in hour {hour}"
+      :sunshine_at_night =>
+        "the weather has sunshine while the sun is down, so check that the start is in UTC"
     }
   }
 }
