@@ -3,9 +3,6 @@
 ## Open questions about the spec
 - **Should a shape that's wholly hidden be refused?** We accept it. An awning or a crown inside a
   building, the ground or another crown gets no light, so such a tree never uses its water.
-- **Should weather with sunshine be refused while the sun is down?** We drop its beam and keep its
-  daylight, since real files have some at dawn and dusk. But weather in local time, given as UTC,
-  goes unnoticed. Two hours' error makes the sample's nights feel 2.4 C hotter.
 
 ## Rules that must always hold
 1. A spot receives direct sun only when its line to the sun is open.
@@ -27,7 +24,8 @@
 - A crown isn't cut off where it runs into something, and shade doesn't hold the street's air in.
 - The sun is placed at the middle of each five-minute step, so sunny minutes come in fives. A line
   that only grazes an edge is blocked. Nothing outside the drawing casts a shadow.
-- An hour is a day hour if the sun is up in any of its steps.
+- An hour is a day hour if the sun is up in any of its steps. It may then have any beam, which is
+  dropped in its other steps.
 - A temperature that's right on a band's limit is in the hotter band.
 - Awnings and crowns may overlap each other and the walls. The outline, and each crown, may not
   touch itself or double back along itself. A repeated point is ignored.

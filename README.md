@@ -74,6 +74,19 @@ outside its range in a section or a setup throws `street::Stopped`. With the usu
 year of a busy street takes about 5 s. Time and memory grow with the square of the number of patches,
 and the time to set up with its cube. The constructor takes an optional memory limit.
 
+### Weather in local time
+The start is in UTC, but most weather files are in local time. Take the time at which the file's
+first hour begins, and subtract the file's offset from UTC. Many files stamp each hour with its end,
+and keep to standard time all summer. For one that begins at midnight in New York, at UTC-5:
+```cpp
+int64_t midnight = 1816041600;  // 00:00 on 20 July 2027, read as if it were UTC.
+int64_t utc_offset_hours = -5;
+setup.start_unix_seconds = midnight - 3600 * utc_offset_hours;  // 05:00 UTC.
+```
+A night hour, with the sun up in none of its steps, is refused if its direct beam is above 50 W/m2.
+A weaker beam is dropped, and diffuse light isn't checked. That catches a start that's hours out, but
+**an hour's error can still pass.**
+
 ## What's proved
 The proofs are about calls that return, and stop at the C interface.
 - **Direct sun.** A spot's sunny minutes are exactly the hour's five-minute steps in which its line
@@ -99,8 +112,8 @@ The proofs are about calls that return, and stop at the C interface.
   has the design's hours less the baseline's, at the same spot. The means, and their changes, are
   only tested.
 - **Refused hours.** An hour is refused just when a measure of its weather is outside its range or
-  isn't a number, or its watering is the wrong length or out of range. The reason that's given is
-  true, and nothing changes.
+  isn't a number, it's a night hour with a beam above 50 W/m2, or its watering is the wrong length or
+  out of range. The reason that's given is true, and nothing changes.
 - **Refused streets.** A street that's accepted has rising band limits, an outline that runs from
   its leftmost point to its rightmost in known materials, no awning without a length, and every spot
   between the outline's ends. The rules on what may touch what, the reason that's given, and that

@@ -14,7 +14,7 @@ import ./src/weather { Weather, step_seconds, steps_per_hour }
 
 pub data Setup {
   site: Site,
-  // When the first hour begins.
+  // When the first hour begins, in UTC and not in local time.
   start_unix_seconds: UnixSeconds,
   // How warm the walls and the ground are then, all the way through.
   start_temperature: Celsius,
@@ -111,10 +111,16 @@ export fn Simulation.new(section: Section, setup: Setup) -> Simulation fails Fau
 // Moves on by one hour. `watering_ml` has what each tree of each row gets as the hour begins, from
 // 0 to 10^12, or is empty.
 export fn Simulation.step(edit self, weather: Weather, watering_ml: [Int]) -> Hour fails Fault {
+  // An hour is a day hour if the sun is up in any of its steps.
+  spec hour_start = (old @setup).start_unix_seconds + 3600 * old @hours
+  spec has_sun = suns_of_hour((old @setup).site, hour_start).any(sun => sun is not none)
+
+  claim if succeeds { result.is_day == has_sun }
+
   // An hour is only refused for its weather or its watering. The reason is true, and nothing
   // changes.
-  claim fails == not is_good_hour(weather, watering_ml, @soils.size)
-  claim if fails Fault(fault) { fault.is_true_of(weather, watering_ml, @soils.size) }
+  claim fails == not is_good_hour(weather, has_sun, watering_ml, @soils.size)
+  claim if fails Fault(fault) { fault.is_true_of(weather, has_sun, watering_ml, @soils.size) }
   claim if fails { identical(self, old self) }
   claim identical(@section, old @section) and identical(@setup, old @setup)
 
@@ -134,12 +140,6 @@ export fn Simulation.step(edit self, weather: Weather, watering_ml: [Int]) -> Ho
           weather.direct_normal,
         )
       }
-  }
-
-  // An hour is a day hour if the sun is up in any of its steps.
-  claim if succeeds {
-    result.is_day
-      == suns_of_hour(@setup.site, result.start_unix_seconds).any(sun => sun is not none)
   }
 
   // No more than 50 W/m2 of beam is ever lost to an hour that has no sun.
@@ -175,14 +175,14 @@ export fn Simulation.step(edit self, weather: Weather, watering_ml: [Int]) -> Ho
   // Its weather is kept, for comparisons.
   claim if succeeds { identical(@past_weather, old @past_weather + [weather]) }
 
-  check_hour(weather, watering_ml, @soils.size)
-
   start_unix_seconds = @setup.start_unix_seconds + 3600 * @hours
   suns = suns_of_hour(@setup.site, start_unix_seconds)
+  is_day = suns.any(sun => sun is not none)
+  check_hour(weather, is_day, watering_ml, @soils.size)
+
   @soils = List.filled_by(@soils.size, tree => @soils[tree].watered(poured_ml(watering_ml, tree)))
   scene = @heat.run(suns, weather, @setup.street_wind_share * weather.wind_speed, edit @soils)
 
-  is_day = suns.any(sun => sun is not none)
   spots = List.filled_by(@section.spots.size, spot => @reading(spot, suns, weather, scene))
   for spot, edit history in @histories {
     history.push(Entry { is_day, conditions: spots[spot].conditions })

@@ -26,6 +26,16 @@ fn Simulation.run(edit self, hours: Size) -> List<Hour> {
   results
 }
 
+// For weather that was made up with no regard to the sun. If its beam is refused, it's dimmed to
+// the most that a night can have.
+fn Simulation.step_or_dim(edit self, weather: Weather, watering_ml: [Int]) -> Hour {
+  @step(weather, watering_ml) catch :sunshine_at_night {
+    dimmed = @step(Weather { ..weather, direct_normal: 50.0 }, watering_ml)
+    expect not dimmed.is_day
+    dimmed
+  }
+}
+
 fn first_day(section: Section) -> List<Hour> {
   var simulation = Simulation.new(section, equator())
   simulation.run(24)
@@ -227,7 +237,7 @@ test "in any street, a dry tree shades as a wet one does, and is as warm as one 
   for _ in 0..3 {
     weather = random_weather(edit rng)
     (hour, wet_hour, shut_hour) =
-      (dry.step(weather, []), wet.step(weather, []), shut.step(weather, []))
+      (dry.step_or_dim(weather, []), wet.step_or_dim(weather, []), shut.step_or_dim(weather, []))
     expect hour.spots == shut_hour.spots and hour.budget == shut_hour.budget
     expect hour.trees[chosen].leaf_temperature == shut_hour.trees[chosen].leaf_temperature
     expect hour.budget.sunlight_out == wet_hour.budget.sunlight_out
@@ -284,7 +294,7 @@ test "any materials in any weather give parts that add up" (
 
   var simulation = Simulation.new(section, Setup { ..equator(), site, patch_mm: 20_000 })
   for roll in dice {
-    exposure = simulation.step(wild_weather(roll), []).spots[0].conditions.exposure
+    exposure = simulation.step_or_dim(wild_weather(roll), []).spots[0].conditions.exposure
     expect exposure.total == exposure.sun + exposure.reflections + exposure.warm_surfaces
     expect 0.0 <= exposure.direct_sun <= exposure.sun and exposure.reflections >= 0.0
     expect 0.0 <= exposure.sky_infrared <= exposure.warm_surfaces < 10_000.0
@@ -306,7 +316,8 @@ test "any materials and trees in any weather keep the energy's books" (
 
   var simulation = Simulation.new(section, Setup { ..setup, patch_mm: 20_000, band_limits: [] })
   for roll in dice {
-    hour = simulation.step(wild_weather(roll), section.trees.map(_ => Int(roll / 64).pow(20)))
+    hour =
+      simulation.step_or_dim(wild_weather(roll), section.trees.map(_ => Int(roll / 64).pow(20)))
     b = hour.budget
     flows = [
       b.sunlight_out,
@@ -456,5 +467,16 @@ test "a bad hour is refused, and changes nothing" {
   expect simulation.step(gap, [5000]) fails :weather_out_of_range(:direct_normal)
   expect simulation.step(hot_day(), [5000, 5000]) fails :watering_not_one_for_each_tree
   expect simulation.step(hot_day(), [-1]) fails :watering_out_of_range(0)
+  expect simulation.step(hot_day(), [5000]) fails :sunshine_at_night
   expect simulation.run(24) == first_day(with_tree(0))
+}
+
+// The sun sets at 18:07, so it's up in only the first step of that hour.
+test "any beam is taken in an hour with one step of sun, and any daylight at night" {
+  var simulation = Simulation.new(canyon(), equator())
+  _ = simulation.run(18)
+  bright = Weather { ..hot_day(), direct_normal: 1500.0, diffuse_horizontal: 1500.0 }
+  expect simulation.step(bright, []).is_day
+  expect simulation.step(bright, []) fails :sunshine_at_night
+  expect not simulation.step(Weather { ..bright, direct_normal: 0.0 }, []).is_day
 }

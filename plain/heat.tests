@@ -260,6 +260,15 @@ fn Model.reading(self, spot: Size, suns: [Sun?], weather: Weather, totals: Total
   }
 }
 
+// Whether the next hour would have more beam than a night may.
+pub fn Model.is_too_sunny(self, weather: Weather) -> Bool {
+  for second in 150..3600 by 300 {
+    if @setup.site.sun_at(@now + second) is not none { return false }
+  }
+
+  weather.direct_normal > 50.0
+}
+
 pub fn Model.step(edit self, weather: Weather, watering_ml: [Int]) -> Hour {
   dark = List.filled(@drawing.beyond() + 1, 0.0)
   var totals = Totals { light: dark, warmth: dark, trees: [] }

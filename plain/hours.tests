@@ -173,7 +173,12 @@ fn expect_same_hours(seed: u64) {
       for _ in section.trees { watering_ml.push(rng.below(20_000)) }
     }
 
-    weather = random_weather(edit rng)
+    var weather = random_weather(edit rng)
+    if model.is_too_sunny(weather) {
+      expect simulation.step(weather, watering_ml) fails :sunshine_at_night
+      weather.direct_normal = 50.0
+    }
+
     expect_same(simulation.step(weather, watering_ml), model.step(weather, watering_ml))
   }
 }

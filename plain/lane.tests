@@ -91,14 +91,14 @@ pub fn seville() -> Setup {
   }
 }
 
-// No two hours are alike. The beam is left on at night, when it should be ignored.
+// No two hours are alike. Some beam is left on at night, when it should be ignored.
 pub fn weather_at(hour: Size) -> Weather {
   warmth = F64(12 - (hour - 15).abs())
   Weather {
     air_temperature: 28.0 + warmth,
     relative_humidity: 55.0 - 3.0 * warmth,
     wind_speed: 0.25 * F64(hour),
-    direct_normal: 600.0 + 20.0 * warmth,
+    direct_normal: if 5 <= hour < 20 { 600.0 + 20.0 * warmth } else { 50.0 },
     diffuse_horizontal: if 5 <= hour < 20 { 80.0 + F64(hour) } else { 0.0 },
     sky_infrared: if hour % 3 == 0 { 370.0 + F64(hour) } else { none },
   }

@@ -13,8 +13,8 @@ pub data Weather {
   relative_humidity: F64,
   // m/s, from 0 to 120.
   wind_speed: F64,
-  // The sun's beam, on a surface that faces it. It's only used while the sun is up. This and the
-  // next two are in W/m2, from 0 to 1,500.
+  // The sun's beam, on a surface that faces it. It's only used while the sun is up, and can't be
+  // above 50 in a night hour. This and the next two are in W/m2, from 0 to 1,500.
   direct_normal: F64,
   // Daylight from the rest of the sky, on open, level ground.
   diffuse_horizontal: F64,

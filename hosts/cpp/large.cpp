@@ -28,7 +28,15 @@ static street::Simulation run(int64_t patch_mm, int hours) {
   street::Simulation simulation(busy_street(), {{37.39, -5.99, 30}, 1816041600, 30, 0.4, patch_mm});
   for (int hour = 0; hour < hours; hour++) {
     double warmth = std::cos((hour % 24 - 16) * 0.2618);
-    simulation.step({32 + 8 * warmth, 30, 2, 800, 6 <= hour % 24 && hour % 24 < 19 ? 100.0 : 0.0, {}}, {5000, 0});
+    street::Weather weather = {32 + 8 * warmth, 30, 2, 800, 6 <= hour % 24 && hour % 24 < 19 ? 100.0 : 0.0, {}};
+    try {
+      simulation.step(weather, {5000, 0});
+    } catch (const street::Refused &refused) {
+      // This made-up weather doesn't know when the sun sets in each season.
+      if (refused.fault.kind != street_Fault_sunshine_at_night) throw;
+      weather.direct_normal = 0;
+      simulation.step(weather, {5000, 0});
+    }
   }
   std::chrono::duration<double> taken = std::chrono::steady_clock::now() - start;
   std::printf("%d hours with %d mm patches took %.2f s.\n", hours, int(patch_mm), taken.count());

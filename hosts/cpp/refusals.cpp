@@ -84,11 +84,20 @@ static void each_number_of_a_section_has_its_range() {
   SPOIL("Tree", section.trees[1].soil_water_ml = 9001);
 }
 
+// For a place or a time that may be in the night, when no stronger beam is accepted.
+static street::Setup &dimly_lit(Input &input) {
+  input.weather.direct_normal = 50;
+  return input.setup;
+}
+
+#define DIM_RANGE(field, ...) \
+  expect_range(#field, +[](Input &input) -> auto & { return dimly_lit(input).field; }, __VA_ARGS__)
+
 static void each_number_of_a_setup_has_its_range() {
-  RANGE(setup.site.latitude, -90, 90, "Site");
-  RANGE(setup.site.longitude, -180, 180, "Site");
+  DIM_RANGE(site.latitude, -90, 90, "Site");
+  DIM_RANGE(site.longitude, -180, 180, "Site");
   RANGE(setup.site.bearing, 0, 360, "Site");
-  RANGE(setup.start_unix_seconds, -5'364'662'400, 7'258'118'400, "UnixSeconds");
+  DIM_RANGE(start_unix_seconds, -5'364'662'400, 7'258'118'400, "UnixSeconds");
   RANGE(setup.start_temperature, -100, 100, "Celsius");
   RANGE(setup.street_wind_share, 0, 1, "Setup");
   SPOIL("Length", setup.patch_mm = 0);

@@ -44,12 +44,15 @@ static street::Setup equator() {
   };
 }
 
-static const street::Weather hot = {35, 30, 2, 800, 100, {}};
+// The beam is as strong at night as it may be.
+static street::Weather hot_at(int hour) {
+  return {35, 30, 2, 6 <= hour % 24 && hour % 24 <= 18 ? 800.0 : 50.0, 100, {}};
+}
 
 static void the_sun_crosses_the_gap_around_noon() {
   street::Simulation simulation(canyon(), equator());
   int64_t minutes = 0;
-  for (int hour = 0; hour < 24; hour++) minutes += simulation.step(hot).spots.at(0).sunny_minutes;
+  for (int hour = 0; hour < 24; hour++) minutes += simulation.step(hot_at(hour)).spots.at(0).sunny_minutes;
   EXPECT(minutes == 235);  // The gap is 58.7 degrees wide, and the sun takes 4 minutes for each.
 }
 
@@ -82,12 +85,12 @@ static void a_tree_drinks_what_it_is_given_and_then_only_shades() {
   }};
   street::Simulation simulation(section, equator());
 
-  street::Hour hour = simulation.step(hot, {25000});
+  street::Hour hour = simulation.step(hot_at(0), {25000});
   EXPECT(hour.trees.at(0).drained_ml == 5000 && hour.trees.at(0).cooling_watts > 0);
   int64_t evaporated = 0;
   for (int count = 0; count < 12; count++) {
     evaporated += hour.trees.at(0).evaporated_ml;
-    hour = simulation.step(hot);
+    hour = simulation.step(hot_at(count + 1));
   }
   EXPECT(evaporated == 20000 && hour.trees.at(0).cooling_watts == 0 && hour.budget.evaporation == 0);
   EXPECT(hour.is_day && hour.spots.at(0).conditions.exposure.direct_sun == 0);
@@ -95,16 +98,18 @@ static void a_tree_drinks_what_it_is_given_and_then_only_shades() {
 
 static void a_simulation_carries_on_after_a_refused_hour() {
   street::Simulation simulation(canyon(), equator());
-  street::Weather gap = hot;
+  street::Weather gap = hot_at(0);
   gap.wind_speed = 999;
   EXPECT(thrown<street::Refused>([&] { simulation.step(gap); }) == "the weather's wind_speed is out of range");
-  EXPECT(simulation.step(hot).start_unix_seconds == equator().start_unix_seconds);
+  EXPECT(thrown<street::Refused>([&] { simulation.step(hot_at(12)); }) ==
+         "the weather has sunshine while the sun is down, so check that the start is in UTC");
+  EXPECT(simulation.step(hot_at(0)).start_unix_seconds == equator().start_unix_seconds);
 }
 
 static void each_hour_is_counted_in_one_band() {
   street::Simulation simulation(canyon(), equator());
   std::vector<int64_t> counts(5);
-  for (int hour = 0; hour < 48; hour++) counts.at(simulation.step(hot).spots.at(0).band)++;
+  for (int hour = 0; hour < 48; hour++) counts.at(simulation.step(hot_at(hour)).spots.at(0).band)++;
 
   street::Summary summary = simulation.summaries(0, 48).at(0);
   for (size_t band = 0; band < 5; band++) {
@@ -120,7 +125,7 @@ static void a_span_of_one_hour_is_that_hour() {
   pale.materials[0].albedo = 0.6;
   street::Simulation baseline(canyon(), equator()), design(pale, equator());
   for (int index = 0; index < 24; index++) {
-    street::Hour before = baseline.step(hot), after = design.step(hot);
+    street::Hour before = baseline.step(hot_at(index)), after = design.step(hot_at(index));
     EXPECT(after.is_day == (6 <= index && index <= 18));
     EXPECT(after.start_unix_seconds == equator().start_unix_seconds + 3600 * index);
 
@@ -140,14 +145,14 @@ static void running_out_of_memory_loses_only_that_simulation() {
 
   street::Simulation other(canyon(), equator()), cramped(canyon(), equator(), 300'000);
   auto step_for_years = [&] {
-    for (int hour = 0; hour < 20'000; hour++) cramped.step(hot);
+    for (int hour = 0; hour < 20'000; hour++) cramped.step(hot_at(0));
   };
   EXPECT(thrown<std::bad_alloc>(step_for_years) != "");
   EXPECT(thrown<street::Stopped>([&] { cramped.summaries(0, 1); }) != "");
-  EXPECT(thrown<street::Stopped>([&] { cramped.step(hot); }) != "");
+  EXPECT(thrown<street::Stopped>([&] { cramped.step(hot_at(0)); }) != "");
 
   street::Simulation moved = std::move(other);
-  EXPECT(moved.step(hot).spots.size() == 1);
+  EXPECT(moved.step(hot_at(0)).spots.size() == 1);
 }
 
 static void designs_run_side_by_side_and_are_compared() {
@@ -156,7 +161,7 @@ static void designs_run_side_by_side_and_are_compared() {
   street::Simulation baseline(canyon(), equator()), same(canyon(), equator()), design(shaded, equator());
 
   auto run = [](street::Simulation *simulation) {
-    for (int hour = 0; hour < 240; hour++) simulation->step(hot);
+    for (int hour = 0; hour < 240; hour++) simulation->step(hot_at(hour));
   };
   std::thread first(run, &baseline), second(run, &same), third(run, &design);
   first.join(), second.join(), third.join();
