@@ -27,6 +27,10 @@ pub type Fault =
   | weather_differs(Size)
   // The beam is above 50 W/m2, and the sun is up in none of the hour's steps.
   | sunshine_at_night
+  // It has no area outside the buildings and the ground.
+  | crown_is_buried(Size)
+  // It has no length outside the buildings and the ground, or along their surface.
+  | awning_is_buried(Size)
 
 Fault is Shown {
   fn text(self) -> Text {
@@ -48,6 +52,8 @@ Fault is Shown {
       :weather_differs(hour) => "the two had different weather in hour {hour}"
       :sunshine_at_night =>
         "the weather has sunshine while the sun is down, so check that the start is in UTC"
+      :crown_is_buried(index) => "the crown of tree {index} is buried in a building or the ground"
+      :awning_is_buried(index) => "awning {index} is buried in a building or the ground"
     }
   }
 }
