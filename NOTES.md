@@ -1,8 +1,7 @@
 # Notes
 
 ## Open questions about the spec
-- **Should a shape that's wholly hidden be refused?** We accept it. An awning or a crown inside a
-  building, the ground or another crown gets no light, so such a tree never uses its water.
+None.
 
 ## Rules that must always hold
 1. A spot receives direct sun only when its line to the sun is open.
@@ -29,6 +28,7 @@
 - A temperature that's right on a band's limit is in the hotter band.
 - Awnings and crowns may overlap each other and the walls. The outline, and each crown, may not
   touch itself or double back along itself. A repeated point is ignored.
+- A shape that's hidden inside a crown is accepted, though it gets no light.
 - Shapes that touch or overlap trade light and infrared as they would across a thin gap. An awning
   that lies along a wall, the ground or a crown is on its outside. Where two awnings, or two crowns,
   are drawn in the same place, the later one hides the earlier.

@@ -69,6 +69,10 @@ from any that's given. Refused hours don't count. The rest of the drawing, the w
 temperature, the share of the wind and the patch size may differ. For moved spots or another year's
 weather, use each design's `summaries`.
 
+A crown needs some area outside the buildings and the ground, and an awning some length outside them
+or along their surface. Touching at a point isn't enough, and the plains beyond the outline's ends
+are ground. A shape that's buried is refused by its number.
+
 A bad drawing, hour, span or comparison throws `street::Refused`, which says what's wrong. A number
 outside its range in a section or a setup throws `street::Stopped`. With the usual 500 mm patches, a
 year of a busy street takes about 5 s. Time and memory grow with the square of the number of patches,
@@ -116,8 +120,8 @@ The proofs are about calls that return, and stop at the C interface.
   out of range. The reason that's given is true, and nothing changes.
 - **Refused streets.** A street that's accepted has rising band limits, an outline that runs from
   its leftmost point to its rightmost in known materials, no awning without a length, and every spot
-  between the outline's ends. The rules on what may touch what, the reason that's given, and that
-  the drawing's check passes every good drawing, are only tested.
+  between the outline's ends. The rules on what may touch what and on buried shapes, the reason that's
+  given, and that the drawing's check passes every good drawing, are only tested.
 
 ## What's checked on every call
 That each number in a section or a setup is in its range, and that "feels like" is a finite number.
@@ -139,7 +143,9 @@ C++ gets `street::Stopped` if not.
   ranges. It needs `in_transit` to do so, which is the error of taking steps. In the tests' canyon
   that comes to under 0.1% of a day's sunlight.
 - **Drawings.** Every outline of five points and crown of four, on a grid of three by three, is
-  accepted just if it keeps the rules, and so are the spots around it.
+  accepted just if it keeps the rules, and so are the spots around it. Made-up crowns and awnings,
+  among made-up outlines on a grid of five by five, are refused as buried just if a plain model finds
+  them so, at the smallest scale and the largest.
 - **The C++ wrapper.** An hour that comes through it is held to the plain model's. It's also given
   both ends of the ranges, numbers just beyond them, and each kind of bad drawing and bad hour.
 

@@ -274,6 +274,11 @@ fn wild_weather(dice: u8) -> Weather {
   }
 }
 
+// The cluttered street, without the shapes that are refused for being buried.
+fn unburied(extras: Extras) -> Section {
+  cluttered(extras.filter(extra => check_section(cluttered([extra])) succeeds))
+}
+
 test "any materials in any weather give parts that add up" (
   extras: Extras,
   cover: Cover,
@@ -281,7 +286,7 @@ test "any materials in any weather give parts that add up" (
   site: Site,
   dice: [u8; 4],
 ) {
-  var section = cluttered(extras)
+  var section = unburied(extras)
   section.materials[0] = Material {
     albedo: cover.albedo,
     emissivity: cover.emissivity,
@@ -308,7 +313,7 @@ test "any materials and trees in any weather keep the energy's books" (
   setup: Setup,
   dice: [u8; 6],
 ) {
-  var section = cluttered(extras)
+  var section = unburied(extras)
   section.trees.push(tree(at(3000, 5000), at(6000, 8000)))
   section.materials[0] = wall
   for edit each in section.awnings { each.cloth = kind.foliage }

@@ -1,6 +1,7 @@
 // Finds what's wrong with the caller's input, before any physics is done on it.
 
 import ./geometry { Edge, Point, signed_double_area }
+import ./ground { Ground }
 import ./section { Milliliters, Section, Tree }
 import ./weather { Measure, Weather }
 
@@ -58,7 +59,8 @@ Fault is Shown {
   }
 }
 
-// What's asked of a drawing, but for the rules on what may touch what, which are only tested.
+// What's asked of a drawing, but for the rules on what may touch or bury what, which are only
+// tested.
 pub spec fn is_well_formed(section: Section) -> Bool {
   end = section.outline.last() else return false
   (left, right) = (section.start.x, end.to.x)
@@ -82,6 +84,10 @@ pub fn check_section(section: Section) fails Fault {
   if section.spots.find_where(spot => not is_in_open_air(section, spot)) is some(index) {
     fail :spot_not_in_open_air(index)
   }
+
+  // Settling this first keeps the search for buried shapes out of the proof, which is much quicker.
+  prove is_well_formed(section)
+  check_nothing_is_buried(section)
 }
 
 pub spec fn is_good_hour(
@@ -171,10 +177,22 @@ fn check_crown(tree: Tree, index: Size) fails Fault {
   if signed_double_area(edges) == 0 { fail :crown_has_no_area(index) }
 }
 
+fn check_nothing_is_buried(section: Section) fails Fault {
+  ground = Ground.new(section)
+  for index, awning in section.awnings {
+    edge = awning.edge()
+    if not (ground.exposes(edge) or ground.runs_along(edge)) { fail :awning_is_buried(index) }
+  }
+
+  // All air is joined to the sky, so a crown has some inside it just if an edge runs through some.
+  for index, tree in section.trees {
+    if not tree.crown_edges().any(edge => ground.exposes(edge)) { fail :crown_is_buried(index) }
+  }
+}
+
 fn is_in_open_air(section: Section, spot: Point) -> Bool {
-  outline = List.filled_by(section.outline.size, index => section.stretch_edge(index))
   section.start.x < spot.x < section.end().x
-    and is_outside(outline, spot)
+    and is_outside(section.outline_edges(), spot)
     and section.trees.all(tree => is_outside(tree.crown_edges(), spot))
     and not section.awnings.any(awning => awning.edge().has(spot))
 }

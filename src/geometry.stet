@@ -4,6 +4,9 @@
 // Millimeters. The limit of 10 km keeps every product of two lengths exact.
 pub type Coordinate = Int where -10_000_000 <= it <= 10_000_000
 
+// The type has the number too, so that the C header shows it.
+pub const max_coordinate: Coordinate = 10_000_000
+
 // A place in the cross section, in millimeters. x runs to the right, and z runs up.
 pub data Point { x: Coordinate, z: Coordinate }
 
@@ -68,12 +71,11 @@ pub fn Edge.has(self, point: Point) -> Bool {
 }
 
 pub fn Edge.touches(self, other: Edge) -> Bool {
-  @has(other.from)
-    or @has(other.to)
-    or other.has(@from)
-    or other.has(@to)
-    or (@separates(other) and other.separates(self))
+  @has(other.from) or @has(other.to) or other.has(@from) or other.has(@to) or @crosses(other)
 }
+
+// Whether each edge passes through the other, away from the ends of both.
+pub fn Edge.crosses(self, other: Edge) -> Bool { @separates(other) and other.separates(self) }
 
 fn Edge.separates(self, other: Edge) -> Bool {
   @side_of(other.from).sign() * @side_of(other.to).sign() < 0
@@ -82,8 +84,15 @@ fn Edge.separates(self, other: Edge) -> Bool {
 // Whether the edge passes over the point. Its right end is left out, so that two edges which share
 // a corner over the point count as one crossing, or as none or two if they turn back there.
 pub fn Edge.is_over(self, point: Point) -> Bool {
-  if @from.x <= point.x < @to.x { return @side_of(point) < 0 }
-  @to.x <= point.x < @from.x and @side_of(point) > 0
+  @is_over_middle_of(Edge { from: point, to: point })
+}
+
+// The same for the middle of another edge, which can be at half a millimeter.
+pub fn Edge.is_over_middle_of(self, other: Edge) -> Bool {
+  double_x = other.from.x + other.to.x
+  side = @side_of(other.from) + @side_of(other.to)
+  if 2 * @from.x <= double_x < 2 * @to.x { return side < 0 }
+  2 * @to.x <= double_x < 2 * @from.x and side > 0
 }
 
 // Twice the area inside a closed chain of edges, which is negative if it runs clockwise.

@@ -54,12 +54,14 @@ pub data Cover {
   emissivity: Emissivity,
 } where albedo + transmittance <= 0.99
 
-// A thin sheet that stores no heat.
+// A thin sheet that stores no heat. It needs some length outside the buildings and the ground, or
+// along their surface.
 pub data Awning { from: Point, to: Point, cloth: Cover }
 
 // A row of like trees along the street.
 pub data Tree {
-  // The corners of the crown, in either direction. It may overlap walls and other crowns.
+  // The corners of the crown, in either direction. It may overlap walls and other crowns, but needs
+  // some area outside the buildings and the ground.
   crown: List<Point>,
   foliage: Cover,
   // The distance from one trunk to the next.
@@ -92,6 +94,10 @@ pub fn Section.stretch_edge(self, index: Size) -> Edge {
   require index < @outline.size
 
   Edge { from: if index == 0 { @start } else { @outline[index - 1].to }, to: @outline[index].to }
+}
+
+pub fn Section.outline_edges(self) -> List<Edge> {
+  List.filled_by(@outline.size, index => @stretch_edge(index))
 }
 
 pub fn Section.end(self) -> Point { @outline.last()?.to else @start }

@@ -122,6 +122,9 @@ static void each_fault_of_a_drawing_names_its_part() {
   SPOIL("awning 1 has no length", section.awnings[1].to = {7000, 3000});
   SPOIL("the crown of tree 1 has no area", section.trees[1].crown.pop_back());
   SPOIL("the crown of tree 1 touches itself", section.trees[1].crown.push_back({5000, 6000}));
+  SPOIL("awning 1 is buried in a building or the ground", section.awnings[1].from = {11000, 3000});
+  SPOIL("the crown of tree 1 is buried in a building or the ground",
+        section.trees[1].crown = {{5000, -4000}, {6000, -6000}, {7000, -4000}});
   SPOIL("spot 1 isn't in the open air of the street", section.spots[1] = {6000, 5000});
   SPOIL("each heat band's limit must be above the one before", setup.band_limits = {32, 27});
 }
