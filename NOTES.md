@@ -4,14 +4,21 @@
 None.
 
 ## Rules that must always hold
-1. A spot receives direct sun only when its line to the sun is open.
+1. A spot receives direct sun just when its line to the sun misses every wall, awning and separate
+   crown.
 2. A tree with no water still shades, but gives no evaporative cooling.
 3. Each spot's hours are counted in exactly one heat band apiece.
 4. A tree never uses water that it wasn't given, and no water goes missing.
 5. The street neither makes nor loses energy: what comes in is sent back, carried off or stored.
 6. Sun, reflections and warm surfaces add up to a spot's whole exposure.
 7. Input that makes no sense is refused. The reason is true, and a refused hour changes nothing.
-8. Two designs are only compared at the same spots, after the same weather.
+8. Two designs are only compared at the same spots and positions, after the same weather.
+9. Moving all rows and spots the same distance along the street changes no number, and nor does
+   moving one row by whole spacings.
+10. A row with no length, or a length of at least its spacing, is an endless hedge, whatever the
+    positions. As gaps close, the means approach the hedge's, with no jump.
+11. With gaps, all but a spot's direct sun is a mean along the street, to within 0.25 C of "feels
+    like" in a summary and 5% of the water.
 
 ## Other rules that a user would notice
 - A crown or an awning closes the line to the sun. What filters through the leaves or the cloth
@@ -22,17 +29,22 @@ None.
   whole. Direct sun and the sky's infrared are also given by themselves.
 - A crown isn't cut off where it runs into something, and shade doesn't hold the street's air in.
 - The sun is placed at the middle of each five-minute step, so sunny minutes come in fives. A line
-  that only grazes an edge is blocked. Nothing outside the drawing casts a shadow.
+  that only grazes an edge, or a crown's end, is blocked. Nothing outside the drawing casts a shadow.
 - An hour is a day hour if the sun is up in any of its steps. It may then have any beam, which is
   dropped in its other steps.
 - A temperature that's right on a band's limit is in the hotter band.
 - Awnings and crowns may overlap each other and the walls. The outline, and each crown, may not
   touch itself or double back along itself. A repeated point is ignored.
-- A shape that's hidden inside a crown is accepted, though it gets no light.
+- A shape that's hidden inside a crown is accepted, though it only gets light in the row's gaps.
 - Shapes that touch or overlap trade light and infrared as they would across a thin gap. An awning
   that lies along a wall, the ground or a crown is on its outside. Where two awnings, or two crowns,
   are drawn in the same place, the later one hides the earlier.
 - A spot has to be strictly between the outline's ends, above it, and outside every crown and awning.
+  That goes by a crown's outline, so a spot in a gap is refused too.
+- A length under 1 mm, or a position more than 10 km from 0, is refused by its tree or spot, even if
+  no row has gaps. So are more positions than spots. These checks come after the drawing's others.
+- A tree's pores open by the mean light on its crown. Its ends count, for that and for the air that
+  touches it, as far as they look out of the gap, and not at the next crown's end or into a solid.
 - Beyond each end of the outline is an open plain at that end's height and the air's temperature,
   with an albedo of 0.2. All below it is solid, so nothing is lit through the back of a wall.
 - All that's drawn warms one body of air, roofs included, so end the outline at the roofs' edges.
