@@ -1,7 +1,9 @@
 // Steps sunlight and stored heat around a street's cross section, for a caller in C++.
 
 import ./src/bands { Bands }
-import ./src/faults { Fault, check_hour, check_section, is_good_hour, is_well_formed }
+import ./src/faults {
+  Fault, check_hour, check_section, is_good_hour, is_well_formed, is_well_placed,
+}
 import ./src/geometry { Point }
 import ./src/heat { Budget, Heat, Scene }
 import ./src/person { Conditions, Finite, Sunshine, body_views, open_beam, open_steps }
@@ -89,7 +91,7 @@ export fn Simulation.new(section: Section, setup: Setup) -> Simulation fails Fau
   }
 
   claim succeeds == (limits_rise and check_section(section) succeeds)
-  claim if succeeds { is_well_formed(section) }
+  claim if succeeds { is_well_formed(section) and is_well_placed(section) }
 
   claim if succeeds {
     identical(result.section, section) and identical(result.setup, setup)

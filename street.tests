@@ -1,5 +1,6 @@
 import random
 import ./plain/random_streets { random_section, random_setup, random_weather }
+import ./src/geometry { Coordinate }
 import ./src/samples { Extras, at, awning, canyon, cluttered, hot_day, outline, tree }
 import ./src/section { Awning, Cover, Layer, Material, Tree }
 
@@ -310,6 +311,8 @@ test "any materials and trees in any weather keep the energy's books" (
   extras: Extras,
   wall: Material,
   kind: Tree,
+  length_mm: Length?,
+  position_mm: Coordinate,
   setup: Setup,
   dice: [u8; 6],
 ) {
@@ -317,7 +320,9 @@ test "any materials and trees in any weather keep the energy's books" (
   section.trees.push(tree(at(3000, 5000), at(6000, 8000)))
   section.materials[0] = wall
   for edit each in section.awnings { each.cloth = kind.foliage }
-  for edit each in section.trees { each = Tree { ..kind, crown: each.crown } }
+  for edit each in section.trees {
+    each = Tree { ..kind, crown: each.crown, length_mm, position_mm }
+  }
 
   var simulation = Simulation.new(section, Setup { ..setup, patch_mm: 20_000, band_limits: [] })
   for roll in dice {

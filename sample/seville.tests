@@ -85,6 +85,17 @@ pub fn north_trees() -> Tree {
   }
 }
 
+// The same trees, each 3.6 m long, with gaps between them.
+pub fn separate_trees(spacing_mm: Int) -> Tree {
+  Tree { ..north_trees(), spacing_mm, length_mm: 3600 }
+}
+
+// The street with these rows, and a spot on the north sidewalk at each of the positions.
+pub fn planted(trees: List<Tree>, positions_mm: List<Int>) -> Section {
+  spots = positions_mm.map(_ => at(1500, 1100))
+  Section { ..as_built(), trees, spots, spot_positions_mm: positions_mm }
+}
+
 // Steps through these hours of the weather, and waters each of the rows at 05:00.
 pub fn run(edit simulation: Simulation, first: Size, end: Size, rows: Size = 0) -> List<Hour> {
   var hours = List<Hour>()

@@ -1,6 +1,6 @@
 // Finds what's wrong with the caller's input, before any physics is done on it.
 
-import ./geometry { Edge, Point, signed_double_area }
+import ./geometry { Coordinate, Edge, Point, signed_double_area }
 import ./ground { Ground }
 import ./section { Milliliters, Section, Tree }
 import ./weather { Measure, Weather }
@@ -32,6 +32,12 @@ pub type Fault =
   | crown_is_buried(Size)
   // It has no length outside the buildings and the ground, or along their surface.
   | awning_is_buried(Size)
+  // Its length along the street is under 1 mm.
+  | crown_has_no_length(Size)
+  // These two are for a position that's more than 10 km from 0.
+  | tree_position_out_of_range(Size)
+  | spot_position_out_of_range(Size)
+  | more_positions_than_spots
 
 Fault is Shown {
   fn text(self) -> Text {
@@ -55,6 +61,10 @@ Fault is Shown {
         "the weather has sunshine while the sun is down, so check that the start is in UTC"
       :crown_is_buried(index) => "the crown of tree {index} is buried in a building or the ground"
       :awning_is_buried(index) => "awning {index} is buried in a building or the ground"
+      :crown_has_no_length(index) => "the crown of tree {index} has a length under 1 mm"
+      :tree_position_out_of_range(index) => "the position of tree {index} is more than 10 km from 0"
+      :spot_position_out_of_range(index) => "the position of spot {index} is more than 10 km from 0"
+      :more_positions_than_spots => "there are more positions than spots"
     }
   }
 }
@@ -72,7 +82,7 @@ pub spec fn is_well_formed(section: Section) -> Bool {
 }
 
 pub fn check_section(section: Section) fails Fault {
-  claim if succeeds { is_well_formed(section) }
+  claim if succeeds { is_well_formed(section) and is_well_placed(section) }
 
   check_outline(section)
   if section.awnings.find_where(awning => awning.edge().is_point()) is some(index) {
@@ -88,6 +98,41 @@ pub fn check_section(section: Section) fails Fault {
   // Settling this first keeps the search for buried shapes out of the proof, which is much quicker.
   prove is_well_formed(section)
   check_nothing_is_buried(section)
+  check_placing(section)
+}
+
+// What's asked of the lengths and the positions along the street.
+pub spec fn is_well_placed(section: Section) -> Bool {
+  (every tree in section.trees { (tree.length_mm else 1) >= 1 })
+    and (every tree in section.trees { -10_000_000 <= tree.position_mm <= 10_000_000 })
+    and section.spot_positions_mm.size <= section.spots.size
+    and every position in section.spot_positions_mm { -10_000_000 <= position <= 10_000_000 }
+}
+
+fn check_placing(section: Section) fails Fault {
+  claim succeeds == is_well_placed(section)
+
+  // The reason is true of the tree or the spot that it names.
+  claim if fails Fault(fault) {
+    match fault {
+      :crown_has_no_length(index) => (section.trees[index].length_mm else 1) < 1
+      :tree_position_out_of_range(index) => section.trees[index].position_mm.abs() > 10_000_000
+      :spot_position_out_of_range(index) =>
+        index < section.spots.size and section.spot_positions_mm[index].abs() > 10_000_000
+      :more_positions_than_spots => section.spot_positions_mm.size > section.spots.size
+      else => false
+    }
+  }
+
+  for index, tree in section.trees {
+    if tree.length_mm is some(length) and length < 1 { fail :crown_has_no_length(index) }
+    if Coordinate.of(tree.position_mm) is none { fail :tree_position_out_of_range(index) }
+  }
+
+  if section.spot_positions_mm.size > section.spots.size { fail :more_positions_than_spots }
+  for index, position in section.spot_positions_mm {
+    if Coordinate.of(position) is none { fail :spot_position_out_of_range(index) }
+  }
 }
 
 pub spec fn is_good_hour(

@@ -1,4 +1,5 @@
-// The cross section that the caller draws. The street is taken to look the same all along.
+// The cross section that the caller draws. The street is taken to look the same all along, but for
+// the gaps between trees.
 
 import ./geometry { Edge, Point, Ray, meets }
 
@@ -73,6 +74,12 @@ pub data Tree {
   // The most water that one tree's soil can hold for its roots, and what it holds at the start.
   soil_capacity_ml: Milliliters,
   soil_water_ml: Milliliters,
+  // How far each crown runs along the street, which has to be at least 1. Its ends are flat. With
+  // none, or at least the spacing, the row is an endless hedge.
+  length_mm: Int? = none,
+  // Where along the street one crown begins. A position grows in the direction of the bearing, and
+  // has to be within 10 km of 0.
+  position_mm: Int = 0,
 }
   where 0.01 <= leaf_area <= 1e5
     and 0.0 <= stomatal_conductance <= 0.1
@@ -88,6 +95,8 @@ pub data Section {
   trees: List<Tree>,
   // Where pedestrians stand. Give the middle of the body, about 1,100 mm above the sidewalk.
   spots: List<Point>,
+  // Where along the street each spot is, in the same order. Those that are left out are at 0.
+  spot_positions_mm: List<Int> = [],
 }
 
 pub fn Section.stretch_edge(self, index: Size) -> Edge {

@@ -84,6 +84,17 @@ static void each_number_of_a_section_has_its_range() {
   SPOIL("Tree", section.trees[1].soil_water_ml = 9001);
 }
 
+static void each_length_and_position_has_its_range() {
+  for (int64_t length : {int64_t(1), INT64_MAX}) {
+    expect_outcome("length_mm", [&](Input &input) { input.section.trees[1].length_mm = length; }, "accepted");
+  }
+  SPOIL("the crown of tree 1 has a length under 1 mm", section.trees[1].length_mm = 0);
+  RANGE(section.trees[1].position_mm, -10'000'000, 10'000'000, "the position of tree 1 is more than 10 km from 0");
+  SPOIL("accepted", section.spot_positions_mm = {10'000'000, -10'000'000});
+  SPOIL("the position of spot 1 is more than 10 km from 0", section.spot_positions_mm = {0, INT64_MIN});
+  SPOIL("there are more positions than spots", section.spot_positions_mm = {0, 0, 0});
+}
+
 // For a place or a time that may be in the night, when no stronger beam is accepted.
 static street::Setup &dimly_lit(Input &input) {
   input.weather.direct_normal = 50;
@@ -131,6 +142,7 @@ static void each_fault_of_a_drawing_names_its_part() {
 
 int main() {
   each_number_of_a_section_has_its_range();
+  each_length_and_position_has_its_range();
   each_number_of_a_setup_has_its_range();
   each_number_of_an_hour_has_its_range();
   each_fault_of_a_drawing_names_its_part();

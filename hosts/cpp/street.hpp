@@ -44,6 +44,8 @@ struct Tree {
   double stomatal_conductance;
   int64_t soil_capacity_ml;
   int64_t soil_water_ml;
+  std::optional<int64_t> length_mm = {};
+  int64_t position_mm = 0;
 };
 
 struct Section {
@@ -53,6 +55,7 @@ struct Section {
   std::vector<Awning> awnings = {};
   std::vector<Tree> trees = {};
   std::vector<Point> spots = {};
+  std::vector<int64_t> spot_positions_mm = {};
 };
 
 struct Setup {
@@ -140,6 +143,8 @@ inline street_Tree lend(const Tree &tree) {
       .stomatal_conductance = tree.stomatal_conductance,
       .soil_capacity_ml = tree.soil_capacity_ml,
       .soil_water_ml = tree.soil_water_ml,
+      .length_mm = {tree.length_mm.has_value(), tree.length_mm.value_or(0)},
+      .position_mm = tree.position_mm,
   };
 }
 
@@ -200,6 +205,7 @@ class Simulation {
         .awnings = lend<street_AwningList>(section.awnings),
         .trees = lend<street_TreeList>(trees),
         .spots = lend<street_PointList>(section.spots),
+        .spot_positions_mm = lend<street_IntList>(section.spot_positions_mm),
     };
 
     street_Setup lent_setup = lend(setup);
