@@ -268,8 +268,8 @@ export fn Simulation.summaries(self, first_hour: Int, end_hour: Int) -> List<Sum
 }
 
 // What a design changes at each spot: its summary less the baseline's. So a negative mean is
-// cooler, and each band has the hours that it gained or lost. The two need the same spots, and the
-// same weather in every hour before `end_hour`.
+// cooler, and each band has the hours that it gained or lost. The two need the same spots at the
+// same positions, and the same weather in every hour before `end_hour`.
 export fn compare(
   baseline: Simulation,
   design: Simulation,
@@ -286,7 +286,7 @@ export fn compare(
   claim succeeds
     == (is_set_up_alike
       and is_stepped
-      and baseline.section.spots == design.section.spots
+      and have_same_spots(baseline.section, design.section, design.section.spots.size)
       and every hour in 0..end_hour { baseline.past_weather[hour] == design.past_weather[hour] })
 
   // The reason is true, and names the first spot or hour that differs.
@@ -294,7 +294,9 @@ export fn compare(
     match fault {
       :not_comparable => not is_set_up_alike
       :hours_not_stepped => not is_stepped
-      :spot_differs(spot) => first_differ_at(baseline.section.spots, design.section.spots, spot)
+      :spot_differs(spot) => spot < design.section.spots.size
+        and have_same_spots(baseline.section, design.section, spot)
+        and not have_same_spots(baseline.section, design.section, spot + 1)
       :weather_differs(hour) =>
         hour < end_hour and first_differ_at(baseline.past_weather, design.past_weather, hour)
       else => false
@@ -320,8 +322,10 @@ export fn compare(
 
   before = baseline.summaries(first_hour, end_hour)
   after = design.summaries(first_hour, end_hour)
-  if first_difference(baseline.section.spots, design.section.spots) is some(spot) {
-    fail :spot_differs(spot)
+  for spot, point in design.section.spots {
+    is_same = baseline.section.spots[spot] == point
+      and baseline.section.position_of(spot) == design.section.position_of(spot)
+    if not is_same { fail :spot_differs(spot) }
   }
 
   // Walls remember the hours before the span.
@@ -331,6 +335,14 @@ export fn compare(
   }
 
   List.filled_by(after.size, spot => after[spot].change_from(before[spot]))
+}
+
+// Whether the first `count` spots are at the same points and positions in both.
+spec fn have_same_spots(a: Section, b: Section, count: Int) -> Bool {
+  count <= min(a.spots.size, b.spots.size) and every i in 0..count {
+    a.spots[i] == b.spots[i]
+      and (a.spot_positions_mm.get(i) else 0) == (b.spot_positions_mm.get(i) else 0)
+  }
 }
 
 spec fn first_differ_at<T: Exact + Equal>(a: [T], b: [T], index: Int) -> Bool {

@@ -4,7 +4,9 @@ import /src/samples { at }
 import /src/section { Section }
 import /src/weather { Weather }
 import /street { Setup, Simulation, compare }
-import ./seville { after_ten_days, as_built, north_trees, run, seville, weather_at }
+import ./seville {
+  after_ten_days, as_built, north_trees, planted, run, separate_trees, seville, weather_at,
+}
 
 test "spots that were swapped or moved aren't compared" {
   (north, south) = (as_built().spots[0], as_built().spots[1])
@@ -15,6 +17,27 @@ test "spots that were swapped or moved aren't compared" {
 
   moved = after_ten_days(Section { ..as_built(), spots: [north, at(7500, 1101)] })
   expect compare(baseline, moved, 48, 240) fails :spot_differs(1)
+}
+
+test "spots need the same positions, even where that changes no number" {
+  baseline = after_ten_days(planted([], [0, 6000]))
+  row = separate_trees(12_000)
+  expect compare(baseline, after_ten_days(planted([row], [0, 6000])), 48, 240) succeeds
+
+  moved = after_ten_days(each(planted([row], [0, 18_000]), planted([], [0, 6001])))
+  expect compare(baseline, moved, 48, 240) fails :spot_differs(1)
+}
+
+test "a position that's left out is 0, and the first spot that differs in any way is named" {
+  baseline = Simulation.new(as_built(), seville())
+  var design = Section { ..as_built(), spot_positions_mm: [0] }
+  expect compare(baseline, Simulation.new(design, seville()), 0, 0) succeeds
+
+  (moved_along, moved_up) = each((0, 1), (1, 0))
+  design.spot_positions_mm = [0, 0]
+  design.spot_positions_mm[moved_along] = 1
+  design.spots[moved_up].z += 1
+  expect compare(baseline, Simulation.new(design, seville()), 0, 0) fails :spot_differs(0)
 }
 
 fn pale_paving_with(hour_100: Weather) -> Simulation {

@@ -22,7 +22,7 @@ pub type Fault =
   | hours_not_stepped
   // Two simulations differ in their site, their start, their bands or how many spots they have.
   | not_comparable
-  // The first spot that isn't at the same point in both.
+  // The first spot that isn't at the same point, and the same position along the street, in both.
   | spot_differs(Size)
   // The first hour whose weather isn't the same in both. The first that was stepped is 0.
   | weather_differs(Size)

@@ -99,6 +99,9 @@ pub data Section {
   spot_positions_mm: List<Int> = [],
 }
 
+// Where along the street a spot is.
+pub fn Section.position_of(self, spot: Size) -> Int { @spot_positions_mm.get(spot) else 0 }
+
 pub fn Section.stretch_edge(self, index: Size) -> Edge {
   require index < @outline.size
 

@@ -240,7 +240,7 @@ class Simulation {
   }
 
   // What this design changes at each spot: its summaries less the baseline's. The two need the same
-  // spots, and the same weather in every hour before `end_hour`.
+  // spots at the same positions, and the same weather in every hour before `end_hour`.
   std::vector<Summary> change_from(const Simulation &baseline, int64_t first_hour, int64_t end_hour) const {
     require_alive();
     baseline.require_alive();
