@@ -138,6 +138,7 @@ export fn Simulation.step(edit self, weather: Weather, watering_ml: [Int]) -> Ho
         reading.is_lit_as(
           @section,
           @section.spots[index],
+          @section.spot_positions_mm.get(index) else 0,
           suns_of_hour(@setup.site, result.start_unix_seconds),
           weather.direct_normal,
         )
@@ -196,9 +197,19 @@ export fn Simulation.step(edit self, weather: Weather, watering_ml: [Int]) -> Ho
   Hour { start_unix_seconds, is_day, spots, trees, budget: scene.budget }
 }
 
-spec fn Reading.is_lit_as(self, section: Section, spot: Point, suns: [Sun?], beam: F64) -> Bool {
-  @sunny_minutes == 5 * open_steps(section, spot, suns)
-    and identical(@conditions.exposure.direct_sun, open_beam(section, spot, suns, beam))
+spec fn Reading.is_lit_as(
+  self,
+  section: Section,
+  spot: Point,
+  position_mm: Int,
+  suns: [Sun?],
+  beam: F64,
+) -> Bool {
+  @sunny_minutes == 5 * open_steps(section, spot, position_mm, suns)
+    and identical(
+      @conditions.exposure.direct_sun,
+      open_beam(section, spot, position_mm, suns, beam),
+    )
     and (@sunny_minutes > 0 or @conditions.exposure.direct_sun == 0.0)
 }
 
@@ -227,7 +238,8 @@ fn suns_of_hour(site: Site, start_unix_seconds: Int) -> List<Sun?> {
 }
 
 fn Simulation.reading(self, spot: Size, suns: [Sun?], weather: Weather, scene: Scene) -> Reading {
-  sunshine = Sunshine.new(@section, @section.spots[spot], suns, weather.direct_normal)
+  (point, position_mm) = (@section.spots[spot], @section.position_of(spot))
+  sunshine = Sunshine.new(@section, point, position_mm, suns, weather.direct_normal)
   conditions = Conditions.new(@views[spot], sunshine.absorbed, scene)
   Reading {
     sunny_minutes: sunshine.minutes,

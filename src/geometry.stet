@@ -14,8 +14,14 @@ pub data Edge { from: Point, to: Point }
 
 pub const ray_scale = 1_000_000_000
 
-// A direction that points above the horizon. Only the ratio of its two parts matters.
-pub data Ray { right: Int, up: Int } where -ray_scale <= right <= ray_scale and 0 < up <= ray_scale
+// With this, a ray can go 1,000 km along the street for each millimeter in the cross section.
+pub const max_along = ray_scale * ray_scale
+
+// A direction that points above the horizon. Only the ratios of its parts matter.
+pub data Ray { right: Int, up: Int, along: Int = 0 }
+  where -ray_scale <= right <= ray_scale
+    and 0 < up <= ray_scale
+    and -max_along <= along <= max_along
 
 // Names a point of an edge, as a weighted mean of its ends. Wherever a ray can meet an edge, there
 // are whole weights for the place.

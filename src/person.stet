@@ -77,15 +77,21 @@ pub data Sunshine {
 }
 
 // How many of the steps have a sun with nothing on the line to it.
-pub spec fn open_steps(section: Section, spot: Point, suns: [Sun?]) -> Int {
-  suns.count(step => step is some(sun) and section.nothing_is_on(spot, sun.ray))
+pub spec fn open_steps(section: Section, spot: Point, position_mm: Int, suns: [Sun?]) -> Int {
+  suns.count(step => step is some(sun) and section.nothing_is_on(spot, position_mm, sun.ray))
 }
 
 // The beam that a body absorbs in those steps, with nothing for any other, as a mean over the hour.
-pub spec fn open_beam(section: Section, spot: Point, suns: [Sun?], direct_normal: F64) -> F64 {
+pub spec fn open_beam(
+  section: Section,
+  spot: Point,
+  position_mm: Int,
+  suns: [Sun?],
+  direct_normal: F64,
+) -> F64 {
   step = suns.last() else return 0.0
-  earlier = open_beam(section, spot, suns[..suns.size - 1], direct_normal)
-  if step is some(sun) and section.nothing_is_on(spot, sun.ray) {
+  earlier = open_beam(section, spot, position_mm, suns[..suns.size - 1], direct_normal)
+  if step is some(sun) and section.nothing_is_on(spot, position_mm, sun.ray) {
     earlier + 0.7 * sunlit_share(sun) * direct_normal / 12.0
   } else {
     earlier
@@ -93,14 +99,20 @@ pub spec fn open_beam(section: Section, spot: Point, suns: [Sun?], direct_normal
 }
 
 // `suns` has the sun for each step of the hour.
-pub fn Sunshine.new(section: Section, spot: Point, suns: [Sun?], direct_normal: F64) -> Sunshine {
-  claim result.minutes == step_minutes * open_steps(section, spot, suns)
+pub fn Sunshine.new(
+  section: Section,
+  spot: Point,
+  position_mm: Int,
+  suns: [Sun?],
+  direct_normal: F64,
+) -> Sunshine {
+  claim result.minutes == step_minutes * open_steps(section, spot, position_mm, suns)
   claim if result.minutes == 0 { result.absorbed == 0.0 }
-  claim identical(result.absorbed, open_beam(section, spot, suns, direct_normal))
+  claim identical(result.absorbed, open_beam(section, spot, position_mm, suns, direct_normal))
 
   var minutes = 0, absorbed = 0.0
   for step in suns {
-    if step is some(sun) and section.is_open(spot, sun.ray) {
+    if step is some(sun) and section.is_open(spot, sun.ray, position_mm) {
       minutes += step_minutes
       absorbed += light_absorptance * sunlit_share(sun) * direct_normal / F64(steps_per_hour)
     }

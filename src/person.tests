@@ -38,7 +38,7 @@ test "a person in a canyon sees as much sky as the six sides of a box do" {
 test "only the steps with an open line give direct sun" {
   overhead = sun_toward(0.0, 1.0)
   suns = [overhead, overhead, sun_toward(0.8, 0.6), none]
-  sunshine = Sunshine.new(canyon(), at(5000, 1100), suns, 900.0)
+  sunshine = Sunshine.new(canyon(), at(5000, 1100), 0, suns, 900.0)
   expect sunshine.minutes == 10 and sunshine.absorbed.is_near(0.7 * 0.0785 * 900.0 / 6.0, 0.05)
 }
 
@@ -50,6 +50,6 @@ test "extra radiation is felt less in a wind" {
 }
 
 test "a sun that has been rounded just past the zenith still shines" {
-  sunshine = Sunshine.new(canyon(), at(5000, 1100), [sun_toward(0.0, 1.0 + 3e-16)], 900.0)
+  sunshine = Sunshine.new(canyon(), at(5000, 1100), 0, [sun_toward(0.0, 1.0 + 3e-16)], 900.0)
   expect sunshine.absorbed.is_near(0.7 * 0.0785 * 900.0 / 12.0, 0.05)
 }

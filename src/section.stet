@@ -1,6 +1,7 @@
 // The cross section that the caller draws. The street is taken to look the same all along, but for
 // the gaps between trees.
 
+import ./crowns { Row, misses_row }
 import ./geometry { Edge, Point, Ray, meets }
 
 // Degrees Celsius, within a little more than the range that Earth's weather has had.
@@ -124,7 +125,7 @@ pub fn Tree.crown_edge(self, index: Size) -> Edge {
 
 // Whether the ray has no point in common with any wall, ground, awning or crown. This is written
 // from the drawing itself, and shares no helper with the code.
-pub spec fn Section.nothing_is_on(self, origin: Point, ray: Ray) -> Bool {
+pub spec fn Section.nothing_is_on(self, origin: Point, position_mm: Int, ray: Ray) -> Bool {
   misses_first = every first in @outline.first_items(1) {
     not meets(Edge { from: @start, to: first.to }, origin, ray)
   }
@@ -137,8 +138,17 @@ pub spec fn Section.nothing_is_on(self, origin: Point, ray: Ray) -> Bool {
     not meets(Edge { from: awning.from, to: awning.to }, origin, ray)
   }
 
-  misses_crowns = every tree in @trees { misses_polygon(tree.crown, origin, ray) }
+  misses_crowns = every tree in @trees { misses_tree(tree, origin, position_mm, ray) }
   misses_first and misses_rest and misses_awnings and misses_crowns
+}
+
+spec fn misses_tree(tree: Tree, origin: Point, position_mm: Int, ray: Ray) -> Bool {
+  length_mm = tree.length_mm else tree.spacing_mm
+  if not 0 < length_mm < tree.spacing_mm { return misses_polygon(tree.crown, origin, ray) }
+
+  begins = tree.position_mm - position_mm
+  first_mm = if ray.along >= 0 { begins } else { -(begins + length_mm) }
+  misses_row(tree.crown, first_mm, length_mm, tree.spacing_mm, origin, ray)
 }
 
 spec fn misses_polygon(corners: [Point], origin: Point, ray: Ray) -> Bool {
@@ -147,20 +157,27 @@ spec fn misses_polygon(corners: [Point], origin: Point, ray: Ray) -> Bool {
   }
 }
 
-// Whether the line from `origin` to the sun is open. A tree blocks it whatever is in its soil.
-pub fn Section.is_open(self, origin: Point, ray: Ray) -> Bool {
-  claim result == @nothing_is_on(origin, ray)
+// Whether the line to the sun is open, from `origin` at that position along the street. A tree
+// blocks it whatever is in its soil.
+pub fn Section.is_open(self, origin: Point, ray: Ray, position_mm: Int = 0) -> Bool {
+  claim result == @nothing_is_on(origin, position_mm, ray)
 
   for index in 0..@outline.size {
     if @stretch_edge(index).blocks(origin, ray) { return false }
   }
 
   not @awnings.any(awning => awning.edge().blocks(origin, ray))
-    and not @trees.any(tree => tree.blocks(origin, ray))
+    and not @trees.any(tree => tree.blocks(origin, position_mm, ray))
 }
 
-fn Tree.blocks(self, origin: Point, ray: Ray) -> Bool {
-  claim result == not misses_polygon(@crown, origin, ray)
+fn Tree.blocks(self, origin: Point, position_mm: Int, ray: Ray) -> Bool {
+  claim result == not misses_tree(self, origin, position_mm, ray)
+
+  if @separate_length_mm() is some(length_mm) {
+    begins = @position_mm - position_mm
+    first_mm = if ray.along >= 0 { begins } else { -(begins + length_mm) }
+    return Row { first_mm, length_mm, spacing_mm: @spacing_mm }.blocks(@crown, origin, ray)
+  }
 
   for index in 0..@crown.size {
     if @crown_edge(index).blocks(origin, ray) { return true }
@@ -172,6 +189,12 @@ fn Tree.blocks(self, origin: Point, ray: Ray) -> Bool {
 // The crown's edges, leaving out any from a corner to a repeat of itself.
 pub fn Tree.crown_edges(self) -> List<Edge> {
   List.filled_by(@crown.size, index => @crown_edge(index)).filter(edge => not edge.is_point())
+}
+
+// A crown's length, or none for a hedge.
+pub fn Tree.separate_length_mm(self) -> Int? {
+  length_mm = try @length_mm
+  if 0 < length_mm < @spacing_mm { length_mm } else { none }
 }
 
 pub fn Tree.spacing_meters(self) -> F64 { F64(@spacing_mm) / 1000.0 }

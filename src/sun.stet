@@ -1,6 +1,6 @@
 // Finds the sun in the sky, as seen from the street.
 
-import ./geometry { Ray, ray_scale }
+import ./geometry { Ray, max_along, ray_scale }
 
 // Seconds since 1970 in UTC. The almanac's formulas are trusted from 1800 to 2200.
 pub type UnixSeconds = Int where -5_364_662_400 <= it <= 7_258_118_400
@@ -18,10 +18,11 @@ pub data Site {
 
 // A sun that's above the horizon.
 pub data Sun {
-  // Two parts of the unit vector that points to it. The third is along the street.
+  // The unit vector that points to it. Its last part is in the direction of the street's bearing.
   right: F64,
   up: F64,
-  // The same direction in the cross section, to nine digits.
+  along: F64,
+  // The same direction, to nine digits.
   ray: Ray,
 }
 
@@ -46,17 +47,21 @@ pub fn Site.sun_at(self, unix_seconds: Int) -> Sun? {
   up = latitude.sin() * declination.sin() + latitude.cos() * toward_meridian
 
   bearing = @bearing.to_radians()
-  sun_toward(east * bearing.cos() - north * bearing.sin(), up)
+  (sine, cosine) = (bearing.sin(), bearing.cos())
+  sun_toward(east * cosine - north * sine, up, east * sine + north * cosine)
 }
 
-// Takes two parts of a unit vector, and returns none if it doesn't point above the horizon.
-pub fn sun_toward(right: F64, up: F64) -> Sun? {
+// Takes the parts of a unit vector, and returns none if it doesn't point above the horizon.
+pub fn sun_toward(right: F64, up: F64, along: F64 = 0.0) -> Sun? {
   if up <= 0.0 { return none }
 
   longer = max(right.abs(), up)
   ray_up = scaled(up / longer)
   if ray_up <= 0 { return none }
-  Sun { right, up, ray: Ray { right: scaled(right / longer), up: ray_up } }
+
+  // Only a sun within a billionth of a radian of the street's far end is clamped.
+  ray_along = (along / longer * F64(ray_scale)).round().to_int_clamped(-max_along, max_along)
+  Sun { right, up, along, ray: Ray { right: scaled(right / longer), up: ray_up, along: ray_along } }
 }
 
 fn scaled(share: F64) -> Int {

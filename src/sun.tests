@@ -32,6 +32,13 @@ test "in June the sun never sets at the North Pole, and never rises at the South
 test "the ray points where the sun is" (site: Site, time: UnixSeconds) {
   sun = site.sun_at(time) else return
   expect F64(sun.ray.right).atan2(F64(sun.ray.up)).is_near(sun.right.atan2(sun.up), 1e-8)
+  in_plane = F64(sun.ray.right).hypot(F64(sun.ray.up))
+  expect F64(sun.ray.along).atan2(in_plane).is_near(sun.along.asin(), 1e-7)
+}
+
+test "a sun at the street's far end has a ray" {
+  expect (try sun_toward(0.0, 1e-17, -1.0)).ray
+    == Ray { right: 0, up: ray_scale, along: -max_along }
 }
 
 test "a sun on the horizon is down" {
@@ -78,4 +85,7 @@ test "the sun is where NOAA's method puts it, anywhere and at any time" (
   to_the_right = (site.bearing + 90.0).to_radians()
   expect sun.up.is_near(up, gap)
   expect sun.right.is_near(east * to_the_right.sin() + north * to_the_right.cos(), gap)
+
+  ahead = site.bearing.to_radians()
+  expect sun.along.is_near(east * ahead.sin() + north * ahead.cos(), gap)
 }
