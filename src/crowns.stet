@@ -90,10 +90,10 @@ pub fn Row.blocks(self, corners: [Point], origin: Point, ray: Ray) -> Bool {
   // For each place where the ray crosses the outline in a gap, the crown before that gap.
   var passed = List<i128>()
   for index, from in corners {
+    // No side so far is on the ray, and `passed` counts the crossings beyond each crown's end.
     invariant @has_passed(passed, corners, index, origin, ray)
 
     edge = Edge { from, to: corners[if index + 1 == corners.size { 0 } else { index + 1 }] }
-    prove edge == side_of(corners, index)
     if not edge.blocks(origin, ray) {
       proof a_missed_edge_changes_nothing(self, passed, corners, index, origin, ray)
       continue

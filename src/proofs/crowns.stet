@@ -64,26 +64,14 @@ proof fn is_within_reach(edge: Edge, weights: Weights, origin: Point, ray: Ray, 
   (from_side, to_side) = (offset(edge.from, origin, ray), offset(edge.to, origin, ray))
   up = weights.from * from_up + weights.to * to_up
   whole = (weights.from + weights.to) * ray.up
-  prove whole > 0 and reach.scale > 0
-  if runs_along(edge, origin, ray) {
-    prove reach.first * (weights.from + weights.to)
-      <= up
-      <= reach.last * (weights.from + weights.to)
-    mul_monotonic(reach.first * (weights.from + weights.to), up, ray.up)
-    mul_monotonic(up, reach.last * (weights.from + weights.to), ray.up)
-  } else {
+  if not runs_along(edge, origin, ray) {
     cross = (edge.from.x - origin.x) * to_up - (edge.to.x - origin.x) * from_up
     prove weights.from * from_side + weights.to * to_side == 0
     prove reach.scale == (from_side - to_side).abs()
-    prove from_side * to_up - to_side * from_up == ray.up * cross
-    prove up * (from_side - to_side)
-      == (weights.from + weights.to) * (from_side * to_up - to_side * from_up)
     prove up * (from_side - to_side) == whole * cross
     prove up * reach.scale == whole * reach.first
   }
 
-  prove reach.first * whole <= up * reach.scale <= reach.last * whole
-  prove beyond == up * along - distance * whole
   ratios_keep_order(up, whole, reach.last, reach.scale, along, distance)
   ratios_keep_order(-up, whole, -reach.first, reach.scale, along, -distance)
 }
@@ -94,10 +82,6 @@ proof fn ratios_keep_order(a: Int, b: Int, c: Int, d: Int, along: Int, distance:
 
   claim if distance * b <= a * along { distance * d <= along * c }
   claim if distance * b < a * along { distance * d < along * c }
-
-  mul_monotonic(a * d, c * b, along)
-  scaling_keeps_order(distance * b, a * along, d)
-  scaling_keeps_order(distance * d, along * c, b)
 }
 
 // An extent that overlaps the reach has a point that's on both.
@@ -114,23 +98,16 @@ proof fn reach_is_met(edge: Edge, weights: Weights, origin: Point, ray: Ray, nea
     (from, to) = (along * (edge.from.z - origin.z), along * (edge.to.z - origin.z))
     target = max(near * ray.up, along * reach.first)
     found = Weights { from: (to - target).abs(), to: (target - from).abs() }
-    up = found.from * (edge.from.z - origin.z) + found.to * (edge.to.z - origin.z)
     prove runs_along(edge, origin, ray)
     prove target >= 0 and min(from, to) <= target <= max(from, to) and from != to
     prove near * ray.up <= target <= far * ray.up
     prove found.from * from + found.to * to == target * (found.from + found.to)
-    prove up * along == target * (found.from + found.to)
-    prove up >= 0
     prove found.from * offset(edge.from, origin, ray) + found.to * offset(edge.to, origin, ray) == 0
     prove meets_at(edge, found, origin, ray)
     mul_monotonic(near * ray.up, target, found.from + found.to)
-    mul_monotonic(target, far * ray.up, found.from + found.to)
-    prove past(edge, found, origin, ray, near) >= 0 and past(edge, found, origin, ray, far) <= 0
   } else {
-    prove along * reach.last <= along * reach.first
     is_within_reach(edge, weights, origin, ray, near)
     is_within_reach(edge, weights, origin, ray, far)
-    prove past(edge, weights, origin, ray, near) >= 0 and past(edge, weights, origin, ray, far) <= 0
   }
 }
 
@@ -146,7 +123,6 @@ proof fn side_is_reach(edge: Edge, origin: Point, ray: Ray, near: Int, far: Int)
   claim meets_side(edge, origin, ray, near, far) == overlaps
   claim crosses_past(edge, origin, ray, near) == (is_crossing and gets_to_near)
 
-  prove if is_crossing { reach.first == reach.last }
   prove every weights: Weights {
     if meets_at(edge, weights, origin, ray) {
       (if past(edge, weights, origin, ray, near) >= 0 { gets_to_near })
@@ -177,15 +153,12 @@ proof fn rounding_describes(contact: Contact, edge: Edge, origin: Point, ray: Ra
 
   claim describes(contact, edge, origin, ray)
 
-  prove reach.scale > 0
   prove every extent: Extent {
     if extent.near <= extent.far {
       describes_extent(contact, edge, origin, ray, extent.near, extent.far)
     }
   } by {
     side_is_reach(edge, origin, ray, extent.near, extent.far)
-    scaling_keeps_order(contact.last_mm, extent.near, reach.scale)
-    scaling_keeps_order(extent.far, contact.first_mm, reach.scale)
   }
 }
 
@@ -239,13 +212,6 @@ proof fn a_missed_edge_changes_nothing(
   require not meets(side_of(corners, index), origin, ray)
 
   claim row.has_passed(passed, corners, index + 1, origin, ray)
-
-  prove every nth: Nth {
-    row.has_passed_one(nth, passed, corners, index + 1, origin, ray)
-  } by {
-    prove row.has_passed_one(nth, passed, corners, index, origin, ray)
-    prove not crosses_past(side_of(corners, index), origin, ray, row.begins(nth))
-  }
 }
 
 // If any crown has its side on the ray at this edge, the last one that the contact gets to does.
@@ -320,21 +286,11 @@ proof fn the_ends_decide(row: Row, passed: [i128], corners: [Point], origin: Poi
 
   claim row.is_missed(corners, origin, ray) == not row.has_odd_end(passed)
 
-  if row.has_odd_end(passed) {
-    prove every crown in passed {
-      if row.begins(Nth { index: crown }) >= 0 and from_on(passed, crown) % 2 == 1 {
-        not row.is_missed(corners, origin, ray)
-      }
-    } by {
-      prove row.has_passed_one(Nth { index: crown }, passed, corners, corners.size, origin, ray)
-      one_crown_is_enough(row, Nth { index: crown }, corners, origin, ray)
-    }
-  } else {
+  if not row.has_odd_end(passed) {
     prove every nth: Nth {
       row.has_passed_one(nth, passed, corners, corners.size, origin, ray)
         and not meets_end(corners, origin, ray, row.begins(nth))
     } by {
-      prove row.has_passed_one(nth, passed, corners, corners.size, origin, ray)
       an_odd_count_has_a_crown(row, passed, nth)
     }
   }
@@ -346,7 +302,6 @@ proof fn an_odd_count_has_a_crown(row: Row, passed: [i128], nth: Nth) {
   claim if row.begins(nth) >= 0 and from_on(passed, nth.index) % 2 == 1 { row.has_odd_end(passed) }
 
   if nth.index < i128.max_value() and every crown in passed { crown != nth.index } {
-    count_same(passed, other => other >= nth.index, other => other >= nth.index + 1)
     an_odd_count_has_a_crown(row, passed, Nth { index: nth.index + 1 })
   }
 }
