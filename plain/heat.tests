@@ -144,13 +144,14 @@ fn Model.surface(self, body: Size, light: F64, warmth: F64, wind: F64, vapor: F6
   // Vapor passes the pores and then the leaf's film of air. These resistances are in s/m.
   tree = @section.trees[index]
   (leaves, film) = (1e3 * tree.leaf_area / F64(tree.spacing_mm), 4.0 + 12.0 * wind.sqrt())
+  exposed = @drawing.exposed_area_of(body)
   fullness = F64(@water_ml[index]) / F64(max(tree.soil_capacity_ml, 1))
   pores =
-    (1.0 + 50.0 * area / light) / (tree.stomatal_conductance * min(2.0 * fullness, 1.0).sqrt())
+    (1.0 + 50.0 * exposed / light) / (tree.stomatal_conductance * min(2.0 * fullness, 1.0).sqrt())
   watts_per_hpa = leaves * 1160.0 / 0.67 / (pores + 1160.0 / film)
   deficit = Line { gain: watts_per_hpa * (vapor - saturated(last)), loss: 0.0 }
   evaporation = deficit.plus(toward(last, watts_per_hpa * slope_of(saturated, last)))
-  Surface { radiation, convection: film * max(2.0 * leaves, area), evaporation }
+  Surface { radiation, convection: film * max(2.0 * leaves, exposed), evaporation }
 }
 
 // An hour's totals, in which each step has a twelfth.
@@ -227,8 +228,9 @@ fn Model.five_minutes(edit self, sun: Sun?, weather: Weather, edit totals: Total
 
 fn Model.reading(self, spot: Size, suns: [Sun?], weather: Weather, totals: Totals) -> Reading {
   var sunny_minutes = 0, direct_sun = 0.0
+  position_mm = @section.spot_positions_mm.get(spot) else 0
   for step in suns {
-    if step is some(sun) and @drawing.is_sunny(@section.spots[spot], sun) {
+    if step is some(sun) and @drawing.is_sunny(@section.spots[spot], sun, position_mm) {
       height = min(sun.up, 1.0).asin() * 180.0 / math.pi
       facing = 0.308 * ((0.998 * height - height.pow(3.0) / 50_000.0) * math.pi / 180.0).cos()
       sunny_minutes += 5

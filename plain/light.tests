@@ -1,20 +1,23 @@
 // The radiation half of a slow, plain model of the street. It casts one ray at a time, and follows
 // one bounce at a time. It's only for drawings whose shapes don't overlap.
 //
+// Where there are gaps between trees, it casts rays in three dimensions at real crowns, with ends
+// that are cut into patches of their own. It takes its means from a sample of those rays.
+//
 // It shares the input's types and the sun's position with the library, and nothing else. Keep it
 // so: a slip in a shared helper would change both, and they would still agree.
 
 import math
 import /src/geometry { Point }
-import /src/section { Cover, Material, Section }
+import /src/section { Cover, Material, Section, Tree }
 import /src/sun { Sun }
 
-// In meters.
-data Vector { x: F64, z: F64 }
+// In meters. y runs along the street, and only a direction has one.
+data Vector { x: F64, z: F64, y: F64 = 0.0 }
 
 fn Vector.of(point: Point) -> Vector { Vector { x: F64(point.x) / 1e3, z: F64(point.z) / 1e3 } }
 fn Vector.minus(self, other: Vector) -> Vector { Vector { x: @x - other.x, z: @z - other.z } }
-fn Vector.dot(self, other: Vector) -> F64 { @x * other.x + @z * other.z }
+fn Vector.dot(self, other: Vector) -> F64 { @x * other.x + @z * other.z + @y * other.y }
 fn Vector.cross(self, other: Vector) -> F64 { @x * other.z - @z * other.x }
 
 fn Vector.moved(self, by: Vector, times: F64) -> Vector {
@@ -30,18 +33,24 @@ pub type Patch {
   run: Vector,
   // It points to the air.
   normal: Vector,
-  pub readonly length: F64,
+  // Square meters for each meter of street.
+  pub readonly area: F64,
   pub readonly body: Size,
+  // A part of a crown's end has no run, but these points, which are spread evenly over it.
+  points: List<Vector> = [],
 }
 
 fn Patch.new(from: Vector, run: Vector, body: Size) -> Patch {
   length = run.dot(run).sqrt()
-  Patch { from, run, normal: Vector { x: -run.z / length, z: run.x / length }, length, body }
+  Patch { from, run, normal: Vector { x: -run.z / length, z: run.x / length }, area: length, body }
 }
 
 fn Patch.back(self) -> Patch {
   Patch.new(@from.moved(@run, 1.0), Vector { x: -@run.x, z: -@run.z }, @body)
 }
+
+// The separate crowns of one body, in meters.
+data Row { body: Size, corners: List<Vector>, length: F64, spacing: F64, position: F64 }
 
 // A view or a glow has a number for each patch, then one for the sky, and then one for the plain
 // beyond the drawing.
@@ -49,16 +58,41 @@ pub type Drawing {
   pub readonly bodies: List<Body> = [],
   pub readonly patches: List<Patch> = [],
   views: List<List<F64>> = [],
+  rows: List<Row> = [],
 }
 
 pub fn Drawing.sky(self) -> Size { @patches.size }
 pub fn Drawing.beyond(self) -> Size { @patches.size + 1 }
 
 pub fn Drawing.area_of(self, body: Size) -> F64 {
-  @patches.sum(patch => if patch.body == body { patch.length } else { 0.0 })
+  @patches.sum(patch => if patch.body == body { patch.area } else { 0.0 })
+}
+
+// The same, less what a crown's ends turn to each other.
+pub fn Drawing.exposed_area_of(self, body: Size) -> F64 {
+  var area = @area_of(body)
+  ends = @ends_of(body)
+  for end in ends {
+    area -= @patches[end].area * ends.sum(other => @views[end][other])
+  }
+
+  area
+}
+
+fn Drawing.ends_of(self, body: Size) -> List<Int> {
+  List.filled_by(@patches.size, index => index).filter(index => {
+    @patches[index].body == body and @patches[index].normal.y != 0.0
+  })
 }
 
 pub fn Drawing.new(section: Section, patch_mm: Int) -> Drawing {
+  var drawing = Drawing.without_views(section, patch_mm)
+  drawing.views = drawing.patches.map(patch => drawing.patch_view(patch))
+  drawing
+}
+
+// This is enough for `is_sunny`.
+pub fn Drawing.without_views(section: Section, patch_mm: Int) -> Drawing {
   var drawing = Drawing {}, corner = section.start
   for stretch in section.outline {
     material = section.materials[stretch.material]
@@ -82,14 +116,81 @@ pub fn Drawing.new(section: Section, patch_mm: Int) -> Drawing {
       sides.append(pieces(from, tree.crown[(at + 1) % tree.crown.size], patch_mm))
     }
 
-    faces_inward = sides.sum(side => side.normal.dot(side.from) * side.length) < 0.0
-    outside = sides.map(side => if faces_inward { side.back() } else { side })
+    faces_inward = sides.sum(side => side.normal.dot(side.from) * side.area) < 0.0
+    var outside = sides.map(side => if faces_inward { side.back() } else { side })
+    if tree.length_mm is some(length_mm) and length_mm < tree.spacing_mm {
+      row = Row.new(tree, length_mm, drawing.bodies.size)
+      for edit side in outside { side.area *= row.length / row.spacing }
+      outside.append(row.ends())
+      drawing.rows.push(row)
+    }
+
     drawing.add(Body { kind: :crown(index), cover: tree.foliage }, outside)
   }
 
-  drawing.views = drawing.patches.map(patch => drawing.patch_view(patch))
   drawing
 }
+
+fn Row.new(tree: Tree, length_mm: Int, body: Size) -> Row {
+  Row {
+    body,
+    corners: tree.crown.map(corner => Vector.of(corner)),
+    length: F64(length_mm) / 1e3,
+    spacing: F64(tree.spacing_mm) / 1e3,
+    position: F64(tree.position_mm) / 1e3,
+  }
+}
+
+fn Row.encloses(self, point: Vector) -> Bool {
+  var is_inside = false, last = @corners[@corners.size - 1].minus(point)
+  for corner in @corners {
+    next = corner.minus(point)
+    if (last.z > 0.0) != (next.z > 0.0) and (last.cross(next) > 0.0) == (next.z > 0.0) {
+      is_inside = not is_inside
+    }
+
+    last = next
+  }
+
+  is_inside
+}
+
+// Numbers from 0 to 1 that spread evenly as `index` grows, whatever those of the other kinds do.
+fn spread_out(index: Int, kind: Size) -> F64 {
+  turns = F64(index + 1) * [2.0, 3.0, 5.0, 7.0, 11.0, 13.0, 17.0][kind].sqrt()
+  turns - turns.floor()
+}
+
+const patches_of_an_end = 8
+
+// Each patch of an end is the part that's nearest to its first point.
+fn Row.ends(self) -> List<Patch> {
+  center = @corners[0]
+  reach = @corners.map(corner => distance(corner, center)).max() else panic("it has corners")
+  tries = List.filled_by(20_000, index => Vector {
+    x: center.x + reach * (2.0 * spread_out(index, 0) - 1.0),
+    z: center.z + reach * (2.0 * spread_out(index, 1) - 1.0),
+  })
+
+  inside = tries.filter(point => @encloses(point))
+  var parts = List.filled(patches_of_an_end, List<Vector>())
+  for point in inside {
+    nearest = inside[..parts.size].find_min_by(first => distance(first, point))
+    parts[nearest else panic("there are parts")].push(point)
+  }
+
+  area_of_point = 4.0 * reach * reach / F64(tries.size) / @spacing
+  [-1.0, 1.0].flat_map(y => parts.map(points => Patch {
+    from: points[0],
+    run: Vector { x: 0.0, z: 0.0 },
+    normal: Vector { x: 0.0, z: 0.0, y },
+    area: area_of_point * F64(points.size),
+    body: @body,
+    points,
+  }))
+}
+
+fn distance(a: Vector, b: Vector) -> F64 { a.minus(b).dot(a.minus(b)).sqrt() }
 
 fn pieces(from: Point, to: Point, patch_mm: Int) -> List<Patch> {
   var count = 0
@@ -105,21 +206,82 @@ fn Drawing.add(edit self, take body: Body, patches: [Patch]) {
   @bodies.push(body)
 }
 
-// The first thing that a ray runs into.
-fn Drawing.hit(self, origin: Vector, toward: Vector) -> Size {
+// The first thing that a ray runs into. For each row, `offsets` has how far along the street the
+// origin is from where a crown begins.
+fn Drawing.hit(self, origin: Vector, toward: Vector, offsets: [F64] = []) -> Size {
   var hit = if toward.z > 0.0 { @sky() } else { @beyond() }, nearest = F64.infinity()
   for index, patch in @patches {
     skew = toward.cross(patch.run)
     if skew <= 0.0 { continue }
 
     gap = patch.from.minus(origin)
-    distance = gap.cross(patch.run) / skew
-    if 1e-9 < distance < nearest and 0.0 <= gap.cross(toward) <= skew {
-      (hit, nearest) = (index, distance)
+    away = gap.cross(patch.run) / skew
+    if 1e-9 < away < nearest and 0.0 <= gap.cross(toward) <= skew {
+      is_in_gap = @rows.find_where(row => row.body == patch.body) is some(at)
+        and (offsets[at] + away * toward.y).floor_mod(@rows[at].spacing) > @rows[at].length
+      if not is_in_gap { (hit, nearest) = (index, away) }
     }
   }
 
+  for at, row in @rows {
+    away = row.first_end(origin, toward, offsets[at]) else continue
+    if away > nearest { continue }
+
+    facing = @ends_of(row.body).filter(end => @patches[end].normal.y * toward.y < 0.0)
+    end = facing.min_by(end => distance(@patches[end].from, origin.moved(toward, away)))
+    (hit, nearest) = (end else panic("a crown has two ends"), away)
+  }
+
   hit
+}
+
+// How far away the ray first meets an end, trying one tree after another.
+fn Row.first_end(self, origin: Vector, toward: Vector, offset: F64) -> F64? {
+  var ahead = (if toward.y > 0.0 { -offset } else { offset - @length }).floor_mod(@spacing)
+  while true {
+    away = ahead / toward.y.abs()
+    point = origin.moved(toward, away)
+    if not @corners.any(corner => corner.minus(point).dot(toward) > 0.0) { break }
+    if @encloses(point) { return away }
+    ahead += @spacing
+  }
+
+  none
+}
+
+// One of a sample of rays from all over a patch. The rows' gaps are unrelated.
+fn Drawing.hit_from(self, patch: Patch, toward: Vector, sample: Int) -> Size {
+  var origin = patch.from.moved(patch.run, spread_out(sample, 2))
+  if patch.normal.y != 0.0 { origin = patch.points[sample % patch.points.size] }
+
+  offsets = List.filled_by(@rows.size, at => {
+    (row, share) = (@rows[at], spread_out(sample, 3 + at))
+    if row.body != patch.body { return share * row.spacing }
+    if patch.normal.y == 0.0 { return share * row.length }
+    if patch.normal.y > 0.0 { row.length + 1e-9 } else { -1e-9 }
+  })
+
+  @hit(origin, toward, offsets)
+}
+
+// One of a sample of directions from all over the sphere.
+fn direction(sample: Int) -> Vector {
+  (y, angle) = (2.0 * spread_out(sample, 0) - 1.0, math.tau * spread_out(sample, 1))
+  Vector { x: (1.0 - y * y).sqrt() * angle.cos(), z: (1.0 - y * y).sqrt() * angle.sin(), y }
+}
+
+const view_samples = 8000
+const beam_samples = 100
+
+fn Drawing.sampled_view(self, patch: Patch, weight_of: fn(Vector) -> F64) -> List<F64> {
+  var view = List.filled(@patches.size + 2, 0.0)
+  for sample in 0..view_samples {
+    toward = direction(sample)
+    weight = weight_of(toward)
+    if weight > 0.0 { view[@hit_from(patch, toward, sample)] += weight }
+  }
+
+  shares_of(view)
 }
 
 // Calls `visit` with what each part of a patch sees in one direction, and with that part's share of
@@ -153,6 +315,10 @@ fn compass() -> List<Vector> {
 fn shares_of(weights: [F64]) -> List<F64> { weights.map(weight => weight / weights.sum()) }
 
 fn Drawing.patch_view(self, patch: Patch) -> List<F64> {
+  if not @rows.is_empty() {
+    return @sampled_view(patch, toward => patch.normal.dot(toward))
+  }
+
   var view = List.filled(@patches.size + 2, 0.0)
   for toward in compass() {
     cosine = patch.normal.dot(toward)
@@ -166,6 +332,19 @@ fn Drawing.patch_view(self, patch: Patch) -> List<F64> {
 
 // A person is a box, with 6% of their area at each end and 22% on each side.
 pub fn Drawing.person_view(self, spot: Point) -> List<F64> {
+  if not @rows.is_empty() {
+    still = Vector { x: 0.0, z: 0.0 }
+    person = Patch {
+      from: Vector.of(spot),
+      run: still,
+      normal: still,
+      area: 0.0,
+      body: @bodies.size,
+    }
+
+    return @sampled_view(person, to => 0.06 * to.z.abs() + 0.22 * (to.x.abs() + to.y.abs()))
+  }
+
   var view = List.filled(@patches.size + 2, 0.0)
   for toward in compass() {
     hit = @hit(Vector.of(spot), toward)
@@ -179,18 +358,25 @@ pub fn Drawing.person_view(self, spot: Point) -> List<F64> {
   shares_of(view)
 }
 
-pub fn Drawing.is_sunny(self, spot: Point, sun: Sun) -> Bool {
-  @hit(Vector.of(spot), Vector { x: sun.right, z: sun.up }) == @sky()
+pub fn Drawing.is_sunny(self, spot: Point, sun: Sun, position_mm: Int = 0) -> Bool {
+  offsets = @rows.map(row => F64(position_mm) / 1e3 - row.position)
+  @hit(Vector.of(spot), Vector { x: sun.right, z: sun.up, y: sun.along }, offsets) == @sky()
 }
 
 // The share of the beam's strength that lands on each patch.
 fn Drawing.sunlit(self, sun: Sun) -> List<F64> {
-  toward = Vector { x: sun.right, z: sun.up }
+  toward = Vector { x: sun.right, z: sun.up, y: sun.along }
   @patches.map(patch => {
     var lit = 0.0
     cosine = patch.normal.dot(toward)
-    if cosine > 0.0 {
+    if cosine > 0.0 and @rows.is_empty() {
       @look(patch, toward, (hit, share) => if hit == @sky() { lit += share })
+    } else if cosine > 0.0 {
+      // Each sun gets other samples, so that their errors don't add up.
+      first = Int(sun.up.bits() % 1_000_000)
+      for sample in first..first + beam_samples {
+        if @hit_from(patch, toward, sample) == @sky() { lit += 1.0 / F64(beam_samples) }
+      }
     }
 
     cosine * lit
@@ -199,7 +385,7 @@ fn Drawing.sunlit(self, sun: Sun) -> List<F64> {
 
 // The meters of a patch that look out of the drawing.
 fn Drawing.open_length(self, patch: Size) -> F64 {
-  @patches[patch].length * (@views[patch][@sky()] + @views[patch][@beyond()])
+  @patches[patch].area * (@views[patch][@sky()] + @views[patch][@beyond()])
 }
 
 pub fn Drawing.opening(self) -> F64 { List.filled_by(@sky(), patch => @open_length(patch)).sum() }
@@ -218,7 +404,7 @@ pub fn Drawing.spread(self, band: Band, own: [F64], beam: [F64]) -> Flows {
     for index, patch in @patches {
       (view, cover) = (@views[index], @bodies[patch.body].cover)
       arriving = direct[index] + math.dot(view, in_flight)
-      entering += patch.length * (direct[index] + math.dot(view[@sky()..], in_flight[@sky()..]))
+      entering += patch.area * (direct[index] + math.dot(view[@sky()..], in_flight[@sky()..]))
       leaving += @open_length(index) * in_flight[index]
 
       (reflected, passed) = match band {
@@ -226,10 +412,10 @@ pub fn Drawing.spread(self, band: Band, own: [F64], beam: [F64]) -> Flows {
         :infrared => (1.0 - cover.emissivity, 0.0)
       }
 
-      absorbed_by_body[patch.body] += patch.length * arriving * (1.0 - reflected - passed)
+      absorbed_by_body[patch.body] += patch.area * arriving * (1.0 - reflected - passed)
       next[index] += arriving * reflected
       if passed > 0.0 {
-        @pass_through(patch, patch.length * arriving * passed, edit next)
+        @pass_through(patch, patch.area * arriving * passed, edit next)
       }
     }
 
@@ -243,17 +429,11 @@ pub fn Drawing.spread(self, band: Band, own: [F64], beam: [F64]) -> Flows {
 // Watts that go in at one patch come out of the same body's far side, as it's seen square on.
 fn Drawing.pass_through(self, entry: Patch, watts: F64, edit glow: [F64]) {
   widths = @patches.map(exit => {
-    if exit.body == entry.body {
-      exit.length * max(-exit.normal.dot(entry.normal), 0.0)
-    } else {
-      0.0
-    }
+    if exit.body == entry.body { exit.area * max(-exit.normal.dot(entry.normal), 0.0) } else { 0.0 }
   })
 
   total = widths.sum()
-  for index, width in widths {
-    glow[index] += watts * width / total / @patches[index].length
-  }
+  for index, width in widths { glow[index] += watts * width / total / @patches[index].area }
 }
 
 // Beyond the drawing, a plain reflects a fifth of what lands on it.

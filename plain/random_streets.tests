@@ -88,6 +88,23 @@ pub fn random_section(edit rng: Rng) -> Section {
   section
 }
 
+// It has at least one row with gaps, whose crowns may have a notch in them.
+pub fn random_section_with_gaps(edit rng: Rng) -> Section {
+  var section = random_section(edit rng)
+  while section.trees.is_empty() { section = random_section(edit rng) }
+  for index, edit row in section.trees {
+    if index == 0 or rng.below(4) > 0 { row.length_mm = 1 + rng.below(row.spacing_mm - 1) }
+    row.position_mm = rng.below(2_000_000) - 1_000_000
+    if rng.below(2) == 0 { row.crown.push(at(row.crown[1].x, row.crown[1].z - 1000)) }
+  }
+
+  for _ in section.spots {
+    section.spot_positions_mm.push(rng.below(2_000_000) - 1_000_000)
+  }
+
+  section
+}
+
 pub fn random_setup(edit rng: Rng) -> Setup {
   Setup {
     site: Site {
