@@ -22,6 +22,21 @@ pub type Part = stretch(Size) | awning(Size) | crown(Size)
 // outline, the two sides of a piece of awning, or a whole crown.
 pub data Body { part: Part, first: Size, end: Size }
 
+// Where a line of sight ends. `beyond` is the rest of the city, outside the drawing.
+pub type Sight = patch(Size) | sky | beyond
+
+// A row whose crowns have gaps between them. The lengths are in meters.
+pub data Gaps {
+  gap: F64,
+  spacing: F64,
+  // The patch that's the crowns' ends as they're seen from above. The next is them from below.
+  ends: Size,
+}
+
+pub fn Gaps.ends_seen(self, from_above: Bool) -> Sight {
+  :patch(if from_above { @ends } else { @ends + 1 })
+}
+
 pub data Mesh {
   patches: List<Face> = [],
   bodies: List<Body> = [],

@@ -4,10 +4,7 @@
 // faces are put in order, and two that have only air between them see each other across the
 // strip's whole width. So whatever leaves one arrives at the other, and no light is lost or made.
 
-import ./mesh { Face, Mesh, Place }
-
-// Where a line of sight ends. `beyond` is the rest of the city, outside the drawing.
-pub type Sight = patch(Size) | sky | beyond
+import ./mesh { Face, Mesh, Place, Sight }
 
 // A unit vector that points above the horizon.
 pub data Direction { x: F64, z: F64 }

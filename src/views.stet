@@ -1,8 +1,8 @@
 // How much of each patch's view is filled by each other patch, by the sky, and by the city beyond.
 
 import math
-import ./mesh { Mesh }
-import ./sweep { Direction, Sight, sweep }
+import ./mesh { Mesh, Sight }
+import ./sweep { Direction, sweep }
 
 // The shares of one view, which add up to 1.
 pub data View { patches: List<F64>, sky: F64 = 0.0, beyond: F64 = 0.0 }
