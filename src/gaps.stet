@@ -139,7 +139,7 @@ fn Tracer.keep_past(edit self, row: Size, drift: F64) -> F64 {
 // Each of some rows stops lines at a steady rate, and would alone keep that share of them. Calls
 // `visit` with how many of the `clear` lines each stops, and returns how many are left. How they're
 // shared out is exact for up to two rows.
-fn stop_at_ends(clear: F64, kept: [F64], visit: fn(Size, F64)) -> F64 {
+pub fn stop_at_ends(clear: F64, kept: [F64], visit: fn(Size, F64)) -> F64 {
   var left = clear, total = 0.0
   for share in kept {
     left *= share

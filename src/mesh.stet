@@ -33,6 +33,9 @@ pub data Gaps {
   ends: Size,
 }
 
+// The share of the street that has no crown.
+pub fn Gaps.open_share(self) -> F64 { @gap / @spacing }
+
 pub fn Gaps.ends_seen(self, from_above: Bool) -> Sight {
   :patch(if from_above { @ends } else { @ends + 1 })
 }
