@@ -29,16 +29,12 @@ pub type Sight = patch(Size) | sky | beyond
 pub data Gaps {
   gap: F64,
   spacing: F64,
-  // The patch that's the crowns' ends as they're seen from above. The next is them from below.
+  // The patch that stands for the crowns' ends.
   ends: Size,
 }
 
 // The share of the street that has no crown.
 pub fn Gaps.open_share(self) -> F64 { @gap / @spacing }
-
-pub fn Gaps.ends_seen(self, from_above: Bool) -> Sight {
-  :patch(if from_above { @ends } else { @ends + 1 })
-}
 
 pub data Mesh {
   patches: List<Face> = [],
