@@ -2,7 +2,7 @@
 // surface is matte.
 
 import ./factors { Factors }
-import ./mesh { Body, Face, Mesh }
+import ./mesh { Body, Face, Gaps, Mesh }
 import ./views { Glow, Views }
 
 // The shares of what lands on a body that it sends back, and that it lets through.
@@ -23,11 +23,16 @@ pub data Bounced {
   leaving: F64,
 }
 
-pub fn Bounce.new(mesh: Mesh, views: Views, scattering_of: fn(Body) -> Scattering) -> Bounce {
+// `scattering_of` is given a patch's body, and its row if it's the ends of some crowns.
+pub fn Bounce.new(
+  mesh: Mesh,
+  views: Views,
+  scattering_of: fn(Body, Gaps?) -> Scattering,
+) -> Bounce {
   var passages = List<Passage>(), absorbed_shares = List<F64>()
   for body in mesh.bodies {
-    scattering = scattering_of(body)
     for patch in body.first..body.end {
+      scattering = scattering_of(body, mesh.row_of_ends(patch))
       absorbed_shares.push(1.0 - scattering.reflected - scattering.transmitted)
       passages.push(Passage { from: patch, to: patch, gain: scattering.reflected })
       if scattering.transmitted > 0.0 {
@@ -52,6 +57,8 @@ pub fn Bounce.new(mesh: Mesh, views: Views, scattering_of: fn(Body) -> Scatterin
 fn passages_through(mesh: Mesh, views: Views, body: Body, from: Size, share: F64) -> List<Passage> {
   var passages = List<Passage>(), total = 0.0
   for to in body.first..body.end {
+    if mesh.row_of_ends(to) is not none { continue }
+
     weight = -alignment(mesh.patches[from], mesh.patches[to])
     if weight > 0.0 {
       passages.push(Passage { from, to, gain: weight })

@@ -11,7 +11,7 @@ test "it agrees with following the light one bounce at a time" {
   mesh = Mesh.new(canyon(), 2500)
   views = Views.new(mesh)
   beam = List.filled_by(12, patch => if patch < 6 { 700.0 } else { 0.0 })
-  bounce = Bounce.new(mesh, views, _ => Scattering { reflected: 0.6 })
+  bounce = Bounce.new(mesh, views, (_, _) => Scattering { reflected: 0.6 })
 
   var in_flight = List.filled_by(12, patch => beam[patch] + 100.0 * views.of[patch].sky)
   var wanted = List.filled(12, 0.0)
@@ -36,7 +36,7 @@ test "light that gets through an awning comes out underneath" {
   road = outline([at(0, 0), at(9000, 0)])
   mesh = Mesh.new(Section { ..road, awnings: [awning(at(0, 3000), at(2000, 3000))] }, 9000)
   views = Views.new(mesh)
-  bounce = Bounce.new(mesh, views, body => {
+  bounce = Bounce.new(mesh, views, (body, _) => {
     Scattering { reflected: 0.0, transmitted: if body.part is :awning(_) { 0.25 } else { 0.0 } }
   })
 
@@ -48,7 +48,7 @@ test "all the light that enters is absorbed or leaves" (extras: Extras, kept: Pe
   mesh = Mesh.new(cluttered(extras), 20_000)
   views = Views.new(mesh)
   share = F64(99 - kept) / 100.0
-  bounce = Bounce.new(mesh, views, body => match body.part {
+  bounce = Bounce.new(mesh, views, (body, _) => match body.part {
     :stretch(_) => Scattering { reflected: share }
     :awning(_) | :crown(_) => Scattering { reflected: 0.25 * share, transmitted: 0.75 * share }
   })

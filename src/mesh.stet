@@ -1,18 +1,21 @@
 // Cuts a drawing into short patches, each of which is taken to be evenly lit and evenly warm.
 
 import ./geometry { Edge, Point, signed_double_area }
-import ./section { Length, Section }
+import ./section { Length, Section, Tree }
 
 // A place in the cross section, in meters.
 pub data Place { x: F64, z: F64 }
 
-// One side of something solid. The air is on the left of someone who walks from `from` to `to`.
+// One side of something solid. The air is on the left of someone who walks from `from` to `to`. The
+// ends of a row's crowns are a face with no length, since the section has them edge-on.
 pub data Face {
   from: Place,
   to: Place,
   // Each shape has its own, and the outline and its base are one shape. Where two lie flush, the
   // one with the higher rank is in front: an awning before a crown, and a crown before a wall.
   rank: Size,
+  // For a crown with gaps, its position in the mesh's rows.
+  row: Size? = none,
 }
 
 // What a surface was drawn as, with its position in the section's outline, awnings or trees.
@@ -31,6 +34,18 @@ pub data Gaps {
   spacing: F64,
   // The patch that stands for the crowns' ends.
   ends: Size,
+  // The share of an end's view that the next crown's end fills.
+  facing_share: F64 = 0.0,
+}
+
+fn Gaps.new(tree: Tree, length_mm: Int, sides: [Face], ends: Size) -> Gaps {
+  gap = F64(tree.spacing_mm - length_mm) / 1000.0
+
+  // This is the formula for two discs, with the crown's ratio of area to outline.
+  radius =
+    F64(signed_double_area(tree.crown_edges()).abs()) / 1e6 / sides.sum(side => side.length())
+  facing_share = (2.0 * radius / (gap + gap.hypot(2.0 * radius))).powi(2)
+  Gaps { gap, spacing: tree.spacing_meters(), ends, facing_share }
 }
 
 // The share of the street that has no crown.
@@ -42,6 +57,7 @@ pub data Mesh {
   // The plain beyond each end, two sides and a bottom, which close the outline. They stand for the
   // rest of the city.
   base: List<Face> = [],
+  rows: List<Gaps> = [],
 }
 
 // The section has to have passed `check_section`.
@@ -61,11 +77,25 @@ pub fn Mesh.new(section: Section, patch_mm: Length) -> Mesh {
     edges = tree.crown_edges()
     faces = edges.flat_map(edge => cut(edge, patch_mm, 1 + index))
     is_clockwise = signed_double_area(edges) < 0
-    mesh.add(:crown(index), faces.map(face => if is_clockwise { face } else { face.reversed() }))
+    var crown = faces.map(face => if is_clockwise { face } else { face.reversed() })
+    if tree.separate_length_mm() is some(length_mm) {
+      gaps = Gaps.new(tree, length_mm, crown, mesh.patches.size + crown.size)
+      crown.push(Face { ..faces[0], to: faces[0].from })
+      for edit face in crown { face.row = mesh.rows.size }
+      mesh.rows.push(gaps)
+    }
+
+    mesh.add(:crown(index), crown)
   }
 
   mesh.base = base_around(mesh.patches, place_of(section.start), place_of(section.end()))
   mesh
+}
+
+// The row whose ends this patch is, if any.
+pub fn Mesh.row_of_ends(self, patch: Size) -> Gaps? {
+  gaps = @rows[try @patches[patch].row]
+  if gaps.ends == patch { gaps } else { none }
 }
 
 fn Mesh.add(edit self, part: Part, faces: [Face]) {

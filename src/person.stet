@@ -4,11 +4,11 @@ import math
 import ./air { Air }
 import ./geometry { Point }
 import ./heat { Scene }
-import ./mesh { Mesh, place_of }
+import ./mesh { Mesh, Place, place_of }
 import ./section { Section }
 import ./sun { Sun }
-import ./sweep { Direction, sights_from }
-import ./views { View, direction, direction_count }
+import ./sweep { Direction, mean_sights_from, sights_from }
+import ./views { View, direction, direction_count, slant_rank }
 import ./weather { black_body, black_body_temperature, step_minutes, steps_per_hour }
 
 // The usual values for a clothed body, from VDI 3787.
@@ -52,7 +52,12 @@ pub fn body_views(mesh: Mesh, spots: [Point]) -> List<View> {
   places = spots.map(place_of)
   var views = spots.map(_ => View.new(mesh.patches.size))
   for index in 0..direction_count {
-    weight = body_weight(direction(index))
+    if not mesh.rows.is_empty() {
+      add_mean_sights(edit views, mesh, places, index)
+      continue
+    }
+
+    weight = weight_across(direction(index)) + weight_along
     for spot, (along, against) in sights_from(mesh, places, direction(index)) {
       views[spot].add(along, weight)
       views[spot].add(against, weight)
@@ -64,9 +69,25 @@ pub fn body_views(mesh: Mesh, spots: [Point]) -> List<View> {
 }
 
 // A standing body is like a box that takes 22% from each of its four sides, and 6% from above and
-// from below. The two sides that face along the street see every direction of the section alike.
-fn body_weight(toward: Direction) -> F64 {
-  0.22 * toward.x.abs() / 2.0 + 0.06 * toward.z / 2.0 + 2.0 * 0.22 / math.tau
+// from below. This is for all but the two sides that face along the street.
+fn weight_across(toward: Direction) -> F64 { 0.22 * toward.x.abs() / 2.0 + 0.06 * toward.z / 2.0 }
+
+// Those two see every direction of the section alike.
+const weight_along = 2.0 * 0.22 / math.tau
+
+// They also look at greater slants, so they see more of the crowns' ends. The share of their view
+// that's within an angle of the section is the square of its sine.
+fn add_mean_sights(edit views: [View], mesh: Mesh, places: [Place], index: Size) {
+  (across, share) = (direction(index), slant_rank(index))
+  along = Direction { ..across, slant: (share / (1.0 - share)).sqrt() }
+  for (toward, weight) in [(across, weight_across(across)), (along, weight_along)] {
+    mean_sights_from(
+      mesh,
+      places,
+      toward,
+      (spot, sight, seen) => views[spot].add(sight, weight * seen),
+    )
+  }
 }
 
 // An hour's direct sun at one spot.

@@ -1,7 +1,7 @@
 // Sunlight and infrared in one section, given the sun, the weather and how warm each body is.
 
 import ./bounce { Bounce, Bounced, Scattering }
-import ./mesh { Mesh, Part }
+import ./mesh { Gaps, Mesh, Part }
 import ./section { Cover, Section }
 import ./sun { Sun }
 import ./sweep { Direction, lit_widths }
@@ -22,17 +22,25 @@ pub type Radiation {
 
 pub fn Radiation.new(section: Section, take mesh: Mesh) -> Radiation {
   views = Views.new(mesh)
-  light = Bounce.new(mesh, views, body => {
+  light = Bounce.new(mesh, views, (body, ends_of) => {
     cover = cover_of(section, body.part)
+    if ends_of is some(gaps) { return scattering_of_ends(cover, gaps) }
     Scattering { reflected: cover.albedo, transmitted: cover.transmittance }
   })
 
-  infrared = Bounce.new(mesh, views, body => {
+  infrared = Bounce.new(mesh, views, (body, _) => {
     Scattering { reflected: 1.0 - cover_of(section, body.part).emissivity }
   })
 
   emissivities = mesh.bodies.map(body => F64(cover_of(section, body.part).emissivity))
   Radiation { mesh, emissivities, views, light, infrared }
+}
+
+// Both ends are one patch, which gives off what they reflect and what they let through. Some of
+// that lands on the next crown's end, and so on, so less gets out of a narrow gap.
+fn scattering_of_ends(cover: Cover, gaps: Gaps) -> Scattering {
+  (scattered, facing) = (cover.albedo + cover.transmittance, gaps.facing_share)
+  Scattering { reflected: scattered * (1.0 - facing) / (1.0 - scattered * facing) }
 }
 
 fn cover_of(section: Section, part: Part) -> Cover {
@@ -57,9 +65,12 @@ pub fn Radiation.sunlight(self, sun: Sun?, weather: Weather) -> Bounced {
 
   // A sun that's partly along the street spreads its beam over more of it.
   in_plane = up.right.hypot(up.up)
-  var beam = lit_widths(@mesh, Direction { x: up.right / in_plane, z: up.up / in_plane })
+  slant = up.along.abs() / in_plane
+  var beam = lit_widths(@mesh, Direction { x: up.right / in_plane, z: up.up / in_plane, slant })
   for patch, edit lit in beam {
-    lit *= weather.direct_normal * in_plane / @views.areas[patch]
+    // Only the ends of a hidden crown have no area.
+    area = @views.areas[patch]
+    lit *= if area > 0.0 { weather.direct_normal * in_plane / area } else { 0.0 }
   }
 
   beyond = albedo_beyond * (sky + weather.direct_normal * up.up)

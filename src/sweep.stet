@@ -3,11 +3,16 @@
 // Lines in that direction through every corner cut the section into strips. In each strip, the
 // faces are put in order, and two that have only air between them see each other across the
 // strip's whole width. So whatever leaves one arrives at the other, and no light is lost or made.
+//
+// A strip that goes through a row with gaps is shared out by pairs.stet, which keeps that promise.
 
+import ./gaps { Crossing, Tracer }
 import ./mesh { Face, Mesh, Place, Sight }
+import ./pairs { Pairing }
 
-// A unit vector that points above the horizon.
-pub data Direction { x: F64, z: F64 }
+// A unit vector that points above the horizon. The lines that it stands for go `slant` meters along
+// the street for each meter in the section, which only matters where there are gaps.
+pub data Direction { x: F64, z: F64, slant: F64 = 0.0 }
 
 fn Direction.offset_of(self, place: Place) -> F64 { place.x * @z - place.z * @x }
 fn Direction.height_of(self, place: Place) -> F64 { place.x * @x + place.z * @z }
@@ -56,8 +61,21 @@ fn spans_of(mesh: Mesh, direction: Direction) -> List<Span> {
   spans
 }
 
-// Calls `visit` with a patch, what it sees, and the width in meters over which it sees that.
+// Calls `visit` with a patch, what it sees, and the width in meters over which it sees that. With
+// gaps, that's a mean along the street.
 pub fn sweep(mesh: Mesh, direction: Direction, visit: fn(Size, Sight, F64)) {
+  var pairing = Pairing.new(mesh.rows, direction.slant), line = List<Crossing>()
+  each_strip(mesh, direction, (strip, middle, width) => if has_gaps(mesh, strip) {
+    set_line(edit line, mesh, strip, middle)
+    pairing.pair_up(line, (patch, sight, share) => visit(patch, sight, share * width))
+  } else {
+    visit_strip(strip, width, visit)
+  })
+}
+
+// Calls `visit` with the faces of each strip from the lowest up, its middle's offset, and its
+// width.
+fn each_strip(mesh: Mesh, direction: Direction, visit: fn([Span], F64, F64)) {
   var spans = spans_of(mesh, direction)
   spans.sort_by(span => span.left)
 
@@ -67,7 +85,7 @@ pub fn sweep(mesh: Mesh, direction: Direction, visit: fn(Size, Sight, F64)) {
     for span in strip { right = min(right, span.right) }
 
     put_in_order(edit strip, (left + right) / 2.0)
-    visit_strip(strip, right - left, visit)
+    visit(strip, (left + right) / 2.0, right - left)
 
     strip.retain(span => span.right > right)
     while next < spans.size and spans[next].left == right {
@@ -130,6 +148,32 @@ fn buried_sight(strip: [Span], index: Size) -> Sight {
   own.sight
 }
 
+fn Span.row_in(self, mesh: Mesh) -> Size? {
+  if @sight is :patch(patch) { mesh.patches[patch].row } else { none }
+}
+
+fn has_gaps(mesh: Mesh, strip: [Span]) -> Bool {
+  not mesh.rows.is_empty() and strip.any(span => span.row_in(mesh) is not none)
+}
+
+// Lists what the line at that offset crosses, between the city below and the sky above.
+fn set_line(edit line: List<Crossing>, mesh: Mesh, strip: [Span], offset: F64) {
+  line.clear()
+  line.push(Crossing {
+    sight: :beyond,
+    rank: 0,
+    height: strip[0].height_at(offset),
+    faces_up: true,
+  })
+
+  for span in strip {
+    (height, row) = (span.height_at(offset), span.row_in(mesh))
+    line.push(Crossing { sight: span.sight, rank: span.rank, height, faces_up: span.faces_up, row })
+  }
+
+  line.push(Crossing { sight: :sky, rank: 0, height: line[strip.size].height, faces_up: false })
+}
+
 // For each place in the open air, what it sees along the direction, and what it sees against it.
 pub fn sights_from(mesh: Mesh, places: [Place], direction: Direction) -> List<(Sight, Sight)> {
   spans = spans_of(mesh, direction)
@@ -150,11 +194,56 @@ pub fn sights_from(mesh: Mesh, places: [Place], direction: Direction) -> List<(S
   })
 }
 
+// The same where there are gaps. Calls `visit` with a place's index, something that it sees along
+// the direction or against it, and the share of the street along which it does.
+pub fn mean_sights_from(
+  mesh: Mesh,
+  places: [Place],
+  direction: Direction,
+  visit: fn(Size, Sight, F64),
+) {
+  spans = spans_of(mesh, direction)
+  var tracer = Tracer.new(mesh.rows, direction.slant), strip = List<Span>(), line = List<Crossing>()
+  for index, place in places {
+    (offset, height) = (direction.offset_of(place), direction.height_of(place))
+
+    // The place is given a face each way, from which to look.
+    own = Span {
+      sight: :beyond,
+      rank: 0,
+      left: offset,
+      right: offset,
+      left_height: height,
+      slope: 0.0,
+      faces_up: false,
+    }
+
+    strip.clear()
+    strip.extend([own, Span { ..own, faces_up: true }])
+    for span in spans {
+      if span.left <= offset < span.right { strip.push(span) }
+    }
+
+    put_in_order(edit strip, offset)
+    set_line(edit line, mesh, strip, offset)
+    below = strip.count(span => span.height_at(offset) < height)
+    for from in [below + 1, below + 2] {
+      tracer.look(line, from, [], stop => visit(index, stop.sight, stop.share))
+    }
+  }
+}
+
 // The width of the beam from that direction that lands on each patch, in meters.
 pub fn lit_widths(mesh: Mesh, direction: Direction) -> List<F64> {
   var widths = List.filled(mesh.patches.size, 0.0)
-  sweep(mesh, direction, (patch, sight, width) => {
-    if sight is :sky { widths[patch] += width }
+  var tracer = Tracer.new(mesh.rows, direction.slant), line = List<Crossing>()
+  each_strip(mesh, direction, (strip, middle, width) => if has_gaps(mesh, strip) {
+    set_line(edit line, mesh, strip, middle)
+    tracer.look(line, line.size - 1, [], stop => {
+      if stop.sight is :patch(patch) { widths[patch] += stop.share * width }
+    })
+  } else {
+    visit_strip(strip, width, (patch, sight, lit) => if sight is :sky { widths[patch] += lit })
   })
 
   widths

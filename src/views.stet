@@ -31,9 +31,12 @@ pub fn View.add(edit self, sight: Sight, share: F64) {
   }
 }
 
-// Makes the shares add up to 1, and returns what they added up to before.
+// Makes the shares add up to 1, and returns what they added up to before. The ends of a crown
+// that's wholly hidden have no view, and no area.
 pub fn View.normalize(edit self) -> F64 {
   total = math.sum(@patches) + @sky + @beyond
+  if total == 0.0 { return 0.0 }
+
   for edit share in @patches { share /= total }
   @sky /= total
   @beyond /= total
@@ -52,7 +55,28 @@ pub const direction_count = 360
 // The directions are half a degree apart, from the right horizon to the left.
 pub fn direction(index: Size) -> Direction {
   angle = (F64(index) + 0.5) * math.pi / F64(direction_count)
-  Direction { x: angle.cos(), z: angle.sin() }
+  Direction { x: angle.cos(), z: angle.sin(), slant: slants[index] }
+}
+
+// Each direction stands for all the lines that look like it in the section, and is given just one
+// of their slants. This is the share of those lines that are less slanted. A step of 79 in 180
+// gives any few neighbors a fair spread, and the left half mirrors the right.
+pub fn slant_rank(index: Size) -> F64 {
+  (F64(min(index, direction_count - 1 - index) * 79 % 180) + 0.5) / 180.0
+}
+
+// These are for what lands on a matte surface that runs along the street.
+const slants: List<F64> = List.filled_by(direction_count, index => matte_slant(slant_rank(index)))
+
+// The share of that which comes from within an angle a of the section is (2a + sin 2a) / pi.
+fn matte_slant(share: F64) -> F64 {
+  var low = 0.0, high = math.pi / 2.0
+  for _ in 0..50 {
+    angle = (low + high) / 2.0
+    if 2.0 * angle + (2.0 * angle).sin() < share * math.pi { low = angle } else { high = angle }
+  }
+
+  low.tan()
 }
 
 pub data Views {
