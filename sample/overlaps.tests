@@ -2,7 +2,9 @@
 
 import /src/section { Awning, Cover, Section, Tree }
 import /street { Simulation }
-import ./seville { after_ten_days, as_built, north_awning, north_trees, run, seville }
+import ./seville {
+  after_ten_days, as_built, north_awning, north_trees, run, separate_trees, seville,
+}
 
 // How the north sidewalk feels by day.
 fn feel_under(cloths: [Cover]) -> F64 {
@@ -31,4 +33,18 @@ test "of two crowns in one place, only the later uses water, and as much as it d
   alone = liters_evaporated([north_trees()])
   expect both[0] == 0.0
   expect both[1].floor() == 1981.0 and alone[0].floor() == 1981.0
+}
+
+test "a hidden crown is uncovered as the later row's gaps open" {
+  var earlier = 0.0
+  for length_mm in [5999, 5000, 3000, 1] {
+    both = liters_evaporated([north_trees(), Tree { ..north_trees(), length_mm }])
+    expect both[0] > earlier and (length_mm < 5999 or both[0] < 5.0)
+    earlier = both[0]
+  }
+}
+
+test "separate trees inside a hedge get no light, and use no water" {
+  both = liters_evaporated([separate_trees(6000), north_trees()])
+  expect both[0] == 0.0 and both[1].floor() == 1981.0
 }
