@@ -57,9 +57,13 @@ pub fn Bounce.new(
 fn passages_through(mesh: Mesh, views: Views, body: Body, from: Size, share: F64) -> List<Passage> {
   var passages = List<Passage>(), total = 0.0
   for to in body.first..body.end {
-    if mesh.row_of_ends(to) is not none { continue }
+    weight = match (mesh.row_of_ends(from), mesh.row_of_ends(to)) {
+      (none, none) => -alignment(mesh.patches[from], mesh.patches[to])
+      // The ends as they're seen from above and from below, unless they're hidden.
+      (some(_), some(_)) if to != from and views.areas[to] > 0.0 => 1.0
+      else => 0.0
+    }
 
-    weight = -alignment(mesh.patches[from], mesh.patches[to])
     if weight > 0.0 {
       passages.push(Passage { from, to, gain: weight })
       total += weight * views.areas[to]

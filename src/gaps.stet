@@ -63,7 +63,8 @@ pub fn Tracer.look(edit self, line: [Crossing], from: Size, within: [Size], visi
       @kept.clear()
       for index in 0..@inside.size { @kept.push(@keep_past(@inside[index], drift)) }
       clear = stop_at_ends(clear, @kept, (index, share) => {
-        visit(Stop { place: stretch, sight: :patch(@rows[@inside[index]].ends), share })
+        sight = @rows[@inside[index]].ends_seen(from_above: not is_up)
+        visit(Stop { place: stretch, sight, share })
       })
     }
 

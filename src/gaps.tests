@@ -1,6 +1,6 @@
 import random { Rng }
 
-// Each crossing's sight is its position, and the ends of row n are patch 100 + n.
+// Each crossing's sight is its position, and the ends of row n are patches 100 + 2n and 101 + 2n.
 fn line_of(faces: [(F64, Bool, Size?)]) -> List<Crossing> {
   List.filled_by(faces.size, index => {
     (height, faces_up, row) = faces[index]
@@ -17,7 +17,7 @@ fn line_of(faces: [(F64, Bool, Size?)]) -> List<Crossing> {
 fn rows_of(gaps_and_spacings: [(F64, F64)]) -> List<Gaps> {
   List.filled_by(gaps_and_spacings.size, row => {
     (gap, spacing) = gaps_and_spacings[row]
-    Gaps { gap, spacing, ends: 100 + row }
+    Gaps { gap, spacing, ends: 100 + 2 * row }
   })
 }
 
@@ -32,7 +32,7 @@ test "a crown stops its share of the street by its side, and slanting lines by i
   (slant, by_ends) = each((0.0, 0.0), (0.5, 0.2), (1.5, 0.6), (40.0, 0.6))
   seen = seen_from_below(rows_of([(6.0, 10.0)]), line, slant)
   expect (try seen.get(:patch(1))).is_near(0.4, 1e-12)
-  expect (seen.get(:patch(100)) else 0.0).is_near(by_ends, 1e-12)
+  expect (seen.get(:patch(101)) else 0.0).is_near(by_ends, 1e-12)
   expect (seen.get(:patch(3)) else 0.0).is_near(0.6 - by_ends, 1e-12)
 }
 
@@ -79,7 +79,7 @@ fn first_met(rows: [Gaps], line: [Crossing], slant: F64, offsets: [F64]) -> Sigh
     to_go = rows[row].gap - (offsets[row] + slant * entry.height).floor_mod(rows[row].spacing)
     height = entry.height + max(to_go, 0.0) / slant
     if height < min(exit.height, nearest) {
-      (met, nearest) = (if to_go <= 0.0 { entry.sight } else { :patch(rows[row].ends) }, height)
+      (met, nearest) = (if to_go <= 0.0 { entry.sight } else { :patch(rows[row].ends + 1) }, height)
     }
   }
 

@@ -7,7 +7,7 @@ import ./section { Length, Section, Tree }
 pub data Place { x: F64, z: F64 }
 
 // One side of something solid. The air is on the left of someone who walks from `from` to `to`. The
-// ends of a row's crowns are a face with no length, since the section has them edge-on.
+// ends of a row's crowns are two faces with no length, since the section has them edge-on.
 pub data Face {
   from: Place,
   to: Place,
@@ -32,7 +32,7 @@ pub type Sight = patch(Size) | sky | beyond
 pub data Gaps {
   gap: F64,
   spacing: F64,
-  // The patch that stands for the crowns' ends.
+  // The patch that's the crowns' ends as they're seen from above. The next is them from below.
   ends: Size,
   // The share of an end's view that the next crown's end fills.
   facing_share: F64 = 0.0,
@@ -50,6 +50,10 @@ fn Gaps.new(tree: Tree, length_mm: Int, sides: [Face], ends: Size) -> Gaps {
 
 // The share of the street that has no crown.
 pub fn Gaps.open_share(self) -> F64 { @gap / @spacing }
+
+pub fn Gaps.ends_seen(self, from_above: Bool) -> Sight {
+  :patch(if from_above { @ends } else { @ends + 1 })
+}
 
 pub data Mesh {
   patches: List<Face> = [],
@@ -80,7 +84,7 @@ pub fn Mesh.new(section: Section, patch_mm: Length) -> Mesh {
     var crown = faces.map(face => if is_clockwise { face } else { face.reversed() })
     if tree.separate_length_mm() is some(length_mm) {
       gaps = Gaps.new(tree, length_mm, crown, mesh.patches.size + crown.size)
-      crown.push(Face { ..faces[0], to: faces[0].from })
+      crown.grow_by(2, Face { ..faces[0], to: faces[0].from })
       for edit face in crown { face.row = mesh.rows.size }
       mesh.rows.push(gaps)
     }
@@ -95,7 +99,7 @@ pub fn Mesh.new(section: Section, patch_mm: Length) -> Mesh {
 // The row whose ends this patch is, if any.
 pub fn Mesh.row_of_ends(self, patch: Size) -> Gaps? {
   gaps = @rows[try @patches[patch].row]
-  if gaps.ends == patch { gaps } else { none }
+  if patch >= gaps.ends { gaps } else { none }
 }
 
 fn Mesh.add(edit self, part: Part, faces: [Face]) {

@@ -139,7 +139,7 @@ fn Pairing.expose_ends(edit self, place: Size, drift: F64) {
     first = exposed.size
     _ = stop_at_ends(air, @kept, (index, share) => {
       row = @within[index]
-      side = Side { sight: :patch(@rows[row].ends), share, shape: row }
+      side = Side { sight: @rows[row].ends_seen(from_above: faces_up), share, shape: row }
       exposed.push(Exposed { side, place, faces_up, whole })
     })
 

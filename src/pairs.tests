@@ -5,8 +5,8 @@ fn face(patch: Size, shape: Size, height: F64, faces_up: Bool, row: Size?) -> Cr
   Crossing { sight: :patch(patch), rank: shape, height, faces_up, row }
 }
 
-// The ends of row n are patch 100 + n.
-fn row_of(row: Size, gap: F64) -> Gaps { Gaps { gap, spacing: 10.0, ends: 100 + row } }
+// The ends of row n are patches 100 + 2n and 101 + 2n.
+fn row_of(row: Size, gap: F64) -> Gaps { Gaps { gap, spacing: 10.0, ends: 100 + 2 * row } }
 
 type Seen { shares: Map<(Size, Sight), F64> }
 
@@ -35,7 +35,7 @@ test "a crown that's sunk in the ground covers its share of it, and its ends see
   ]
   seen = Seen([row_of(0, 6.0)], [face(9, 0, -5.0, false, none)] + faces, 0.5)
   expect seen.of(0, :patch(1)).is_near(0.4, 1e-12) and seen.of(2, :sky).is_near(0.4, 1e-12)
-  expect seen.of(0, :patch(100)).is_near(0.2, 1e-12) and seen.of(100, :sky).is_near(0.2, 1e-12)
+  expect seen.of(0, :patch(101)).is_near(0.2, 1e-12) and seen.of(100, :sky).is_near(0.2, 1e-12)
   expect seen.of(0, :sky).is_near(0.4, 1e-12)
 }
 
@@ -56,7 +56,7 @@ test "one row sees another in the share of the street that each stops" {
   ]
 
   seen = Seen([row_of(0, 6.0), row_of(1, 5.0)], faces, 1.0)
-  between = [1, 100].sum(lower => seen.of(lower, :patch(2)) + seen.of(lower, :patch(101)))
+  between = [1, 100].sum(lower => seen.of(lower, :patch(2)) + seen.of(lower, :patch(103)))
   expect between.is_near(0.6 * 0.6, 1e-12) and seen.of(1, :sky).is_near(0.4 * 0.4, 1e-12)
 }
 

@@ -24,23 +24,39 @@ pub fn Radiation.new(section: Section, take mesh: Mesh) -> Radiation {
   views = Views.new(mesh)
   light = Bounce.new(mesh, views, (body, ends_of) => {
     cover = cover_of(section, body.part)
-    if ends_of is some(gaps) { return scattering_of_ends(cover, gaps) }
+    if ends_of is some(gaps) {
+      return scattering_by_ends(light_from_ends(cover, gaps), gaps)
+    }
+
     Scattering { reflected: cover.albedo, transmitted: cover.transmittance }
   })
 
-  infrared = Bounce.new(mesh, views, (body, _) => {
-    Scattering { reflected: 1.0 - cover_of(section, body.part).emissivity }
+  infrared = Bounce.new(mesh, views, (body, ends_of) => {
+    reflected = 1.0 - cover_of(section, body.part).emissivity
+    if ends_of is some(gaps) {
+      scattering_by_ends(reflected, gaps)
+    } else {
+      Scattering { reflected }
+    }
   })
 
   emissivities = mesh.bodies.map(body => F64(cover_of(section, body.part).emissivity))
   Radiation { mesh, emissivities, views, light, infrared }
 }
 
-// Both ends are one patch, which gives off what they reflect and what they let through. Some of
-// that lands on the next crown's end, and so on, so less gets out of a narrow gap.
-fn scattering_of_ends(cover: Cover, gaps: Gaps) -> Scattering {
+// What the ends reflect and what they let through both go into a gap. Some of that lands on the
+// next crown's end, and so on, so less gets out of a narrow gap.
+fn light_from_ends(cover: Cover, gaps: Gaps) -> F64 {
   (scattered, facing) = (cover.albedo + cover.transmittance, gaps.facing_share)
-  Scattering { reflected: scattered * (1.0 - facing) / (1.0 - scattered * facing) }
+  scattered * (1.0 - facing) / (1.0 - scattered * facing)
+}
+
+// An end sends as much up as down. But in a narrow gap, what comes from above lands near the top,
+// and gets out there more easily. The 0.4 is fitted to the plain model, whose ends have many
+// patches.
+fn scattering_by_ends(share: F64, gaps: Gaps) -> Scattering {
+  back = share * (1.0 + 0.4 * gaps.facing_share) / 2.0
+  Scattering { reflected: back, transmitted: share - back }
 }
 
 fn cover_of(section: Section, part: Part) -> Cover {
