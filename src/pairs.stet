@@ -2,8 +2,7 @@
 // Each pair is found once and given both ways, so whatever leaves one arrives at the other.
 //
 // What a solid face sees is exact, and so is how much of each crown sees another crown. Which crown
-// it sees is settled by pairing the nearest first, as the time would otherwise grow with the square
-// of the number of rows.
+// it sees is exact unless rows overlap, or the line goes through one outline twice.
 
 import ./gaps { Crossing, Tracer, stop_at_ends }
 import ./mesh { Gaps, Sight }
@@ -40,7 +39,10 @@ pub type Pairing {
   exposed: List<Exposed> = [],
   // For each place, how much of it sees a solid face below, and how much one above.
   taken: List<[F64; 2]> = [],
+  // The covered faces at which the line has gone into a shape.
   brackets: Brackets = Brackets {},
+  // The crowns from which lines are on their way up to another.
+  rising: List<Side> = [],
 }
 
 pub fn Pairing.new(rows: [Gaps], slant: F64) -> Pairing {
@@ -136,33 +138,42 @@ fn Pairing.expose_ends(edit self, place: Size, drift: F64) {
   whole = air - stop_at_ends(air, @kept, (_, _) => {})
   edit exposed = @exposed
   for faces_up in [false, true] {
-    first = exposed.size
     _ = stop_at_ends(air, @kept, (index, share) => {
       row = @within[index]
       side = Side { sight: @rows[row].ends_seen(from_above: faces_up), share, shape: row }
       exposed.push(Exposed { side, place, faces_up, whole })
     })
-
-    // Brackets close in the opposite order, and this pairs each row's ends with its own first.
-    if faces_up { exposed[first..].reverse() }
   }
 }
 
-// What sees no solid face sees a crown.
+// What sees no solid face sees a crown. The lines that are on their way from one crown to another
+// are all as likely to be stopped by the next.
 fn Pairing.pair_crowns(edit self, visit: fn(Size, Sight, F64)) {
-  @brackets.open.clear()
+  @rising.clear()
+  var total = 0.0
   for part in @exposed {
     taken = @taken[part.place][Int(part.faces_up)]
     if taken >= part.whole { continue }
 
     side = Side { ..part.side, share: part.side.share * (1.0 - taken / part.whole) }
     if part.faces_up {
-      @brackets.open.push(side)
-    } else {
-      // Ends that face the same row's ends aren't exposed, and count for nothing.
-      @brackets.close(side.share, lower => if side.shape is none or lower.shape != side.shape {
-        both_ways(lower.sight, side.sight, lower.share, visit)
-      })
+      total += side.share
+      if edit @rising.last_where(lower => lower.sight == side.sight) is some(lower) {
+        lower.share += side.share
+      } else {
+        @rising.push(side)
+      }
+    } else if total > 0.0 {
+      stopped = min(side.share / total, 1.0)
+      total *= 1.0 - stopped
+      for edit lower in @rising {
+        // Ends that face the same row's ends aren't exposed, and count for nothing.
+        if side.shape is none or lower.shape != side.shape {
+          both_ways(lower.sight, side.sight, stopped * lower.share, visit)
+        }
+
+        lower.share *= 1.0 - stopped
+      }
     }
   }
 }

@@ -60,6 +60,17 @@ test "one row sees another in the share of the street that each stops" {
   expect between.is_near(0.6 * 0.6, 1e-12) and seen.of(1, :sky).is_near(0.4 * 0.4, 1e-12)
 }
 
+test "a row sees each of those above it through the gaps of those between" {
+  faces = List.filled_by(
+    8,
+    patch => face(patch, 1 + patch / 2, F64(patch), patch % 2 == 1, Size(patch / 2)),
+  )
+  seen = Seen(List.filled_by(4, row => row_of(row, 6.0)), faces, 1.0)
+  for (patch, let_by) in [(2, 1.0), (4, 0.5), (6, 0.25)] {
+    expect seen.of(1, :patch(patch)).is_near(0.4 * let_by * 0.4, 1e-12)
+  }
+}
+
 // Up to six shapes, which may overlap in any way. The first four are rows.
 fn random_faces(edit rng: Rng) -> List<Crossing> {
   var faces = List<Crossing>()

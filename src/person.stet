@@ -7,7 +7,7 @@ import ./heat { Scene }
 import ./mesh { Mesh, Place, place_of }
 import ./section { Section }
 import ./sun { Sun }
-import ./sweep { Direction, mean_sights_from, sights_from }
+import ./sweep { Direction, Glance, mean_sights_from, sights_from }
 import ./views { View, direction, direction_count, slant_rank }
 import ./weather { black_body, black_body_temperature, step_minutes, steps_per_hour }
 
@@ -78,16 +78,19 @@ const weight_along = 2.0 * 0.22 / math.tau
 // They also look at greater slants, so they see more of the crowns' ends. The share of their view
 // that's within an angle of the section is the square of its sine.
 fn add_mean_sights(edit views: [View], mesh: Mesh, places: [Place], index: Size) {
-  (across, share) = (direction(index), slant_rank(index))
-  along = Direction { ..across, slant: (share / (1.0 - share)).sqrt() }
-  for (toward, weight) in [(across, weight_across(across)), (along, weight_along)] {
-    mean_sights_from(
-      mesh,
-      places,
-      toward,
-      (spot, sight, seen) => views[spot].add(sight, weight * seen),
-    )
-  }
+  (toward, share) = (direction(index), slant_rank(index))
+  glances = [
+    Glance { slant: toward.slant, weight: weight_across(toward) },
+    Glance { slant: (share / (1.0 - share)).sqrt(), weight: weight_along },
+  ]
+
+  mean_sights_from(
+    mesh,
+    places,
+    toward,
+    glances,
+    (spot, sight, weight) => views[spot].add(sight, weight),
+  )
 }
 
 // An hour's direct sun at one spot.

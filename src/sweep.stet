@@ -194,41 +194,50 @@ pub fn sights_from(mesh: Mesh, places: [Place], direction: Direction) -> List<(S
   })
 }
 
+// One of the slants at which a place looks, and how much that counts.
+pub data Glance { slant: F64, weight: F64 }
+
 // The same where there are gaps. Calls `visit` with a place's index, something that it sees along
-// the direction or against it, and the share of the street along which it does.
+// the direction or against it, and its mean weight along the street.
 pub fn mean_sights_from(
   mesh: Mesh,
   places: [Place],
   direction: Direction,
+  glances: [Glance],
   visit: fn(Size, Sight, F64),
 ) {
   spans = spans_of(mesh, direction)
-  var tracer = Tracer.new(mesh.rows, direction.slant), strip = List<Span>(), line = List<Crossing>()
+  var tracers = glances.map(glance => Tracer.new(mesh.rows, glance.slant))
+  var strip = List<Span>(), line = List<Crossing>()
   for index, place in places {
     (offset, height) = (direction.offset_of(place), direction.height_of(place))
-
-    // The place is given a face each way, from which to look.
-    own = Span {
-      sight: :beyond,
-      rank: 0,
-      left: offset,
-      right: offset,
-      left_height: height,
-      slope: 0.0,
-      faces_up: false,
-    }
-
     strip.clear()
-    strip.extend([own, Span { ..own, faces_up: true }])
     for span in spans {
       if span.left <= offset < span.right { strip.push(span) }
     }
 
     put_in_order(edit strip, offset)
+    below = strip.count(span => span.height_at(offset) <= height)
+    if not has_gaps(mesh, strip) {
+      weight = glances.sum(glance => glance.weight)
+      visit(index, strip.get(below)?.sight else :sky, weight)
+      visit(index, strip.get(below - 1)?.sight else :beyond, weight)
+      continue
+    }
+
+    // The place is given a face each way, from which to look.
     set_line(edit line, mesh, strip, offset)
-    below = strip.count(span => span.height_at(offset) < height)
-    for from in [below + 1, below + 2] {
-      tracer.look(line, from, [], stop => visit(index, stop.sight, stop.share))
+    line.insert(below + 1, Crossing { sight: :sky, rank: 0, height, faces_up: false })
+    line.insert(below + 2, Crossing { sight: :sky, rank: 0, height, faces_up: true })
+    for at, edit tracer in tracers {
+      for from in [below + 1, below + 2] {
+        tracer.look(
+          line,
+          from,
+          [],
+          stop => visit(index, stop.sight, glances[at].weight * stop.share),
+        )
+      }
     }
   }
 }
