@@ -1,7 +1,9 @@
 import random
-import ./plain/random_streets { random_section, random_setup, random_weather }
+import ./plain/random_streets {
+  random_section, random_section_with_gaps, random_setup, random_weather,
+}
 import ./src/geometry { Coordinate }
-import ./src/samples { Extras, at, awning, canyon, cluttered, hot_day, outline, tree }
+import ./src/samples { Extras, at, awning, canyon, cluttered, hot_day, outline, tree, with_gaps }
 import ./src/section { Awning, Cover, Layer, Material, Tree }
 
 // A street that runs north on the equator, from midnight at the March equinox of 2027.
@@ -348,6 +350,49 @@ test "any materials and trees in any weather keep the energy's books" (
     for each in hour.trees {
       expect 0.0 <= each.cooling_watts * 3600.0 <= 2430.001 * F64(each.evaporated_ml)
       expect each.leaf_temperature > -273.15
+    }
+  }
+}
+
+test "in any street, moving everything, and each row by whole spacings, changes no number" (
+  seed: u64,
+) {
+  var rng = random.new(seed)
+  (section, setup) = (random_section_with_gaps(edit rng), random_setup(edit rng))
+  var moved = copy section
+  distance_mm = rng.below(8_000_000) - 4_000_000
+  for edit position_mm in moved.spot_positions_mm { position_mm += distance_mm }
+  for edit row in moved.trees {
+    row.position_mm += distance_mm + (rng.below(800) - 400) * row.spacing_mm
+  }
+
+  var before = Simulation.new(section, setup), after = Simulation.new(moved, setup)
+  for _ in 0..12 {
+    weather = random_weather(edit rng)
+    expect before.step_or_dim(weather, []) == after.step_or_dim(weather, [])
+  }
+}
+
+test "however shapes overlap, gaps of a millimeter in 5 m give nearly the hedges' hours" (
+  extras: Extras,
+) {
+  hedges = unburied(extras)
+  setup = Setup {
+    ..equator(),
+    start_unix_seconds: equator().start_unix_seconds + 9 * 3600,
+    site: Site { ..equator().site, bearing: 40.0 },
+  }
+
+  var before = Simulation.new(hedges, setup)
+  var after = Simulation.new(with_gaps(hedges, [4999; 5]), setup)
+  for _ in 0..3 {
+    (wanted, found) = (before.step(hot_day(), []), after.step(hot_day(), []))
+    (a, b) = (found.spots[0].conditions, wanted.spots[0].conditions)
+    expect a.exposure.reflections.is_near(b.exposure.reflections, 0.2)
+    expect a.exposure.warm_surfaces.is_near(b.exposure.warm_surfaces, 0.2)
+    expect a.air_temperature.is_near(b.air_temperature, 0.005)
+    for index, reading in found.trees {
+      expect reading.leaf_temperature.is_near(wanted.trees[index].leaf_temperature, 0.05)
     }
   }
 }

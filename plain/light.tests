@@ -1,5 +1,6 @@
 // The radiation half of a slow, plain model of the street. It casts one ray at a time, and follows
-// one bounce at a time. It's only for drawings whose shapes don't overlap.
+// one bounce at a time. It's only for drawings whose shapes don't overlap, unless one is wholly
+// inside the outline of a row with gaps.
 //
 // Where there are gaps between trees, it casts rays in three dimensions at real crowns, with ends
 // that are cut into patches of their own. It takes its means from a sample of those rays.
@@ -249,8 +250,9 @@ fn Row.first_end(self, origin: Vector, toward: Vector, offset: F64) -> F64? {
   none
 }
 
-// One of a sample of rays from all over a patch. The rows' gaps are unrelated.
-fn Drawing.hit_from(self, patch: Patch, toward: Vector, sample: Int) -> Size {
+// One of a sample of rays from all over a patch. The rows' gaps are unrelated. It returns none if
+// the ray starts inside a crown.
+fn Drawing.hit_from(self, patch: Patch, toward: Vector, sample: Int) -> Size? {
   var origin = patch.from.moved(patch.run, spread_out(sample, 2))
   if patch.normal.y != 0.0 { origin = patch.points[sample % patch.points.size] }
 
@@ -260,6 +262,10 @@ fn Drawing.hit_from(self, patch: Patch, toward: Vector, sample: Int) -> Size {
     if patch.normal.y == 0.0 { return share * row.length }
     if patch.normal.y > 0.0 { row.length + 1e-9 } else { -1e-9 }
   })
+
+  for at, row in @rows {
+    if row.body != patch.body and offsets[at] <= row.length and row.encloses(origin) { return none }
+  }
 
   @hit(origin, toward, offsets)
 }
@@ -278,7 +284,11 @@ fn Drawing.sampled_view(self, patch: Patch, weight_of: fn(Vector) -> F64) -> Lis
   for sample in 0..view_samples {
     toward = direction(sample)
     weight = weight_of(toward)
-    if weight > 0.0 { view[@hit_from(patch, toward, sample)] += weight }
+    if weight <= 0.0 { continue }
+
+    // What's hidden sees only itself.
+    seen = @hit_from(patch, toward, sample) else @patches.find(patch) else panic("it's a patch")
+    view[seen] += weight
   }
 
   shares_of(view)

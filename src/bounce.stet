@@ -35,7 +35,9 @@ pub fn Bounce.new(
       scattering = scattering_of(body, mesh.row_of_ends(patch))
       absorbed_shares.push(1.0 - scattering.reflected - scattering.transmitted)
       passages.push(Passage { from: patch, to: patch, gain: scattering.reflected })
-      if scattering.transmitted > 0.0 {
+      if mesh.row_of_ends(patch) is some(gaps) {
+        passages.append(passages_through_gap(gaps, views, patch, scattering.transmitted))
+      } else if scattering.transmitted > 0.0 {
         passages.append(passages_through(mesh, views, body, patch, scattering.transmitted))
       }
     }
@@ -57,13 +59,9 @@ pub fn Bounce.new(
 fn passages_through(mesh: Mesh, views: Views, body: Body, from: Size, share: F64) -> List<Passage> {
   var passages = List<Passage>(), total = 0.0
   for to in body.first..body.end {
-    weight = match (mesh.row_of_ends(from), mesh.row_of_ends(to)) {
-      (none, none) => -alignment(mesh.patches[from], mesh.patches[to])
-      // The ends as they're seen from above and from below, unless they're hidden.
-      (some(_), some(_)) if to != from and views.areas[to] > 0.0 => 1.0
-      else => 0.0
-    }
+    if mesh.row_of_ends(to) is not none { continue }
 
+    weight = -alignment(mesh.patches[from], mesh.patches[to])
     if weight > 0.0 {
       passages.push(Passage { from, to, gain: weight })
       total += weight * views.areas[to]
@@ -72,6 +70,20 @@ fn passages_through(mesh: Mesh, views: Views, body: Body, from: Size, share: F64
 
   for edit passage in passages { passage.gain *= share * views.areas[from] / total }
   passages
+}
+
+// Between the ends as they're seen from above and from below. Where rows overlap, one of those can
+// be a little larger, and it sends its excess back. Otherwise heat would flow where all is equally
+// warm.
+fn passages_through_gap(gaps: Gaps, views: Views, from: Size, share: F64) -> List<Passage> {
+  to = if from == gaps.ends { gaps.ends + 1 } else { gaps.ends }
+  matched = min(views.areas[from], views.areas[to])
+  if matched == 0.0 { return [Passage { from, to: from, gain: share }] }
+
+  [
+    Passage { from, to, gain: share * matched / views.areas[to] },
+    Passage { from, to: from, gain: share * (1.0 - matched / views.areas[from]) },
+  ]
 }
 
 // 1 for faces that look the same way, and -1 for those that look opposite ways.

@@ -52,10 +52,10 @@ fn light_from_ends(cover: Cover, gaps: Gaps) -> F64 {
 }
 
 // An end sends as much up as down. But in a narrow gap, what comes from above lands near the top,
-// and gets out there more easily. The 0.4 is fitted to the plain model, whose ends have many
+// and gets out there more easily. The 3 is fitted to the plain model, whose ends have many
 // patches.
 fn scattering_by_ends(share: F64, gaps: Gaps) -> Scattering {
-  back = share * (1.0 + 0.4 * gaps.facing_share) / 2.0
+  back = share * (1.0 + gaps.facing_share / 3.0) / 2.0
   Scattering { reflected: back, transmitted: share - back }
 }
 

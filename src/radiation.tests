@@ -1,4 +1,6 @@
-import ./samples { Extras, at, awning, canyon, cluttered, hot_day, outline, tree }
+import ./samples {
+  CrownLengths, Extras, at, awning, canyon, cluttered, hot_day, outline, tree, with_gaps,
+}
 import ./sun { sun_toward }
 
 test "open ground absorbs its share of the beam and of the sky" {
@@ -72,4 +74,34 @@ test "where all is equally warm, each body takes in what it gives off" (extras: 
     emitted = emissivity * radiation.area_of(body) * black_body(35.0)
     expect radiation.absorbed_by(body, warmth).is_near(emitted, 1e-6)
   }
+}
+
+test "with gaps too, all the light that enters is absorbed or leaves, and even warmth stays so" (
+  extras: Extras,
+  lengths: CrownLengths,
+) {
+  section = with_gaps(cluttered(extras), lengths)
+  radiation = Radiation.new(section, Mesh.new(section, 20_000))
+  weather = Weather { ..hot_day(), sky_infrared: black_body(35.0) }
+  light = radiation.sunlight(sun_toward(0.48, 0.6, -0.64), weather)
+  warmth = radiation.warmth(radiation.mesh.bodies.map(_ => 35.0), weather)
+
+  var absorbed = 0.0
+  for body, emissivity in radiation.emissivities {
+    absorbed += radiation.absorbed_by(body, light)
+    emitted = emissivity * radiation.area_of(body) * black_body(35.0)
+    expect radiation.absorbed_by(body, warmth).is_near(emitted, 1e-6)
+  }
+
+  expect light.entering.is_near(absorbed + light.leaving, 1e-6)
+}
+
+test "a canyon with separate trees takes in what would land on its opening" {
+  (right, up, along) =
+    each((0.0, 1.0, 0.0), (0.48, 0.6, 0.64), (0.0, 0.01, -0.99995), (0.0, 1e-17, 1.0))
+  trees = [tree(at(-1000, 3000), at(6000, 8000)), tree(at(4000, 0), at(9000, 6000))]
+  section = with_gaps(Section { ..canyon(), trees }, [3000, 1, 1, 1, 1])
+  entering = Radiation.new(section, Mesh.new(section, 2500))
+    .sunlight(sun_toward(right, up, along), hot_day()).entering
+  expect entering.is_near(10.0 * (800.0 * up + 100.0), 0.1)
 }

@@ -80,6 +80,16 @@ pub fn cluttered(extras: Extras) -> Section {
   section
 }
 
+// The length of the crowns of each of the first five rows, whose spacing is 5,000.
+pub type CrownLength = Int where 1 <= it <= 5000
+pub type CrownLengths = [CrownLength; 5]
+
+pub fn with_gaps(take section: Section, lengths: CrownLengths) -> Section {
+  var planted = section
+  for index, edit row in planted.trees { row.length_mm = lengths[index] }
+  planted
+}
+
 // A hot, dry, clear day with a light wind.
 pub fn hot_day() -> Weather {
   Weather {

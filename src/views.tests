@@ -1,4 +1,5 @@
-import ./samples { Extras, at, canyon, cluttered, outline }
+import ./samples { CrownLengths, Extras, at, canyon, cluttered, outline, tree, with_gaps }
+import ./section { Section, Tree }
 
 test "a canyon's views are those of Hottel's crossed strings" {
   height = each(2000, 10_000, 40_000)
@@ -28,4 +29,29 @@ test "what one patch sends to another is what arrives" (extras: Extras) {
       expect (views.areas[i] * share).is_near(views.areas[j] * views.of[j].patches[i], 1e-9)
     }
   }
+}
+
+test "so it is with gaps, where a crown's side is as large as its share of the street" (
+  extras: Extras,
+  lengths: CrownLengths,
+) {
+  mesh = Mesh.new(with_gaps(cluttered(extras), lengths), 20_000)
+  views = Views.new(mesh)
+  for i, view in views.of {
+    face = mesh.patches[i]
+    area = face.length() * (1.0 - (face.row.map(row => mesh.rows[row].open_share()) else 0.0))
+    expect mesh.row_of_ends(i) is not none or views.areas[i].is_near(area, 3e-4 * area)
+    for j, share in view.patches {
+      expect (views.areas[i] * share).is_near(views.areas[j] * views.of[j].patches[i], 1e-9)
+    }
+  }
+}
+
+// Two squares that face each other, a side's length apart, fill 0.1998 of each other's view.
+test "a crown's ends count as far as they look out of the gap" {
+  (gap_mm, exposed) = each((2_000_000, 1.0), (2000, 0.8002), (1, 0.001))
+  row = Tree { ..tree(at(4000, 3000), at(6000, 5000)), length_mm: 1000, spacing_mm: 1000 + gap_mm }
+  mesh = Mesh.new(Section { ..canyon(), trees: [row] }, 500)
+  found = Views.new(mesh).areas[mesh.rows[0].ends..].sum() * row.spacing_meters() / 8.0
+  expect found.is_near(exposed, 0.02 * exposed)
 }
