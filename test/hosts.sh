@@ -23,6 +23,8 @@ build heat_wave
 dist/heat_wave > dist/heat_wave.txt
 grep -q '^Watered trees: .* on day 10 of 10' dist/heat_wave.txt
 grep -q '^Unwatered trees: .* on day [4-8] of 10' dist/heat_wave.txt
+grep -Eq '^ +6 m +-8\.2 +-0\.2 +3[23][0-9]{3}$' dist/heat_wave.txt
+grep -Eq '^ +100 m +-0\.6 +[-+]0\.0 +2[01][0-9]{2}$' dist/heat_wave.txt
 
 build large
 dist/large

@@ -1,4 +1,5 @@
-// Compares five designs for a narrow street in Seville, through ten days of a made-up heat wave.
+// Compares five designs for a narrow street in Seville, through ten days of a made-up heat wave, and
+// then four spacings of separate trees.
 #include <algorithm>
 #include <cmath>
 #include <cstdio>
@@ -89,7 +90,13 @@ struct Design {
   int64_t daily_watering_ml = 0;
 };
 
-static void run(Design &design) {
+// What one tree did.
+struct WaterUse {
+  double liters;
+  int last_cooling_hour;
+};
+
+static WaterUse run(Design &design) {
   int last_cooling_hour = -1;
   int64_t evaporated_ml = 0;
   for (int hour = 0; hour < 24 * days; hour++) {
@@ -102,9 +109,7 @@ static void run(Design &design) {
     }
   }
 
-  if (last_cooling_hour < 0) return;
-  std::printf("%s: each evaporated %.0f liters, and last cooled itself on day %d of %d.\n", design.name,
-              evaporated_ml / 1000.0, last_cooling_hour / 24 + 1, days);
+  return {evaporated_ml / 1000.0, last_cooling_hour};
 }
 
 static void print_row(const char *name, const street::Period &period, const street::Period &change) {
@@ -115,6 +120,35 @@ static void print_row(const char *name, const street::Period &period, const stre
   std::puts("");
 }
 
+// Direct sun varies along the street, so the north sidewalk gets a spot at each meter of one spacing.
+static street::Section along_north_sidewalk(street::Section section, int64_t spacing_mm) {
+  section.spots.clear();
+  for (int64_t position_mm = 0; position_mm < spacing_mm; position_mm += 1000) {
+    section.spots.push_back({1500, 1100});
+    section.spot_positions_mm.push_back(position_mm);
+  }
+  return section;
+}
+
+static void print_spacing(int64_t spacing_mm) {
+  street::Section planted = with_trees();
+  planted.trees[0].spacing_mm = spacing_mm;
+  planted.trees[0].length_mm = 3600;  // Two thirds of the crown's width.
+
+  Design bare = {"As built", {along_north_sidewalk(as_built(), spacing_mm), seville}};
+  Design design = {"Separate trees", {along_north_sidewalk(planted, spacing_mm), seville}, 150'000};
+  run(bare);
+  double liters = run(design).liters;
+
+  auto changes = design.simulation.change_from(bare.simulation, first_counted_hour, 24 * days);
+  double day = 0, night = 0;
+  for (const street::Summary &change : changes) {
+    day += change.day.mean.value().feels_like / changes.size();
+    night += change.night.mean.value().feels_like / changes.size();
+  }
+  std::printf("%5d m%+10.1f%+10.1f%18.0f\n", int(spacing_mm / 1000), day, night, liters * 100'000 / spacing_mm);
+}
+
 int main() {
   Design designs[] = {
       {"As built", {as_built(), seville}},
@@ -123,7 +157,12 @@ int main() {
       {"Watered trees", {with_trees(), seville}, 150'000},
       {"Unwatered trees", {with_trees(), seville}},
   };
-  for (Design &design : designs) run(design);
+  for (Design &design : designs) {
+    WaterUse use = run(design);
+    if (use.last_cooling_hour < 0) continue;
+    std::printf("%s: each evaporated %.0f liters, and last cooled itself on day %d of %d.\n", design.name, use.liters,
+                use.last_cooling_hour / 24 + 1, days);
+  }
 
   for (int spot : {0, 1}) {
     for (auto period : {&street::Summary::day, &street::Summary::night}) {
@@ -138,4 +177,9 @@ int main() {
       }
     }
   }
+
+  std::puts("\nSeparate watered trees, along the north sidewalk\n"
+            "         Change in feel, C  Liters evaporated\n"
+            "Spacing    by day  by night    for each 100 m");
+  for (int64_t spacing_mm : {6000, 12'000, 25'000, 100'000}) print_spacing(spacing_mm);
 }

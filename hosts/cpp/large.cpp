@@ -2,6 +2,7 @@
 #include <chrono>
 #include <cmath>
 #include <cstdio>
+#include <ctime>
 
 #include "street.hpp"
 
@@ -43,7 +44,33 @@ static street::Simulation run(int64_t patch_mm, int hours) {
   return simulation;
 }
 
+// The processor's seconds for ten days of ten rows that all overlap, which is the most work for gaps.
+static double seconds_for_ten_rows(std::optional<int64_t> length_mm) {
+  street::Section section = busy_street();
+  street::Tree row = section.trees[0];
+  row.spacing_mm = 30'000;
+  row.length_mm = length_mm;
+  section.trees.clear();
+  for (int count = 0; count < 10; count++) {
+    section.trees.push_back(row);
+    for (street::Point &corner : row.crown) corner = {corner.x + 300, corner.z + 70};
+  }
+
+  double least = INFINITY;
+  for (int attempt = 0; attempt < 3; attempt++) {
+    std::clock_t start = std::clock();
+    street::Simulation simulation(section, {{37.39, -5.99, 30}, 1816041600, 30});
+    for (int hour = 0; hour < 240; hour++) simulation.step({32, 30, 2, 50, 100, {}});
+    least = std::fmin(least, double(std::clock() - start) / CLOCKS_PER_SEC);
+  }
+  return least;
+}
+
 int main() {
+  double slowdown = seconds_for_ten_rows(3600) / seconds_for_ten_rows({});
+  std::printf("Gaps in ten rows took %.1f times as long as hedges.\n", slowdown);
+  if (slowdown > 3) return 1;
+
   street::Simulation year = run(500, 8760);
   for (const street::Summary &summary : year.summaries(0, 8760)) {
     int64_t counted = 0;

@@ -96,6 +96,25 @@ static void a_tree_drinks_what_it_is_given_and_then_only_shades() {
   EXPECT(hour.is_day && hour.spots.at(0).conditions.exposure.direct_sun == 0);
 }
 
+// The sun stays in the cross section here, so each spot is either beside a crown all day or in a gap.
+static void a_spot_in_a_gap_gets_the_sun() {
+  street::Section section = canyon();
+  std::vector<street::Point> crown = {{1000, 3000}, {9000, 3000}, {9000, 8000}, {1000, 8000}};
+  section.trees = {{crown, {0.18, 0.08, 0.96}, 8000, 150, 0.004, 0, 0}};
+  section.trees[0].length_mm = 3000;
+  section.trees[0].position_mm = -2000;
+  section.spots.assign(4, {5000, 1100});
+  section.spot_positions_mm = {1200, 5800, 6200};
+  street::Simulation simulation(section, equator());
+
+  std::vector<int64_t> minutes(4);
+  for (int hour = 0; hour < 24; hour++) {
+    street::Hour stepped = simulation.step(hot_at(hour));
+    for (size_t spot = 0; spot < 4; spot++) minutes[spot] += stepped.spots.at(spot).sunny_minutes;
+  }
+  EXPECT(minutes == std::vector<int64_t>{235, 235, 0, 0});
+}
+
 static void a_simulation_carries_on_after_a_refused_hour() {
   street::Simulation simulation(canyon(), equator());
   street::Weather gap = hot_at(0);
@@ -193,6 +212,7 @@ int main() {
   the_sun_crosses_the_gap_around_noon();
   a_bad_drawing_is_refused_with_the_reason();
   a_tree_drinks_what_it_is_given_and_then_only_shades();
+  a_spot_in_a_gap_gets_the_sun();
   a_simulation_carries_on_after_a_refused_hour();
   each_hour_is_counted_in_one_band();
   a_span_of_one_hour_is_that_hour();
