@@ -98,8 +98,10 @@ fn Tracer.enter(edit self, row: Size, drift: F64) -> F64 {
 
   // Each window is moved by whole spacings. It can then lie across a tree, with a part on each
   // side.
+  windows.retain(window => window.low < window.high)
   for index in 0..windows.size {
-    low = drift + (windows[index].low - drift).floor_mod(spacing)
+    behind = drift - windows[index].low
+    low = windows[index].low + spacing * (behind / spacing).ceil()
     high = low + (windows[index].high - windows[index].low)
     windows[index] = Window { low, high: min(high, drift + gap) }
     if high - spacing > drift { windows.push(Window { low: drift, high: high - spacing }) }
