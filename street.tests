@@ -403,6 +403,14 @@ test "a street and its mirror image, seen from the other end, give the same hour
   var facing_south = Section { ..canyon(), spots: [at(8000, 1100)] }
   facing_south.trees = [tree(at(6000, 3000), at(9000, 7000))]
 
+  // The other end sees positions grow the other way.
+  if each(false, true) {
+    facing_north.trees[0].length_mm = 3000
+    facing_south.trees[0].length_mm = 3000
+    facing_south.trees[0].position_mm = -3000
+    (facing_north.spot_positions_mm, facing_south.spot_positions_mm) = ([3500], [-3500])
+  }
+
   turned = Setup { ..equator(), site: Site { ..equator().site, bearing: 180.0 } }
   var simulation = Simulation.new(facing_south, turned)
   mirrored = simulation.run(24)

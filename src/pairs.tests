@@ -71,6 +71,19 @@ test "a row sees each of those above it through the gaps of those between" {
   }
 }
 
+test "ends that face each other count for nothing, even with another row's face between them" {
+  faces = [
+    face(0, 1, 0.0, false, 0),
+    face(1, 2, 4.0, false, 1),
+    face(2, 2, 5.0, true, 1),
+    face(3, 1, 9.0, true, 0),
+  ]
+
+  // The second row is next to nothing, and only the first's gap of 2 m in 10 leads to its ends.
+  seen = Seen([row_of(0, 2.0), Gaps { gap: 1e9 - 1.0, spacing: 1e9, ends: 102 }], faces, 1.0)
+  expect seen.total_of(100).is_near(0.2, 1e-6) and seen.total_of(101).is_near(0.2, 1e-6)
+}
+
 // Up to six shapes, which may overlap in any way. The first four are rows.
 fn random_faces(edit rng: Rng) -> List<Crossing> {
   var faces = List<Crossing>()
