@@ -16,7 +16,7 @@ None.
 9. Moving all rows and spots the same distance along the street changes no number, and nor does
    moving one row by whole spacings.
 10. A row with no length, or a length of at least its spacing, is an endless hedge, whatever the
-    positions. As gaps close, the means approach the hedge's, with no jump.
+    positions. As gaps close, the means approach the hedge's, with no jump beyond 0.003 C.
 11. With gaps, all but a spot's direct sun is a mean along the street, to within 0.25 C of "feels
     like" in a summary and 5% of the water.
 
@@ -43,6 +43,7 @@ None.
   That goes by a crown's outline, so a spot in a gap is refused too.
 - A length under 1 mm, or a position more than 10 km from 0, is refused by its tree or spot, even if
   no row has gaps. So are more positions than spots. These checks come after the drawing's others.
+- If there are fewer positions than spots, the last spots are at 0.
 - A tree's pores open by the mean light on its crown. Its ends count, for that and for the air that
   touches it, as far as they look out of the gap, and not at the next crown's end or into a solid.
 - Beyond each end of the outline is an open plain at that end's height and the air's temperature,

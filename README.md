@@ -13,8 +13,9 @@ stet release street.stet --lib c -o dist/c
 c++ -std=c++20 -O2 -Idist/c hosts/cpp/heat_wave.cpp dist/c/*.o dist/c/libstreet.a -pthread -o dist/heat_wave
 dist/heat_wave
 ```
-It compares five designs for a street in Seville, through a made-up heat wave. Here is part of what
-it prints. Pale paving cools the surfaces, but sends more than it saves at the pedestrian.
+It compares five designs for a street in Seville, through a made-up heat wave, and then four spacings
+of separate trees. Here is part of what it prints. Pale paving cools the surfaces, but sends more
+than it saves at the pedestrian. The trees of the first table are an unbroken hedge.
 ```text
 North sidewalk by day
                    Absorbed, W/m2            Celsius         Hours that feel like
@@ -24,6 +25,14 @@ Pale paving        75      73      524   35.5   47.2    +1.6     0  16  16  40  
 Awning              1      20      526   35.6   39.3    -6.4     0  24  32  64   0
 Watered trees       0       9      497   35.2   36.7    -8.9     0  24  72  24   0
 Unwatered trees     0       9      505   35.8   37.4    -8.3     0  24  54  42   0
+
+Separate watered trees, along the north sidewalk
+         Change in feel, C  Liters evaporated
+Spacing    by day  by night    for each 100 m
+    6 m      -8.2      -0.2             32964
+   12 m      -4.8      -0.0             17124
+   25 m      -2.3      +0.0              8288
+  100 m      -0.6      +0.0              2081
 ```
 
 ## Call it
@@ -63,20 +72,65 @@ int main() {
 | `change_from(baseline, first_hour, end_hour)` | The same, less those of another design. It's refused unless the two are alike |
 
 Two designs are alike if they have the same site, start and bands, the same spots at the same points
-in the same order, and the same weather in every hour from 0 up to `end_hour`, since walls remember
-the hours before the span. Each measure must be equal, and a sky's infrared that's left out differs
-from any that's given. Refused hours don't count. The rest of the drawing, the watering, the starting
-temperature, the share of the wind and the patch size may differ. For moved spots or another year's
-weather, use each design's `summaries`.
+and positions in the same order, and the same weather in every hour from 0 up to `end_hour`, since
+walls remember the hours before the span. Each measure must be equal, and a sky's infrared that's
+left out differs from any that's given. Refused hours don't count. The rest of the drawing, the
+watering, the starting temperature, the share of the wind and the patch size may differ. For moved
+spots or another year's weather, use each design's `summaries`.
 
 A crown needs some area outside the buildings and the ground, and an awning some length outside them
 or along their surface. Touching at a point isn't enough, and the plains beyond the outline's ends
 are ground. A shape that's buried is refused by its number.
 
-A bad drawing, hour, span or comparison throws `street::Refused`, which says what's wrong. A number
-outside its range in a section or a setup throws `street::Stopped`. With the usual 500 mm patches, a
-year of a busy street takes about 5 s. Time and memory grow with the square of the number of patches,
-and the time to set up with its cube. The constructor takes an optional memory limit.
+A bad drawing, hour, span or comparison throws `street::Refused`, which says what's wrong. So does a
+crown's length under 1, or a position more than 10 km from 0. Any other number outside its range in
+a section or a setup throws `street::Stopped`. With the usual 500 mm patches, a year of a busy street
+takes about 5 s. Time and memory grow with the square of the number of patches, and the time to set
+up with its cube. The constructor takes an optional memory limit.
+
+### Separate trees
+A row is an endless hedge unless you give it a `length_mm` that's less than its spacing. Each crown
+is then the drawn outline, running that far along the street, with flat ends. One begins at
+`position_mm`, and they repeat both ways forever. **For a round crown, give about two thirds of its
+width,** since flat ends shade more than round ones. Positions grow in the direction of the bearing,
+and are 0 if left out. Leaves, soil, watering and readings are for one tree.
+
+A spot's sun depends on where it stands, so take a sidewalk's mean over one whole spacing. With
+rows of different spacings, go on until their pattern repeats. In the example above, before the
+simulation is made:
+```cpp
+section.trees = {{
+    .crown = {{300, 3000}, {5700, 3000}, {5700, 8000}, {300, 8000}},
+    .foliage = {.albedo = 0.18, .transmittance = 0.08, .emissivity = 0.96},
+    .spacing_mm = 12000,
+    .leaf_area = 70,
+    .stomatal_conductance = 0.003,
+    .soil_capacity_ml = 800'000,
+    .soil_water_ml = 800'000,
+    .length_mm = 3600,
+    .position_mm = 0,
+}};
+section.spots.clear();
+for (int64_t position_mm = 0; position_mm < 12000; position_mm += 1000) {
+  section.spots.push_back({1500, 1100});
+  section.spot_positions_mm.push_back(position_mm);  // In the same order as the spots.
+}
+```
+And after the hour has been stepped:
+```cpp
+double sidewalk = 0;
+for (const street::Summary &spot : simulation.summaries(0, 1)) {
+  sidewalk += spot.day.mean.value().feels_like / section.spots.size();
+}
+```
+- **Only direct sun varies along the street.** Walls, paving, awnings and air get the mean of what
+  the crowns stop, let by and give off, and so do a spot's daylight, reflections and warm surfaces.
+  So the ground under a tree is no cooler than that in a gap.
+- **Staggering two rows doesn't change the means,** which take different rows' gaps as unrelated.
+  It only changes the spots' direct sun.
+- **Gaps take longer.** Ten days took 1.1 times as long as with a hedge for one row, and up to 2.5
+  times for ten rows that all overlap. Setting up is the slow part, so with such rows a run of a day
+  or less can take 3 to 4 times as long.
 
 ### Weather in local time
 The start is in UTC, but most weather files are in local time. Take the time at which the file's
@@ -94,9 +148,10 @@ A weaker beam is dropped, and diffuse light isn't checked. That catches a start 
 ## What's proved
 The proofs are about calls that return, and stop at the C interface.
 - **Direct sun.** A spot's sunny minutes are exactly the hour's five-minute steps in which its line
-  to the sun touches no wall, ground, awning or crown, whatever water a tree has. Its direct sun is
-  the weather's beam in those steps, and nothing in any other. The sun's position, and the share of
-  a body that the beam lights, are only tested.
+  to the sun touches no wall, ground, awning or hedge, and no separate crown by its side or its
+  nearer end, however many trees away and whatever water a tree has. Its direct sun is the weather's
+  beam in those steps, and nothing in any other. The sun's position, and the share of a body that
+  the beam lights, are only tested.
 - **Water.** Each hour, a tree's soil water and watering equal what's left, what evaporated and what
   drained, to the milliliter. Only what the soil can't hold drains away. A tree that evaporates
   nothing, as one with no water must, reports no cooling. How much a tree wants, and that the
@@ -110,18 +165,19 @@ The proofs are about calls that return, and stop at the C interface.
   hour is day just when the sun is up in one of its steps.
 - **Parts.** Sun, reflections and warm surfaces add up to the total, to the last bit, in each hour,
   each mean and each change. The size of each part, apart from direct sun, is only tested.
-- **Comparisons.** Two designs are compared just when they have the same site, start, bands and
-  spots, both have stepped the span, and they had the same weather in every hour up to its end. A
-  refusal's reason is true, and a spot or an hour that it names is the first that differs. Each band
-  has the design's hours less the baseline's, at the same spot. The means, and their changes, are
-  only tested.
+- **Comparisons.** Two designs are compared just when they have the same site, start, bands,
+  spots and spots' positions, both have stepped the span, and they had the same weather in every
+  hour up to its end. A refusal's reason is true, and a spot or an hour that it names is the first
+  that differs. Each band has the design's hours less the baseline's, at the same spot. The means,
+  and their changes, are only tested.
 - **Refused hours.** An hour is refused just when a measure of its weather is outside its range or
   isn't a number, it's a night hour with a beam above 50 W/m2, or its watering is the wrong length or
   out of range. The reason that's given is true, and nothing changes.
 - **Refused streets.** A street that's accepted has rising band limits, an outline that runs from
-  its leftmost point to its rightmost in known materials, no awning without a length, and every spot
-  between the outline's ends. The rules on what may touch what and on buried shapes, the reason that's
-  given, and that the drawing's check passes every good drawing, are only tested.
+  its leftmost point to its rightmost in known materials, no awning or crown without a length, every
+  spot between the outline's ends, and every position within 10 km of 0. The rules on what may touch
+  what and on buried shapes, the reason that's given, and that the drawing's check passes every good
+  drawing, are only tested.
 
 ## What's checked on every call
 That each number in a section or a setup is in its range, and that "feels like" is a finite number.
@@ -133,13 +189,20 @@ C++ gets `street::Stopped` if not.
   model solves the same equations another way, and shares only the sun's position, so it catches a
   slip but not a wrong belief about the physics. Its shapes don't overlap. One hour on open ground is
   also held to an answer that was worked out by hand.
+- **Means among separate trees.** The plain model casts rays at real crowns, in three dimensions.
+  Each hour of made-up streets agrees with it to 0.25 C, and the water to 5%. So do stacked rows,
+  pale leaves and shapes inside a crown's outline, but it can't draw a crown that runs into a wall.
+  In trials by hand, a day's mean was within 0.04 C for ordinary leaves, and 0.11 C for any. One
+  hour was out by 0.47 C, for pure white crowns 300 mm long at every meter.
+- **Closing and moving the gaps.** However shapes overlap, gaps of a millimeter give nearly the
+  hedges' hours. Moving everything along the street, or a row by whole spacings, changes no number.
 - **Each piece of the physics.** Shadows and views are held to exact geometry and Hottel's formula,
   conduction to textbook solutions, and the sun to NREL's example and NOAA's method.
 - **Shapes that touch or overlap.** Their shadows are held to exact geometry, though where two
   cross, light can be misplaced by up to a patch. A cloth or a hedge that touches something gives
   the hour that it does from 1 mm away. Nothing below the roofs lets more light or air in. In the
   sample's street, the later of two awnings or two crowns in one place hides the earlier.
-- **Energy.** Each hour's budget closes, with materials, trees and weather at the ends of their
+- **Energy.** Each hour's budget closes, with materials, trees, gaps and weather at the ends of their
   ranges. It needs `in_transit` to do so, which is the error of taking steps. In the tests' canyon
   that comes to under 0.1% of a day's sunlight.
 - **Drawings.** Every outline of five points and crown of four, on a grid of three by three, is
@@ -150,7 +213,7 @@ C++ gets `street::Stopped` if not.
   both ends of the ranges, numbers just beyond them, and each kind of bad drawing and bad hour.
 
 **It hasn't been checked against measurements in a real street.** Use it to rank designs, and not to
-forecast temperatures. The street is the same all along, so a row of trees has no gaps. Surfaces are
+forecast temperatures. The street is the same all along, but for the gaps between trees. Surfaces are
 matte, the street's air is well mixed, and trees and awnings don't slow the wind. NOTES.md has the
 model's other choices. Two more limits bear on how you draw:
 - **A crown isn't cut off where it runs into something.** Its hidden part takes a share of the leaves
