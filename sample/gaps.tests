@@ -62,6 +62,13 @@ test "the further apart the trees are, the less they cool the sidewalk" {
     and mean_feel(hours, false).is_near(by_night, 0.1)
 }
 
+test "with no trees, the sidewalk is hotter still" {
+  var setup = seville()
+  (bearing, by_day) = each((90.0, 45.6), (0.0, 40.8))
+  setup.site.bearing = bearing
+  expect mean_feel(hours_of(planted([], [0, 5000]), 240, setup), true).is_near(by_day, 0.1)
+}
+
 fn with_soil(spacing_mm: Int, soil_water_ml: Int) -> List<Hour> {
   row = Tree { ..separate_trees(spacing_mm), soil_capacity_ml: 5_000_000, soil_water_ml }
   var simulation = Simulation.new(planted([row], [0, 4500]), seville())
