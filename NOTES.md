@@ -1,7 +1,9 @@
 # Notes
 
 ## Open questions about the spec
-None.
+- Should a sidewalk's bands add up to its hours, even where that takes one from its nearest whole
+  hour? They do, as a spot's do. With a tree every 12 m, the sample's means of 22.83, 34.5 and 62.67
+  hours become 23, 34 and 63, since rounding each by itself would make 121 of 120.
 
 ## Rules that must always hold
 1. A spot receives direct sun just when its line to the sun misses every wall, awning and separate
@@ -19,6 +21,11 @@ None.
     positions. As gaps close, the means approach the hedge's, with no jump beyond 0.003 C.
 11. With gaps, all but a spot's direct sun is a mean along the street, to within 0.25 C of "feels
     like" in a summary and 5% of the water.
+12. A sidewalk's bands add up to its hours, and each is less than an hour from its spots' mean.
+13. The order of a sidewalk's list changes no number, and a list of one spot gives exactly that
+    spot's summary and change.
+14. A sidewalk's change is exactly the difference of its two summaries. By rule 6, its total exposure
+    is the sum of the parts' differences, as a spot's is, which can differ in the last bits.
 
 ## Other rules that a user would notice
 - A crown or an awning closes the line to the sun. What filters through the leaves or the cloth
@@ -33,6 +40,8 @@ None.
 - An hour is a day hour if the sun is up in any of its steps. It may then have any beam, which is
   dropped in its other steps.
 - A temperature that's right on a band's limit is in the hotter band.
+- A sidewalk's bands are rounded down, and the hours left over go to those that lost the most. In a
+  tie, the hotter band gets the hour.
 - Awnings and crowns may overlap each other and the walls. The outline, and each crown, may not
   touch itself or double back along itself. A repeated point is ignored.
 - A shape that's hidden inside a crown is accepted, though it only gets light in the row's gaps.
