@@ -1,7 +1,8 @@
-// Sums up one spot's hours, by day and by night.
+// Sums up the hours of a spot, or of a whole sidewalk, by day and by night.
 
 import ./bands { Bands }
 import ./person { Conditions, Exposure }
+import ./rounding { rounded_means }
 
 // One hour at one spot.
 pub data Entry { is_day: Bool, conditions: Conditions }
@@ -49,9 +50,29 @@ fn Period.new(bands: Bands, entries: [Entry], is_day: Bool) -> Period {
   claim result.is_count_of(bands, entries, is_day) and adds_up(result.mean)
   claim result.hours == entries.count(entry => entry.is_day == is_day)
 
-  chosen = entries.filter(entry => entry.is_day == is_day)
-  band_hours = bands.tally(chosen.map(entry => entry.conditions.feels_like))
+  chosen = entries.filter_map(entry => if entry.is_day == is_day { entry.conditions } else { none })
+  band_hours = bands.tally(chosen.map(conditions => conditions.feels_like))
   Period { hours: chosen.size, band_hours, mean: mean_of(chosen) }
+}
+
+// One summary for several spots, whose own are for the same hours and bands.
+pub fn Summary.across(spots: [Summary]) -> Summary {
+  Summary {
+    day: Period.across(spots.map(spot => spot.day)),
+    night: Period.across(spots.map(spot => spot.night)),
+  }
+}
+
+fn Period.across(spots: [Period]) -> Period {
+  require not spots.is_empty()
+
+  totals =
+    List.filled_by(spots[0].band_hours.size, band => spots.sum(spot => spot.band_hours[band]))
+  Period {
+    hours: spots[0].hours,
+    band_hours: rounded_means(totals, spots.size),
+    mean: mean_of(spots.filter_map(spot => spot.mean)),
+  }
 }
 
 // Whether each band has the hours that the design gained on the baseline.
@@ -84,13 +105,12 @@ fn difference(design: Conditions?, baseline: Conditions?) -> Conditions? {
   combine(try design, try baseline, (a, b) => a - b)
 }
 
-fn mean_of(entries: [Entry]) -> Conditions? {
+fn mean_of(all: [Conditions]) -> Conditions? {
   claim adds_up(result)
 
-  var mean = (try entries.first()).conditions
-  for index, entry in entries {
-    mean =
-      combine(mean, entry.conditions, (so_far, next) => so_far + (next - so_far) / F64(index + 1))
+  var mean = try all.first()
+  for index, conditions in all {
+    mean = combine(mean, conditions, (so_far, next) => so_far + (next - so_far) / F64(index + 1))
   }
 
   mean

@@ -32,3 +32,17 @@ test "a change is the design less the baseline" {
   expect change.day == Period { hours: 2, band_hours: [0, 1, -1], mean: conditions(-5.0) }
   expect change.night.mean is none
 }
+
+test "several spots have the mean of their bands, and not the band of their mean" {
+  shaded = summary([(true, 20.0), (true, 24.0), (false, 18.0)])
+  sunny = summary([(true, 44.0), (true, 48.0), (false, 32.0)])
+  both = Summary.across([shaded, sunny])
+  expect both.day == Period { hours: 2, band_hours: [1, 0, 1], mean: conditions(34.0) }
+  expect both.night == Period { hours: 1, band_hours: [0, 1, 0], mean: conditions(25.0) }
+}
+
+test "each spot weighs the same, and spots with no night have no mean for it" {
+  all = Summary.across([20.0, 26.0, 44.0].map(t => summary([(true, t)])))
+  expect all.day == Period { hours: 1, band_hours: [1, 0, 0], mean: conditions(30.0) }
+  expect all.night == Period { hours: 0, band_hours: [0, 0, 0], mean: none }
+}
