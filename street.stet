@@ -2,7 +2,7 @@
 
 import ./src/bands { Bands }
 import ./src/faults {
-  Fault, check_hour, check_section, is_good_hour, is_well_formed, is_well_placed,
+  Fault, check_hour, check_section, check_sidewalk, is_good_hour, is_well_formed, is_well_placed,
 }
 import ./src/geometry { Point }
 import ./src/heat { Budget, Heat, Scene }
@@ -275,8 +275,25 @@ export fn Simulation.summaries(self, first_hour: Int, end_hour: Int) -> List<Sum
     every summary in result { summary.adds_up() }
   }
 
-  if not 0 <= first_hour <= end_hour <= @hours { fail :hours_not_stepped }
+  @check_span(first_hour, end_hour)
   @histories.map(history => Summary.new(@bands, history[first_hour..end_hour]))
+}
+
+fn Simulation.check_span(self, first_hour: Int, end_hour: Int) fails Fault {
+  if not 0 <= first_hour <= end_hour <= @hours { fail :hours_not_stepped }
+}
+
+// One summary for the spots that are listed by number, which all weigh the same. It has one spot's
+// number of hours, the mean of the spots' means, and the mean of their hours in each band. Those
+// are rounded to whole hours that still add up, and each is less than an hour out.
+export fn Simulation.sidewalk_summary(self, spots: [Int], first_hour: Int, end_hour: Int) -> Summary
+    fails Fault {
+  @check_span(first_hour, end_hour)
+  check_sidewalk(spots, @histories.size)
+
+  // In another order, the means would round differently.
+  in_order = spots.sorted()
+  Summary.across(in_order.map(spot => Summary.new(@bands, @histories[spot][first_hour..end_hour])))
 }
 
 // What a design changes at each spot: its summary less the baseline's. So a negative mean is

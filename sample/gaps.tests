@@ -3,7 +3,7 @@
 import /src/samples { at }
 import /src/section { Section, Tree }
 import /street { Hour, Setup, Simulation }
-import ./seville { north_trees, planted, run, separate_trees, seville }
+import ./seville { each_meter_of, north_trees, planted, run, separate_trees, seville }
 
 fn hours_of(section: Section, count: Size = 240, setup: Setup = seville()) -> List<Hour> {
   var simulation = Simulation.new(section, setup)
@@ -47,10 +47,6 @@ fn mean_feel(hours: [Hour], is_day: Bool) -> F64 {
 
 fn liters(hours: [Hour], tree: Size = 0) -> F64 {
   F64(hours.sum(hour => hour.trees[tree].evaporated_ml)) / 1000.0
-}
-
-fn each_meter_of(length_mm: Int) -> List<Int> {
-  List.filled_by(length_mm / 1000, meter => 1000 * meter)
 }
 
 // The ticket allows 0.25 C and 5%. These tests ask more, so that a slip shows.

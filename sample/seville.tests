@@ -96,6 +96,10 @@ pub fn planted(trees: List<Tree>, positions_mm: List<Int>) -> Section {
   Section { ..as_built(), trees, spots, spot_positions_mm: positions_mm }
 }
 
+pub fn each_meter_of(length_mm: Int) -> List<Int> {
+  List.filled_by(length_mm / 1000, meter => 1000 * meter)
+}
+
 // Steps through these hours of the weather, and waters each of the rows at 05:00.
 pub fn run(edit simulation: Simulation, first: Size, end: Size, rows: Size = 0) -> List<Hour> {
   var hours = List<Hour>()

@@ -38,6 +38,10 @@ pub type Fault =
   | tree_position_out_of_range(Size)
   | spot_position_out_of_range(Size)
   | more_positions_than_spots
+  | no_spots_listed
+  // These two give the number as it was listed for a sidewalk, and not its place in that list.
+  | unknown_spot(Int)
+  | spot_listed_twice(Size)
 
 Fault is Shown {
   fn text(self) -> Text {
@@ -65,6 +69,9 @@ Fault is Shown {
       :tree_position_out_of_range(index) => "the position of tree {index} is more than 10 km from 0"
       :spot_position_out_of_range(index) => "the position of spot {index} is more than 10 km from 0"
       :more_positions_than_spots => "there are more positions than spots"
+      :no_spots_listed => "a sidewalk needs at least one spot"
+      :unknown_spot(number) => "there is no spot {number}"
+      :spot_listed_twice(number) => "spot {number} is listed twice"
     }
   }
 }
@@ -245,4 +252,16 @@ fn is_in_open_air(section: Section, spot: Point) -> Bool {
 // A point is outside if an even number of edges are between it and the sky.
 fn is_outside(edges: [Edge], point: Point) -> Bool {
   not edges.any(edge => edge.has(point)) and edges.count(edge => edge.is_over(point)) % 2 == 0
+}
+
+// `spots` lists a sidewalk's spots by number, in a street that has `spot_count`.
+pub fn check_sidewalk(spots: [Int], spot_count: Size) fails Fault {
+  if spots.is_empty() { fail :no_spots_listed }
+
+  var is_listed = List.filled(spot_count, false)
+  for spot in spots {
+    if not 0 <= spot < spot_count { fail :unknown_spot(spot) }
+    if is_listed[spot] { fail :spot_listed_twice(spot) }
+    is_listed[spot] = true
+  }
 }

@@ -176,6 +176,14 @@ inline std::vector<Summary> to_summaries(street_SummaryListOrFault result) {
   return summaries;
 }
 
+// So does this.
+inline Summary to_summary(street_SummaryOrFault result) {
+  if (result.kind == street_SummaryOrFault_failed) refuse(result.failed);
+
+  Owned<street_Summary, street_try_drop_Summary> owned{nullptr, result.ok};
+  return {to_period(result.ok.day), to_period(result.ok.night)};
+}
+
 struct FreeHeap {
   void operator()(street_Heap *heap) const {
     street_free_heap(heap);
@@ -247,6 +255,16 @@ class Simulation {
     street_SummaryListOrFault result;
     detail::require_returned(street_try_compare(nullptr, &baseline.handle_, &handle_, first_hour, end_hour, &result));
     return detail::to_summaries(result);
+  }
+
+  // One summary for the spots that are listed by number. It has the mean of their means, and the mean
+  // of their hours in each band, rounded to whole hours that add up to one spot's.
+  Summary sidewalk_summary(const std::vector<int64_t> &spots, int64_t first_hour, int64_t end_hour) const {
+    require_alive();
+    street_SummaryOrFault result;
+    detail::require_returned(street_try_Simulation_sidewalk_summary(nullptr, &handle_, {spots.data(), spots.size()},
+                                                                    first_hour, end_hour, &result));
+    return detail::to_summary(result);
   }
 
  private:

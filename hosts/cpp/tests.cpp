@@ -1,4 +1,5 @@
 // Tests the built library from C++.
+#include <cmath>
 #include <cstdio>
 #include <cstdlib>
 #include <thread>
@@ -168,6 +169,7 @@ static void running_out_of_memory_loses_only_that_simulation() {
   };
   EXPECT(thrown<std::bad_alloc>(step_for_years) != "");
   EXPECT(thrown<street::Stopped>([&] { cramped.summaries(0, 1); }) != "");
+  EXPECT(thrown<street::Stopped>([&] { cramped.sidewalk_summary({0}, 0, 1); }) != "");
   EXPECT(thrown<street::Stopped>([&] { cramped.step(hot_at(0)); }) != "");
 
   street::Simulation moved = std::move(other);
@@ -208,6 +210,41 @@ static void unlike_runs_are_not_compared() {
          "the two had different weather in hour 1");
 }
 
+// The canyon after a day, with a spot by each wall as well.
+static street::Simulation three_spots(street::Section section = canyon()) {
+  section.spots.insert(section.spots.end(), {{500, 1100}, {9500, 1100}});
+  street::Simulation simulation(section, equator());
+  for (int hour = 0; hour < 24; hour++) simulation.step(hot_at(hour));
+  return simulation;
+}
+
+static void a_sidewalk_is_the_mean_of_its_spots() {
+  street::Simulation simulation = three_spots();
+  std::vector<street::Summary> spots = simulation.summaries(2, 23);
+  for (auto period : {&street::Summary::day, &street::Summary::night}) {
+    street::Period a = spots.at(0).*period, b = spots.at(2).*period;
+    street::Period both = simulation.sidewalk_summary({2, 0}, 2, 23).*period;
+    EXPECT(both.hours == a.hours);
+    EXPECT(std::fabs(2 * both.mean.value().feels_like - a.mean.value().feels_like - b.mean.value().feels_like) < 1e-9);
+    for (size_t band = 0; band < 5; band++) {
+      EXPECT(std::abs(2 * both.band_hours.at(band) - a.band_hours.at(band) - b.band_hours.at(band)) <= 1);
+    }
+  }
+  EXPECT(!simulation.sidewalk_summary({0, 1}, 0, 3).day.mean);
+}
+
+static void a_bad_list_of_spots_is_refused_with_the_reason() {
+  street::Simulation simulation = three_spots();
+  auto expect_reason = [&](std::vector<int64_t> spots, int64_t end_hour, const std::string &reason) {
+    EXPECT(thrown<street::Refused>([&] { simulation.sidewalk_summary(spots, 0, end_hour); }) == reason);
+  };
+  expect_reason({}, 25, "that isn't a span of the hours that have been stepped");
+  expect_reason({}, 24, "a sidewalk needs at least one spot");
+  expect_reason({0, 3}, 24, "there is no spot 3");
+  expect_reason({INT64_MIN}, 24, "there is no spot -9223372036854775808");
+  expect_reason({1, 0, 1, 7}, 24, "spot 1 is listed twice");
+}
+
 int main() {
   the_sun_crosses_the_gap_around_noon();
   a_bad_drawing_is_refused_with_the_reason();
@@ -219,5 +256,7 @@ int main() {
   running_out_of_memory_loses_only_that_simulation();
   designs_run_side_by_side_and_are_compared();
   unlike_runs_are_not_compared();
+  a_sidewalk_is_the_mean_of_its_spots();
+  a_bad_list_of_spots_is_refused_with_the_reason();
   std::puts("The C++ tests passed.");
 }

@@ -1,0 +1,72 @@
+// A whole sidewalk is summed up in one call.
+
+import /src/summary { Period }
+import /street { Simulation }
+import ./seville { after_ten_days, as_built, each_meter_of, planted, separate_trees }
+
+fn trees_every(spacing_mm: Int) -> Simulation {
+  after_ten_days(planted([separate_trees(spacing_mm)], each_meter_of(spacing_mm)))
+}
+
+fn first_spots(count: Size) -> List<Int> { List.filled_by(count, spot => spot) }
+
+fn expect_period(period: Period, hours: Int, band_hours: List<Int>, feels_like: F64) {
+  expect period.hours == hours and period.band_hours == band_hours
+  expect period.mean is some(mean) and mean.feels_like.is_near(feels_like, 0.01)
+}
+
+test "the two spots of the street as built make one summary" {
+  both = after_ten_days(as_built()).sidewalk_summary([0, 1], 48, 240)
+  expect_period(both.day, 120, [4, 12, 28, 60, 16], 43.58)
+  expect_period(both.night, 72, [4, 36, 32, 0, 0], 31.71)
+
+  exposure = (try both.day.mean).exposure
+  expect exposure.sun.is_near(62.62, 0.01) and exposure.reflections.is_near(27.94, 0.01)
+  expect exposure.warm_surfaces.is_near(524.02, 0.01)
+}
+
+test "any of the spots may be listed, in any order" {
+  street = trees_every(6000)
+  all = street.sidewalk_summary(first_spots(6), 48, 240)
+  expect_period(all.day, 120, [0, 24, 53, 43, 0], 37.47)
+  expect street.sidewalk_summary([5, 2, 0, 4, 1, 3], 48, 240) == all
+  expect_period(street.sidewalk_summary([2, 3], 48, 240).day, 120, [0, 24, 52, 44, 0], 37.31)
+
+  one = street.sidewalk_summary([3], 48, 240)
+  expect one == street.summaries(48, 240)[3]
+  expect_period(one.day, 120, [0, 24, 48, 48, 0], 37.42)
+}
+
+test "the hottest hours in the gaps between trees still show" {
+  all = trees_every(25_000).sidewalk_summary(first_spots(25), 48, 240)
+  expect_period(all.day, 120, [0, 19, 19, 72, 10], 43.34)
+}
+
+// The spots' means are 22.83, 34.5 and 62.67 hours.
+test "the bands add up to the hours, where rounding each would make one more" {
+  all = trees_every(12_000).sidewalk_summary(first_spots(12), 48, 240)
+  expect all.day.hours == 120 and all.day.band_hours == [0, 23, 34, 63, 0]
+}
+
+test "a span may have no day, or no hours at all, but has to have been stepped" {
+  street = after_ten_days(as_built())
+  nothing = Period { hours: 0, band_hours: [0, 0, 0, 0, 0], mean: none }
+  small_hours = street.sidewalk_summary([0, 1], 48, 52)
+  expect small_hours.day == nothing
+  expect_period(small_hours.night, 4, [0, 4, 0, 0, 0], 29.13)
+
+  empty = street.sidewalk_summary([0, 1], 48, 48)
+  expect empty.day == nothing and empty.night == nothing
+  expect street.sidewalk_summary([0, 1], 48, 241) fails :hours_not_stepped
+  expect street.sidewalk_summary([], 48, 241) fails :hours_not_stepped
+}
+
+test "a bad list is refused, by its first bad number" {
+  street = after_ten_days(as_built())
+  expect street.sidewalk_summary([], 48, 240) fails :no_spots_listed
+  expect street.sidewalk_summary([0, 2], 48, 240) fails :unknown_spot(2)
+  expect street.sidewalk_summary([-1], 48, 240) fails :unknown_spot(-1)
+  expect street.sidewalk_summary([1, 0, 1, 7], 48, 240) fails :spot_listed_twice(1)
+  expect street.sidewalk_summary([1, 7, 1, 7], 48, 240) fails :unknown_spot(7)
+  expect street.sidewalk_summary([0, 1, 1, 0], 48, 240) fails :spot_listed_twice(1)
+}
