@@ -343,14 +343,36 @@ export fn compare(
     }
   }
 
+  check_comparison(baseline, design, first_hour, end_hour)
+  before = baseline.summaries(first_hour, end_hour)
+  after = design.summaries(first_hour, end_hour)
+  List.filled_by(after.size, spot => after[spot].change_from(before[spot]))
+}
+
+// What a design changes along a sidewalk: its summary for the listed spots, less the baseline's.
+// The two have to be as alike as for `compare`, even at the spots that aren't listed.
+export fn compare_sidewalk(
+  baseline: Simulation,
+  design: Simulation,
+  spots: [Int],
+  first_hour: Int,
+  end_hour: Int,
+) -> Summary fails Fault {
+  check_comparison(baseline, design, first_hour, end_hour)
+  before = baseline.sidewalk_summary(spots, first_hour, end_hour)
+  design.sidewalk_summary(spots, first_hour, end_hour).change_from(before)
+}
+
+fn check_comparison(baseline: Simulation, design: Simulation, first_hour: Int, end_hour: Int)
+    fails Fault {
   is_comparable = baseline.setup.site == design.setup.site
     and baseline.setup.start_unix_seconds == design.setup.start_unix_seconds
     and baseline.setup.band_limits == design.setup.band_limits
     and baseline.section.spots.size == design.section.spots.size
   if not is_comparable { fail :not_comparable }
 
-  before = baseline.summaries(first_hour, end_hour)
-  after = design.summaries(first_hour, end_hour)
+  baseline.check_span(first_hour, end_hour)
+  design.check_span(first_hour, end_hour)
   for spot, point in design.section.spots {
     is_same = baseline.section.spots[spot] == point
       and baseline.section.position_of(spot) == design.section.position_of(spot)
@@ -362,8 +384,6 @@ export fn compare(
       is some(hour) {
     fail :weather_differs(hour)
   }
-
-  List.filled_by(after.size, spot => after[spot].change_from(before[spot]))
 }
 
 // Whether the first `count` spots are at the same points and positions in both.

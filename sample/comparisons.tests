@@ -3,7 +3,7 @@
 import /src/samples { at }
 import /src/section { Section }
 import /src/weather { Weather }
-import /street { Setup, Simulation, compare }
+import /street { Setup, Simulation, compare, compare_sidewalk }
 import ./seville {
   after_ten_days, as_built, north_trees, planted, run, separate_trees, seville, weather_at,
 }
@@ -61,6 +61,8 @@ test "a span is only compared if it ends before the weather first differs" {
   expect compare(baseline, design, 48, 100) == compare(baseline, pale_paving_with(usual), 48, 100)
   expect compare(baseline, design, 48, 101) fails :weather_differs(100)
   expect compare(baseline, design, 120, 240) fails :weather_differs(100)
+  expect compare_sidewalk(baseline, design, [0], 48, 100) succeeds
+  expect compare_sidewalk(baseline, design, [7], 120, 240) fails :weather_differs(100)
 }
 
 test "the drawing, the watering, the rest of the setup and refused hours may all differ" {

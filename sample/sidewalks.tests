@@ -1,8 +1,9 @@
 // A whole sidewalk is summed up in one call.
 
+import /src/faults { Fault }
 import /src/summary { Period }
-import /street { Simulation }
-import ./seville { after_ten_days, as_built, each_meter_of, planted, separate_trees }
+import /street { Simulation, compare, compare_sidewalk }
+import ./seville { after_ten_days, as_built, each_meter_of, planted, separate_trees, seville }
 
 fn trees_every(spacing_mm: Int) -> Simulation {
   after_ten_days(planted([separate_trees(spacing_mm)], each_meter_of(spacing_mm)))
@@ -61,12 +62,40 @@ test "a span may have no day, or no hours at all, but has to have been stepped" 
   expect street.sidewalk_summary([], 48, 241) fails :hours_not_stepped
 }
 
-test "a bad list is refused, by its first bad number" {
+test "a bad list is refused by its first bad number, in a summary and in a change" {
   street = after_ten_days(as_built())
-  expect street.sidewalk_summary([], 48, 240) fails :no_spots_listed
-  expect street.sidewalk_summary([0, 2], 48, 240) fails :unknown_spot(2)
-  expect street.sidewalk_summary([-1], 48, 240) fails :unknown_spot(-1)
-  expect street.sidewalk_summary([1, 0, 1, 7], 48, 240) fails :spot_listed_twice(1)
-  expect street.sidewalk_summary([1, 7, 1, 7], 48, 240) fails :unknown_spot(7)
-  expect street.sidewalk_summary([0, 1, 1, 0], 48, 240) fails :spot_listed_twice(1)
+  cases: List<(List<Int>, Fault)> = [
+    ([], :no_spots_listed),
+    ([0, 2], :unknown_spot(2)),
+    ([-1], :unknown_spot(-1)),
+    ([1, 0, 1, 7], :spot_listed_twice(1)),
+    ([1, 7, 1, 7], :unknown_spot(7)),
+    ([0, 1, 1, 0], :spot_listed_twice(1)),
+  ]
+
+  for (spots, reason) in cases {
+    expect street.sidewalk_summary(spots, 48, 240) fails Fault(found) and found == reason
+    expect compare_sidewalk(street, street, spots, 48, 240) fails Fault(found) and found == reason
+  }
+}
+
+test "a tree every 25 m takes 22 hours out of the hottest band" {
+  (baseline, design) = (after_ten_days(planted([], each_meter_of(25_000))), trees_every(25_000))
+  change = compare_sidewalk(baseline, design, first_spots(25), 48, 240)
+  expect_period(change.day, 120, [0, 3, 3, 16, -22], -2.29)
+  expect_period(change.night, 72, [0, 0, 0, 0, 0], 0.01)
+  expect compare_sidewalk(baseline, design, [3], 48, 240) == compare(baseline, design, 48, 240)[3]
+}
+
+test "a change is refused over a spot that isn't listed, and before the list is looked at" {
+  baseline = after_ten_days(planted([], [0, 6000]))
+  design = after_ten_days(planted([], [0, 6001]))
+  expect compare_sidewalk(baseline, design, [0], 48, 240) fails :spot_differs(1)
+  expect baseline.sidewalk_summary([0], 48, 240) succeeds
+  expect design.sidewalk_summary([0], 48, 240) succeeds
+
+  expect compare_sidewalk(baseline, design, [], 48, 240) fails :spot_differs(1)
+  expect compare_sidewalk(baseline, design, [], 48, 241) fails :hours_not_stepped
+  one_spot = Simulation.new(planted([], [0]), seville())
+  expect compare_sidewalk(baseline, one_spot, [], 48, 241) fails :not_comparable
 }

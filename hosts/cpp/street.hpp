@@ -267,6 +267,18 @@ class Simulation {
     return detail::to_summary(result);
   }
 
+  // What this design changes along a sidewalk: its summary for those spots less the baseline's. The
+  // two have to be as alike as for `change_from`, even at the spots that aren't listed.
+  Summary sidewalk_change_from(const Simulation &baseline, const std::vector<int64_t> &spots, int64_t first_hour,
+                               int64_t end_hour) const {
+    require_alive();
+    baseline.require_alive();
+    street_SummaryOrFault result;
+    detail::require_returned(street_try_compare_sidewalk(nullptr, &baseline.handle_, &handle_,
+                                                         {spots.data(), spots.size()}, first_hour, end_hour, &result));
+    return detail::to_summary(result);
+  }
+
  private:
   void require_alive() const {
     if (!heap_) throw Stopped("this simulation was moved, or lost when an earlier step stopped");

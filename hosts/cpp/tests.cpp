@@ -170,6 +170,7 @@ static void running_out_of_memory_loses_only_that_simulation() {
   EXPECT(thrown<std::bad_alloc>(step_for_years) != "");
   EXPECT(thrown<street::Stopped>([&] { cramped.summaries(0, 1); }) != "");
   EXPECT(thrown<street::Stopped>([&] { cramped.sidewalk_summary({0}, 0, 1); }) != "");
+  EXPECT(thrown<street::Stopped>([&] { other.sidewalk_change_from(cramped, {0}, 0, 0); }) != "");
   EXPECT(thrown<street::Stopped>([&] { cramped.step(hot_at(0)); }) != "");
 
   street::Simulation moved = std::move(other);
@@ -233,10 +234,25 @@ static void a_sidewalk_is_the_mean_of_its_spots() {
   EXPECT(!simulation.sidewalk_summary({0, 1}, 0, 3).day.mean);
 }
 
+static void a_sidewalks_change_is_the_design_less_the_baseline() {
+  street::Section pale = canyon();
+  pale.materials[0].albedo = 0.6;
+  street::Simulation baseline = three_spots(), design = three_spots(pale);
+  street::Period before = baseline.sidewalk_summary({1, 2}, 8, 16).day;
+  street::Period after = design.sidewalk_summary({1, 2}, 8, 16).day;
+  street::Period change = design.sidewalk_change_from(baseline, {1, 2}, 8, 16).day;
+  EXPECT(change.hours == 8 && change.mean.value().feels_like > 0);
+  EXPECT(change.mean.value().feels_like == after.mean.value().feels_like - before.mean.value().feels_like);
+  for (size_t band = 0; band < 5; band++) {
+    EXPECT(change.band_hours.at(band) == after.band_hours.at(band) - before.band_hours.at(band));
+  }
+}
+
 static void a_bad_list_of_spots_is_refused_with_the_reason() {
   street::Simulation simulation = three_spots();
   auto expect_reason = [&](std::vector<int64_t> spots, int64_t end_hour, const std::string &reason) {
     EXPECT(thrown<street::Refused>([&] { simulation.sidewalk_summary(spots, 0, end_hour); }) == reason);
+    EXPECT(thrown<street::Refused>([&] { simulation.sidewalk_change_from(simulation, spots, 0, end_hour); }) == reason);
   };
   expect_reason({}, 25, "that isn't a span of the hours that have been stepped");
   expect_reason({}, 24, "a sidewalk needs at least one spot");
@@ -257,6 +273,7 @@ int main() {
   designs_run_side_by_side_and_are_compared();
   unlike_runs_are_not_compared();
   a_sidewalk_is_the_mean_of_its_spots();
+  a_sidewalks_change_is_the_design_less_the_baseline();
   a_bad_list_of_spots_is_refused_with_the_reason();
   std::puts("The C++ tests passed.");
 }
