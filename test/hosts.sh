@@ -23,8 +23,9 @@ build heat_wave
 dist/heat_wave > dist/heat_wave.txt
 grep -q '^Watered trees: .* on day 10 of 10' dist/heat_wave.txt
 grep -q '^Unwatered trees: .* on day [4-8] of 10' dist/heat_wave.txt
-grep -Eq '^ +6 m +-8\.2 +-0\.2 +3[23][0-9]{3}$' dist/heat_wave.txt
-grep -Eq '^ +100 m +-0\.6 +[-+]0\.0 +2[01][0-9]{2}$' dist/heat_wave.txt
+grep -Eq '^ +6 m +-8\.2 +-0\.2 +3[23][0-9]{3} +0 +24 +53 +43 +0$' dist/heat_wave.txt
+grep -Eq '^ +25 m +-2\.3 +\+0\.0 +8[23][0-9]{2} +0 +19 +19 +72 +10$' dist/heat_wave.txt
+grep -Eq '^ +100 m +-0\.6 +[-+]0\.0 +2[01][0-9]{2} +0 +17 +17 +57 +29$' dist/heat_wave.txt
 
 build large
 dist/large

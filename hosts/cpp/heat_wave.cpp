@@ -4,6 +4,7 @@
 #include <cmath>
 #include <cstdio>
 #include <numbers>
+#include <numeric>
 
 #include "street.hpp"
 
@@ -112,12 +113,16 @@ static WaterUse run(Design &design) {
   return {evaporated_ml / 1000.0, last_cooling_hour};
 }
 
+static void print_bands(const street::Period &period) {
+  for (int64_t hours : period.band_hours) std::printf("%4d", int(hours));
+  std::puts("");
+}
+
 static void print_row(const char *name, const street::Period &period, const street::Period &change) {
   street::Conditions mean = period.mean.value();
   std::printf("%-16s%5.0f%8.0f%9.0f%7.1f%7.1f%+8.1f  ", name, mean.exposure.sun, mean.exposure.reflections,
               mean.exposure.warm_surfaces, mean.air_temperature, mean.feels_like, change.mean.value().feels_like);
-  for (int64_t hours : period.band_hours) std::printf("%4d", int(hours));
-  std::puts("");
+  print_bands(period);
 }
 
 // Direct sun varies along the street, so the north sidewalk gets a spot at each meter of one spacing.
@@ -140,13 +145,13 @@ static void print_spacing(int64_t spacing_mm) {
   run(bare);
   double liters = run(design).liters;
 
-  auto changes = design.simulation.change_from(bare.simulation, first_counted_hour, 24 * days);
-  double day = 0, night = 0;
-  for (const street::Summary &change : changes) {
-    day += change.day.mean.value().feels_like / changes.size();
-    night += change.night.mean.value().feels_like / changes.size();
-  }
-  std::printf("%5d m%+10.1f%+10.1f%18.0f\n", int(spacing_mm / 1000), day, night, liters * 100'000 / spacing_mm);
+  std::vector<int64_t> spots(spacing_mm / 1000);
+  std::iota(spots.begin(), spots.end(), 0);
+  auto summary = design.simulation.sidewalk_summary(spots, first_counted_hour, 24 * days);
+  auto change = design.simulation.sidewalk_change_from(bare.simulation, spots, first_counted_hour, 24 * days);
+  std::printf("%5d m%+10.1f%+10.1f%18.0f       ", int(spacing_mm / 1000), change.day.mean.value().feels_like,
+              change.night.mean.value().feels_like, liters * 100'000 / spacing_mm);
+  print_bands(summary.day);
 }
 
 int main() {
@@ -179,7 +184,7 @@ int main() {
   }
 
   std::puts("\nSeparate watered trees, along the north sidewalk\n"
-            "         Change in feel, C  Liters evaporated\n"
-            "Spacing    by day  by night    for each 100 m");
+            "         Change in feel, C  Liters evaporated   Day hours that feel like\n"
+            "Spacing    by day  by night    for each 100 m        <27 27+ 32+ 41+ 54+");
   for (int64_t spacing_mm : {6000, 12'000, 25'000, 100'000}) print_spacing(spacing_mm);
 }

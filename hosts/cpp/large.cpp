@@ -3,6 +3,7 @@
 #include <cmath>
 #include <cstdio>
 #include <ctime>
+#include <numeric>
 
 #include "street.hpp"
 
@@ -72,7 +73,12 @@ int main() {
   if (slowdown > 3) return 1;
 
   street::Simulation year = run(500, 8760);
-  for (const street::Summary &summary : year.summaries(0, 8760)) {
+  std::vector<street::Summary> summaries = year.summaries(0, 8760);
+  std::vector<int64_t> spots(summaries.size());
+  std::iota(spots.begin(), spots.end(), 0);
+  summaries.push_back(year.sidewalk_summary(spots, 0, 8760));
+  if (year.sidewalk_change_from(year, spots, 0, 8760).day.mean.value().feels_like != 0) return 1;
+  for (const street::Summary &summary : summaries) {
     int64_t counted = 0;
     for (const street::Period &period : {summary.day, summary.night}) {
       for (int64_t hours : period.band_hours) counted += hours;
