@@ -2,14 +2,15 @@
 
 import ./src/bands { Bands }
 import ./src/faults {
-  Fault, check_hour, check_section, check_sidewalk, is_good_hour, is_well_formed, is_well_placed,
+  Fault, are_different_spots, check_hour, check_section, check_sidewalk, is_good_hour,
+  is_well_formed, is_well_placed,
 }
 import ./src/geometry { Point }
 import ./src/heat { Budget, Heat, Scene }
 import ./src/person { Conditions, Finite, Sunshine, body_views, open_beam, open_steps }
 import ./src/section { Celsius, Length, Section }
 import ./src/soil { Soil }
-import ./src/summary { Entry, Summary }
+import ./src/summary { Entry, Summary, mean_of_counts }
 import ./src/sun { Site, Sun, UnixSeconds }
 import ./src/views { View }
 import ./src/weather { Weather, step_seconds, steps_per_hour }
@@ -81,6 +82,10 @@ pub type Simulation {
   claim @histories.size == @section.spots.size and @soils.size == @section.trees.size
   claim every index, soil in @soils { soil.capacity_ml == @section.trees[index].soil_capacity_ml }
   claim every history in @histories { history.size == @hours }
+  // An hour is day at every spot, or at none.
+  claim every history in @histories {
+    every hour in 0..@hours { history[hour].is_day == @histories[0][hour].is_day }
+  }
   claim @past_weather.size == @hours
   claim identical(@bands.limits, @setup.band_limits)
 
@@ -288,12 +293,76 @@ fn Simulation.check_span(self, first_hour: Int, end_hour: Int) fails Fault {
 // are rounded to whole hours that still add up, and each is less than an hour out.
 export fn Simulation.sidewalk_summary(self, spots: [Int], first_hour: Int, end_hour: Int) -> Summary
     fails Fault {
+  spec is_stepped = 0 <= first_hour <= end_hour <= @hours
+
+  claim succeeds
+    == (is_stepped and not spots.is_empty() and are_different_spots(spots, @section.spots.size))
+
+  // The span is checked first. The reason is true, and names the first bad number in the list.
+  claim if fails Fault(fault) {
+    if is_stepped {
+      fault.is_true_of_sidewalk(spots, @section.spots.size)
+    } else {
+      fault == :hours_not_stepped
+    }
+  }
+
+  // Each band has the mean of the listed spots' hours in it, to less than an hour, and the bands
+  // add up to the hours of any one of them.
+  claim if succeeds {
+    result.adds_up()
+      and result.is_mean_count_of(@bands, spots.map(spot => @span(spot, first_hour, end_hour)))
+  }
+
   @check_span(first_hour, end_hour)
   check_sidewalk(spots, @histories.size)
 
   // In another order, the means would round differently.
   in_order = spots.sorted()
-  Summary.across(in_order.map(spot => Summary.new(@bands, @histories[spot][first_hour..end_hour])))
+  spec spans = in_order.map(spot => @span(spot, first_hour, end_hour))
+  prove every history in @histories {
+    history[first_hour..end_hour].count(entry => entry.is_day)
+      == @histories[0][first_hour..end_hour].count(entry => entry.is_day)
+  } by {
+    prove history[first_hour..end_hour].map(entry => entry.is_day)
+      == @histories[0][first_hour..end_hour].map(entry => entry.is_day)
+  }
+
+  summaries = in_order.map(spot => Summary.new(@bands, @histories[spot][first_hour..end_hour]))
+  sidewalk = Summary.across(summaries)
+  proof permutation_map(in_order, spots, spot => @span(spot, first_hour, end_hour))
+  proof mean_of_counts(
+    sidewalk,
+    summaries,
+    @bands,
+    spans,
+    spots.map(spot => @span(spot, first_hour, end_hour)),
+  )
+  sidewalk
+}
+
+// A spot's hours in a span.
+spec fn Simulation.span(self, spot: Int, first_hour: Int, end_hour: Int) -> [Entry] {
+  history = @histories.get(spot) else return []
+  if 0 <= first_hour <= end_hour <= history.size { history[first_hour..end_hour] } else { [] }
+}
+
+// Listing the spots in another order changes no bit of their summary.
+pub proof fn order_is_ignored(
+  simulation: Simulation,
+  a: [Int],
+  b: [Int],
+  first_hour: Int,
+  end_hour: Int,
+) {
+  require is_permutation(a, b)
+
+  claim if simulation.sidewalk_summary(a, first_hour, end_hour) returns first
+      and simulation.sidewalk_summary(b, first_hour, end_hour) returns second {
+    identical(first, second)
+  }
+
+  prove a.sorted() == b.sorted() by { permutation_sorted(a.sorted(), b.sorted(), (x, y) => x < y) }
 }
 
 // What a design changes at each spot: its summary less the baseline's. So a negative mean is
@@ -358,6 +427,24 @@ export fn compare_sidewalk(
   first_hour: Int,
   end_hour: Int,
 ) -> Summary fails Fault {
+  // It's refused whenever `compare` is, for the same reason, and otherwise only for its list.
+  claim if compare(baseline, design, first_hour, end_hour) fails Fault(reason) {
+    fails Fault(fault) and fault == reason
+  }
+
+  claim if compare(baseline, design, first_hour, end_hour) succeeds {
+    succeeds == (not spots.is_empty() and are_different_spots(spots, design.section.spots.size))
+      and if fails Fault(fault) { fault.is_true_of_sidewalk(spots, design.section.spots.size) }
+  }
+
+  claim if succeeds {
+    result.adds_up()
+      and result.is_gain_of(
+        design.sidewalk_summary(spots, first_hour, end_hour),
+        baseline.sidewalk_summary(spots, first_hour, end_hour),
+      )
+  }
+
   check_comparison(baseline, design, first_hour, end_hour)
   before = baseline.sidewalk_summary(spots, first_hour, end_hour)
   design.sidewalk_summary(spots, first_hour, end_hour).change_from(before)

@@ -1,5 +1,7 @@
 // Sums up the hours of a spot, or of a whole sidewalk, by day and by night.
 
+part proofs/summary
+
 import ./bands { Bands }
 import ./person { Conditions, Exposure }
 import ./rounding { rounded_means }
@@ -42,6 +44,7 @@ spec fn adds_up(mean: Conditions?) -> Bool { mean?.exposure.adds_up() else true 
 
 pub fn Summary.new(bands: Bands, entries: [Entry]) -> Summary {
   claim result.is_count_of(bands, entries) and result.adds_up()
+  claim result.day.hours == entries.count(entry => entry.is_day)
 
   Summary { day: Period.new(bands, entries, true), night: Period.new(bands, entries, false) }
 }
@@ -50,13 +53,45 @@ fn Period.new(bands: Bands, entries: [Entry], is_day: Bool) -> Period {
   claim result.is_count_of(bands, entries, is_day) and adds_up(result.mean)
   claim result.hours == entries.count(entry => entry.is_day == is_day)
 
-  chosen = entries.filter_map(entry => if entry.is_day == is_day { entry.conditions } else { none })
-  band_hours = bands.tally(chosen.map(conditions => conditions.feels_like))
-  Period { hours: chosen.size, band_hours, mean: mean_of(chosen) }
+  chosen = entries.filter(entry => entry.is_day == is_day)
+  band_hours = bands.tally(chosen.map(entry => entry.conditions.feels_like))
+  Period { hours: chosen.size, band_hours, mean: mean_of(chosen, entry => entry.conditions) }
+}
+
+spec fn hours_in_band(bands: Bands, entries: [Entry], is_day: Bool, band: Int) -> Int {
+  entries.count(entry => entry.is_day == is_day and bands.has(band, entry.conditions.feels_like))
+}
+
+// Whether each band is less than an hour from the mean of the spots' hours in it, and the bands add
+// up to the hours of any one spot.
+spec fn Period.is_mean_count_of(self, bands: Bands, spots: [[Entry]], is_day: Bool) -> Bool {
+  @band_hours.size == bands.limits.size + 1
+    and @band_hours.sum() == @hours
+    and (every entries in spots { @hours == entries.count(entry => entry.is_day == is_day) })
+    and every band, hours in @band_hours {
+      (hours - 1) * spots.size
+        < spots.sum(entries => hours_in_band(bands, entries, is_day, band))
+        < (hours + 1) * spots.size
+    }
+}
+
+pub spec fn Summary.is_mean_count_of(self, bands: Bands, spots: [[Entry]]) -> Bool {
+  @day.is_mean_count_of(bands, spots, true) and @night.is_mean_count_of(bands, spots, false)
+}
+
+// Whether it's for as many hours and bands as the other, and its bands add up to those hours.
+spec fn Period.goes_with(self, other: Period) -> Bool {
+  @band_hours.size == other.band_hours.size and @band_hours.sum() == @hours == other.hours
 }
 
 // One summary for several spots, whose own are for the same hours and bands.
 pub fn Summary.across(spots: [Summary]) -> Summary {
+  proved require not spots.is_empty() and every spot in spots {
+    spot.day.goes_with(spots[0].day) and spot.night.goes_with(spots[0].night)
+  }
+
+  claim result.has_mean_hours_of(spots) and result.adds_up()
+
   Summary {
     day: Period.across(spots.map(spot => spot.day)),
     night: Period.across(spots.map(spot => spot.night)),
@@ -64,14 +99,17 @@ pub fn Summary.across(spots: [Summary]) -> Summary {
 }
 
 fn Period.across(spots: [Period]) -> Period {
-  require not spots.is_empty()
+  proved require not spots.is_empty() and every spot in spots { spot.goes_with(spots[0]) }
+
+  claim result.has_mean_hours_of(spots) and adds_up(result.mean)
 
   totals =
     List.filled_by(spots[0].band_hours.size, band => spots.sum(spot => spot.band_hours[band]))
+  proof bands_add_up(spots, totals)
   Period {
     hours: spots[0].hours,
     band_hours: rounded_means(totals, spots.size),
-    mean: mean_of(spots.filter_map(spot => spot.mean)),
+    mean: mean_of(spots.filter_map(spot => spot.mean), mean => mean),
   }
 }
 
@@ -105,12 +143,16 @@ fn difference(design: Conditions?, baseline: Conditions?) -> Conditions? {
   combine(try design, try baseline, (a, b) => a - b)
 }
 
-fn mean_of(all: [Conditions]) -> Conditions? {
+fn mean_of<T>(items: [T], conditions_of: fn(T) -> Conditions) -> Conditions? {
   claim adds_up(result)
 
-  var mean = try all.first()
-  for index, conditions in all {
-    mean = combine(mean, conditions, (so_far, next) => so_far + (next - so_far) / F64(index + 1))
+  var mean = conditions_of(try items.first())
+  for index, item in items {
+    mean = combine(
+      mean,
+      conditions_of(item),
+      (so_far, next) => so_far + (next - so_far) / F64(index + 1),
+    )
   }
 
   mean
