@@ -317,27 +317,20 @@ export fn Simulation.sidewalk_summary(self, spots: [Int], first_hour: Int, end_h
   @check_span(first_hour, end_hour)
   check_sidewalk(spots, @histories.size)
 
-  // In another order, the means would round differently.
-  in_order = spots.sorted()
-  spec spans = in_order.map(spot => @span(spot, first_hour, end_hour))
+  // All spots have the same number of day hours.
   prove every history in @histories {
     history[first_hour..end_hour].count(entry => entry.is_day)
       == @histories[0][first_hour..end_hour].count(entry => entry.is_day)
-  } by {
-    prove history[first_hour..end_hour].map(entry => entry.is_day)
-      == @histories[0][first_hour..end_hour].map(entry => entry.is_day)
   }
 
+  // In another order, the means would round differently.
+  in_order = spots.sorted()
   summaries = in_order.map(spot => Summary.new(@bands, @histories[spot][first_hour..end_hour]))
   sidewalk = Summary.across(summaries)
-  proof permutation_map(in_order, spots, spot => @span(spot, first_hour, end_hour))
-  proof mean_of_counts(
-    sidewalk,
-    summaries,
-    @bands,
-    spans,
-    spots.map(spot => @span(spot, first_hour, end_hour)),
-  )
+
+  spec spans = in_order.map(spot => @span(spot, first_hour, end_hour))
+  spec listed = spots.map(spot => @span(spot, first_hour, end_hour))
+  proof mean_of_counts(sidewalk, summaries, @bands, spans, listed)
   sidewalk
 }
 
@@ -362,7 +355,7 @@ pub proof fn order_is_ignored(
     identical(first, second)
   }
 
-  prove a.sorted() == b.sorted() by { permutation_sorted(a.sorted(), b.sorted(), (x, y) => x < y) }
+  prove a.sorted() == b.sorted()
 }
 
 // What a design changes at each spot: its summary less the baseline's. So a negative mean is

@@ -286,7 +286,6 @@ pub fn check_sidewalk(spots: [Int], spot_count: Size) fails Fault {
 
   var is_listed = List.filled(spot_count, false)
   for index, spot in spots {
-    invariant are_different_spots(spots[..index], spot_count) and is_listed.size == spot_count
     invariant every number, is_in in is_listed { is_in == spots[..index].has(number) }
 
     if not 0 <= spot < spot_count { fail :unknown_spot(spot) }

@@ -14,7 +14,6 @@ pub fn rounded_means(totals: [Int], spot_count: Int) -> List<Int> {
   var means = totals.map(total => total.floor_div(spot_count))
   var remainders = totals.map(total => total.floor_mod(spot_count))
   while remainders.sum() >= spot_count {
-    invariant means.size == totals.size and remainders.size == totals.size
     invariant every i, remainder in remainders {
       remainder == totals[i] - means[i] * spot_count and -spot_count < remainder < spot_count
     }

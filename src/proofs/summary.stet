@@ -34,8 +34,6 @@ proof fn bands_add_up(spots: [Period], totals: [Int]) {
   bands = range_list(0, totals.size)
   prove every spot in spots {
     spot.hours == bands.sum(band => spot.band_hours.get(band) else 0)
-  } by {
-    prove bands.map(band => spot.band_hours.get(band) else 0) == spot.band_hours
   }
 
   sum_by_rows_or_columns(
@@ -46,7 +44,6 @@ proof fn bands_add_up(spots: [Period], totals: [Int]) {
     band => hours_in(spots, band),
   )
   prove bands.map(band => hours_in(spots, band)) == totals
-  sum_bounds(spots, spot => spot.hours, spots[0].hours, spots[0].hours)
 }
 
 // A mean of the spots' summaries is a mean of the hours that they count, which are in `spans`.
@@ -88,8 +85,6 @@ proof fn period_of_counts(
   prove every band in 0..mean.band_hours.size {
     hours_in(spots, band) == listed.sum(entries => hours_in_band(bands, entries, is_day, band))
   } by {
-    prove spots.map(spot => spot.band_hours.get(band) else 0)
-      == spans.map(entries => hours_in_band(bands, entries, is_day, band))
     permutation_sum(spans, listed, entries => hours_in_band(bands, entries, is_day, band))
   }
 }
