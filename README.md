@@ -27,12 +27,12 @@ Watered trees       0       9      497   35.2   36.7    -8.9     0  24  72  24  
 Unwatered trees     0       9      505   35.8   37.4    -8.3     0  24  54  42   0
 
 Separate watered trees, along the north sidewalk
-         Change in feel, C  Liters evaporated
-Spacing    by day  by night    for each 100 m
-    6 m      -8.2      -0.2             32964
-   12 m      -4.8      -0.0             17124
-   25 m      -2.3      +0.0              8288
-  100 m      -0.6      +0.0              2081
+         Change in feel, C  Liters evaporated   Day hours that feel like
+Spacing    by day  by night    for each 100 m        <27 27+ 32+ 41+ 54+
+    6 m      -8.2      -0.2             32964          0  24  53  43   0
+   12 m      -4.8      -0.0             17124          0  23  34  63   0
+   25 m      -2.3      +0.0              8288          0  19  19  72  10
+  100 m      -0.6      +0.0              2081          0  17  17  57  29
 ```
 
 ## Call it
@@ -70,6 +70,8 @@ int main() {
 | `step(weather, watering_ml)` | The next hour: each spot's exposure and band, each tree's water and cooling, and where the energy went |
 | `summaries(first_hour, end_hour)` | Each spot's hours in each band, and its means, by day and by night. Leave out the first two days, while the walls settle |
 | `change_from(baseline, first_hour, end_hour)` | The same, less those of another design. It's refused unless the two are alike |
+| `sidewalk_summary(spots, first_hour, end_hour)` | One summary for the spots that you list by number |
+| `sidewalk_change_from(baseline, spots, first_hour, end_hour)` | That summary, less another design's. The two must be alike, even at spots that aren't listed |
 
 Two designs are alike if they have the same site, start and bands, the same spots at the same points
 and positions in the same order, and the same weather in every hour from 0 up to `end_hour`, since
@@ -82,11 +84,11 @@ A crown needs some area outside the buildings and the ground, and an awning some
 or along their surface. Touching at a point isn't enough, and the plains beyond the outline's ends
 are ground. A shape that's buried is refused by its number.
 
-A bad drawing, hour, span or comparison throws `street::Refused`, which says what's wrong. So does a
-crown's length under 1, or a position more than 10 km from 0. Any other number outside its range in
-a section or a setup throws `street::Stopped`. With the usual 500 mm patches, a year of a busy street
-takes about 5 s. Time and memory grow with the square of the number of patches, and the time to set
-up with its cube. The constructor takes an optional memory limit.
+A bad drawing, hour, span, list of spots or comparison throws `street::Refused`, which says what's
+wrong. So does a crown's length under 1, or a position more than 10 km from 0. Any other number
+outside its range in a section or a setup throws `street::Stopped`. With the usual 500 mm patches, a
+year of a busy street takes about 5 s. Time and memory grow with the square of the number of patches,
+and the time to set up with its cube. The constructor takes an optional memory limit.
 
 ### Separate trees
 A row is an endless hedge unless you give it a `length_mm` that's less than its spacing. Each crown
@@ -111,17 +113,17 @@ section.trees = {{
     .position_mm = 0,
 }};
 section.spots.clear();
+std::vector<int64_t> sidewalk;
 for (int64_t position_mm = 0; position_mm < 12000; position_mm += 1000) {
+  sidewalk.push_back(section.spots.size());  // Spots count from 0.
   section.spots.push_back({1500, 1100});
   section.spot_positions_mm.push_back(position_mm);  // In the same order as the spots.
 }
 ```
 And after the hour has been stepped:
 ```cpp
-double sidewalk = 0;
-for (const street::Summary &spot : simulation.summaries(0, 1)) {
-  sidewalk += spot.day.mean.value().feels_like / section.spots.size();
-}
+street::Period day = simulation.sidewalk_summary(sidewalk, 0, 1).day;
+std::printf("The sidewalk feels like %.1f C.\n", day.mean.value().feels_like);
 ```
 - **Only direct sun varies along the street.** Walls, paving, awnings and air get the mean of what
   the crowns stop, let by and give off, and so do a spot's daylight, reflections and warm surfaces.
@@ -131,6 +133,18 @@ for (const street::Summary &spot : simulation.summaries(0, 1)) {
 - **Gaps take longer.** Ten days took 1.1 times as long as with a hedge for one row, and up to 2.5
   times for ten rows that all overlap. Setting up is the slow part, so with such rows a run of a day
   or less can take 3 to 4 times as long.
+
+### A whole sidewalk
+`sidewalk_summary` takes any of the street's spots, in any order, and each weighs the same. By day
+and by night, it has one spot's number of hours, and the mean of the spots' means.
+
+Each band has the mean of the spots' hours in it, so a few hot gaps still show when the sidewalk's
+mean temperature is mild. They're whole hours that add up to the period's, and each is less than an
+hour out. That can take a band past its nearest hour: 22.83, 34.5 and 62.67 become 23, 34 and 63. A
+change's bands are the difference of two such roundings, so they can be out by almost two hours.
+
+The span and the comparison are checked first. Then an empty list is refused, and so is the first
+number that isn't a spot's or that repeats an earlier one.
 
 ### Weather in local time
 The start is in UTC, but most weather files are in local time. Take the time at which the file's
@@ -170,6 +184,13 @@ The proofs are about calls that return, and stop at the C interface.
   hour up to its end. A refusal's reason is true, and a spot or an hour that it names is the first
   that differs. Each band has the design's hours less the baseline's, at the same spot. The means,
   and their changes, are only tested.
+- **Sidewalks.** By day and by night, a sidewalk has as many hours as each listed spot. Its bands add
+  up to them, and each is less than an hour from the mean of those spots' hours in it. The list's
+  order changes no bit of the summary. A change keeps the hours, and each of its bands is the
+  design's less the baseline's. A summary is refused just for a bad span or list, in that order, and
+  the number that's named is the first bad one. A change is refused whenever a comparison is, for the
+  same reason, and otherwise just for its list. Which bands are rounded up is only tested, and so are
+  the means: that they're those of the spots, that one spot's are exactly its own, and their changes.
 - **Refused hours.** An hour is refused just when a measure of its weather is outside its range or
   isn't a number, it's a night hour with a beam above 50 W/m2, or its watering is the wrong length or
   out of range. The reason that's given is true, and nothing changes.
@@ -196,6 +217,9 @@ C++ gets `street::Stopped` if not.
   hour was out by 0.47 C, for pure white crowns 300 mm long at every meter.
 - **Closing and moving the gaps.** However shapes overlap, gaps of a millimeter give nearly the
   hedges' hours. Moving everything along the street, or a row by whole spacings, changes no number.
+- **A sidewalk's means.** In made-up streets, each is held to a plain sum over the listed spots' hours.
+  A change's means are exactly the differences of the two summaries', except that its total exposure
+  is the sum of its parts, which can differ in the last bits.
 - **Each piece of the physics.** Shadows and views are held to exact geometry and Hottel's formula,
   conduction to textbook solutions, and the sun to NREL's example and NOAA's method.
 - **Shapes that touch or overlap.** Their shadows are held to exact geometry, though where two
