@@ -160,45 +160,44 @@ A weaker beam is dropped, and diffuse light isn't checked. That catches a start 
 **an hour's error can still pass.**
 
 ## What's proved
-The proofs are about calls that return, and stop at the C interface.
-- **Direct sun.** A spot's sunny minutes are exactly the hour's five-minute steps in which its line
-  to the sun touches no wall, ground, awning or hedge, and no separate crown by its side or its
-  nearer end, however many trees away and whatever water a tree has. Its direct sun is the weather's
-  beam in those steps, and nothing in any other. The sun's position, and the share of a body that
-  the beam lights, are only tested.
+These rules are proved for every call that returns. **Whether a temperature, an exposure or a mean has
+the right value is only tested,** and the same goes for its change between two designs. The sun's
+position and the C++ wrapper are only tested too.
+- **Direct sun.** A spot's sunny minutes are exactly the five-minute steps in which its line to the
+  sun touches no wall, ground, awning or crown. A separate crown blocks it by its side or its end,
+  however many trees away, and a dry tree blocks it as a wet one does. The spot gets the weather's beam
+  in those steps, and in no other. How much of the beam a body takes in is only tested.
 - **Water.** Each hour, a tree's soil water and watering equal what's left, what evaporated and what
-  drained, to the milliliter. Only what the soil can't hold drains away. A tree that evaporates
-  nothing, as one with no water must, reports no cooling. How much a tree wants, and that the
-  temperatures follow from its cooling, are only tested.
-- **Shade.** Each step's light comes from the sun, the weather and what was worked out from the
-  drawing at the start, so a tree that dries out shades as it did. Adding the steps' light into an
-  hour is only tested, and so is that a tree which starts dry shades walls and paving as a wet one
-  does.
+  drained, to the milliliter. Only what the soil can't hold drains away. A tree with no water
+  evaporates nothing, and a tree that evaporates nothing reports no cooling. How much it evaporates
+  otherwise is only tested.
+- **Shade.** A tree that dries out during a run shades as it did: each step's light depends only on
+  the sun, the weather and the street as it was at the start. That a tree which starts dry shades
+  walls and paving as a wet one does is only tested.
 - **Bands.** Each hour at each spot is in exactly one band, the one that holds its "feels like"
-  temperature. A summary counts each hour of its span once, in that band, as day or as night. An
-  hour is day just when the sun is up in one of its steps.
+  temperature. A spot's summary counts each hour of its span once, in that band, as day or as night.
+  An hour is day just when the sun is up in one of its steps.
 - **Parts.** Sun, reflections and warm surfaces add up to the total, to the last bit, in each hour,
-  each mean and each change. The size of each part, apart from direct sun, is only tested.
-- **Comparisons.** Two designs are compared just when they have the same site, start, bands,
-  spots and spots' positions, both have stepped the span, and they had the same weather in every
-  hour up to its end. A refusal's reason is true, and a spot or an hour that it names is the first
-  that differs. Each band has the design's hours less the baseline's, at the same spot. The means,
-  and their changes, are only tested.
-- **Sidewalks.** By day and by night, a sidewalk has as many hours as each listed spot. Its bands add
-  up to them, and each is less than an hour from the mean of those spots' hours in it. The list's
-  order changes no bit of the summary. A change keeps the hours, and each of its bands is the
-  design's less the baseline's. A summary is refused just for a bad span or list, in that order, and
-  the number that's named is the first bad one. A change is refused whenever a comparison is, for the
-  same reason, and otherwise just for its list. Which bands are rounded up is only tested, and so are
-  the means: that they're those of the spots, that one spot's are exactly its own, and their changes.
+  each mean and each change.
+- **Comparisons.** Two designs are compared just when they're alike, as described above, and both
+  have stepped the span. A refusal's reason is true, and a spot or an hour that it names is the first
+  that differs. Each band of a change has the design's hours less the baseline's, for the same spot
+  or the same sidewalk.
+- **Sidewalks.** By day and by night, a sidewalk has as many hours as each listed spot, and its change
+  keeps that number. Its bands add up to those hours, and each is less than an hour from the spots'
+  mean. Which bands are rounded up is only tested. The list's order changes no number of the summary.
+- **Refused sidewalks.** A sidewalk's summary is refused only for a bad span, or else for a bad list.
+  Its change is refused whenever the comparison is, for the same reason, or else only for a bad list.
+  A number that's named is the first bad one in the list.
 - **Refused hours.** An hour is refused just when a measure of its weather is outside its range or
   isn't a number, it's a night hour with a beam above 50 W/m2, or its watering is the wrong length or
   out of range. The reason that's given is true, and nothing changes.
-- **Refused streets.** A street that's accepted has rising band limits, an outline that runs from
-  its leftmost point to its rightmost in known materials, no awning or crown without a length, every
-  spot between the outline's ends, and every position within 10 km of 0. The rules on what may touch
-  what and on buried shapes, the reason that's given, and that the drawing's check passes every good
-  drawing, are only tested.
+- **Refused streets.** In a street that's accepted, the band limits rise, and the outline runs from its
+  leftmost point to its rightmost in known materials. Each awning has two different ends, each crown's
+  length is at least 1 mm if it's given, each spot is between the outline's ends, and each position is
+  within 10 km of 0. The other checks are only tested: that a spot is in the open air, that a crown has
+  some area, that neither the outline nor a crown touches itself, and that nothing is buried. So are
+  the reason that's given, and that every good drawing is accepted.
 
 ## What's checked on every call
 That each number in a section or a setup is in its range, and that "feels like" is a finite number.
