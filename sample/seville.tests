@@ -116,3 +116,10 @@ pub fn after_ten_days(section: Section) -> Simulation {
   _ = run(edit simulation, 0, 240, section.trees.size)
   simulation
 }
+
+// How the north sidewalk feels by day and by night, over hours 48 to 240.
+pub fn north_feel(simulation: Simulation) -> (F64, F64) {
+  summary = simulation.summaries(48, 240)[0]
+  (day, night) = (summary.day.mean else panic("no day"), summary.night.mean else panic("no night"))
+  (day.feels_like, night.feels_like)
+}

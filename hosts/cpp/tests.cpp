@@ -126,6 +126,18 @@ static void a_simulation_carries_on_after_a_refused_hour() {
   EXPECT(simulation.step(hot_at(0)).start_unix_seconds == equator().start_unix_seconds);
 }
 
+// On open ground the sky fills half of a body's view, and the body takes in 97% of its infrared.
+static void a_measured_sky_is_used() {
+  street::Section ground = canyon();
+  ground.start = {0, 0};
+  ground.outline = {{{10000, 0}, 0}};
+  double ir = 400;
+  street::Weather weather = {.air_temperature = 28, .relative_humidity = 30, .wind_speed = 2,
+                             .direct_normal = 0, .diffuse_horizontal = 0, .sky_infrared = ir};
+  street::Hour hour = street::Simulation(ground, equator()).step(weather);
+  EXPECT(std::fabs(hour.spots.at(0).conditions.exposure.sky_infrared - 0.97 * ir / 2) < 1e-6);
+}
+
 static void each_hour_is_counted_in_one_band() {
   street::Simulation simulation(canyon(), equator());
   std::vector<int64_t> counts(5);
@@ -267,6 +279,7 @@ int main() {
   a_tree_drinks_what_it_is_given_and_then_only_shades();
   a_spot_in_a_gap_gets_the_sun();
   a_simulation_carries_on_after_a_refused_hour();
+  a_measured_sky_is_used();
   each_hour_is_counted_in_one_band();
   a_span_of_one_hour_is_that_hour();
   running_out_of_memory_loses_only_that_simulation();
