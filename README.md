@@ -59,7 +59,8 @@ int main() {
   street::Simulation simulation(section, setup);
 
   street::Weather weather = {.air_temperature = 39, .relative_humidity = 20, .wind_speed = 2,
-                             .direct_normal = 850, .diffuse_horizontal = 110, .sky_infrared = {}};
+                             .direct_normal = 850, .diffuse_horizontal = 110};
+  weather.sky_infrared = 400;  // As measured, in W/m2. With none, it's estimated for a clear sky.
   street::Conditions noon = simulation.step(weather).spots[0].conditions;
   std::printf("Sun %.0f, reflections %.0f and warm surfaces %.0f W/m2 feel like %.1f C.\n",
               noon.exposure.sun, noon.exposure.reflections, noon.exposure.warm_surfaces, noon.feels_like);

@@ -41,7 +41,7 @@ static street::Weather weather_at(int hour) {
       .wind_speed = 0.25 * hour,
       .direct_normal = 5 <= hour && hour < 20 ? 600 + 20 * warmth : 50,
       .diffuse_horizontal = 5 <= hour && hour < 20 ? 80.0 + hour : 0.0,
-      .sky_infrared = {hour % 3 == 0, 370.0 + hour},
+      .sky_infrared = hour % 3 == 0 ? std::optional(370.0 + hour) : std::nullopt,
   };
 }
 

@@ -20,7 +20,7 @@ struct Input {
       .spots = {{1000, 1100}, {8000, 1100}},
   };
   street::Setup setup = {{37, -6, 90}, 1816084800, 30, 0.4, 20'000'000};
-  street::Weather weather = {35, 30, 2, 800, 100, {true, 400}};
+  street::Weather weather = {35, 30, 2, 800, 100, 400};
   std::vector<int64_t> watering_ml = {0, 0};
 };
 
@@ -121,7 +121,7 @@ static void each_number_of_an_hour_has_its_range() {
   RANGE(weather.wind_speed, 0, 120, "the weather's wind_speed is out of range");
   RANGE(weather.direct_normal, 0, 1500, "the weather's direct_normal is out of range");
   RANGE(weather.diffuse_horizontal, 0, 1500, "the weather's diffuse_horizontal is out of range");
-  RANGE(weather.sky_infrared.value, 0, 1500, "the weather's sky_infrared is out of range");
+  RANGE(weather.sky_infrared.value(), 0, 1500, "the weather's sky_infrared is out of range");
   RANGE(watering_ml[1], 0, 1'000'000'000'000, "the watering of tree 1 is out of range");
   SPOIL("the watering must have one amount for each tree, or none", watering_ml = {0});
 }

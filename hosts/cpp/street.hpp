@@ -2,6 +2,7 @@
 // street.h gives each field's unit and range.
 #pragma once
 
+#include <concepts>
 #include <memory>
 #include <new>
 #include <optional>
@@ -27,7 +28,6 @@ using Reading = street_Reading;
 using Site = street_Site;
 using Stretch = street_Stretch;
 using TreeReading = street_TreeReading;
-using Weather = street_Weather;
 
 struct Material {
   double albedo;
@@ -65,6 +65,25 @@ struct Setup {
   double street_wind_share = 0.4;
   int64_t patch_mm = 500;
   std::vector<double> band_limits = {27, 32, 41, 54};
+};
+
+// A std::optional<double> that can't be made from a flag. A plain one takes `{false}` and `{{}}`,
+// which mean none in street.h, as the number 0.
+struct OptionalNumber : std::optional<double> {
+  OptionalNumber() = default;
+
+  template <std::convertible_to<std::optional<double>> T>
+    requires(!std::same_as<T, bool>)
+  OptionalNumber(T given) : std::optional<double>(given) {}
+};
+
+struct Weather {
+  double air_temperature;
+  double relative_humidity;
+  double wind_speed;
+  double direct_normal;
+  double diffuse_horizontal;
+  OptionalNumber sky_infrared = {};
 };
 
 struct Hour {
@@ -159,6 +178,17 @@ inline street_Setup lend(const Setup &setup) {
   };
 }
 
+inline street_Weather lend(const Weather &weather) {
+  return {
+      .air_temperature = weather.air_temperature,
+      .relative_humidity = weather.relative_humidity,
+      .wind_speed = weather.wind_speed,
+      .direct_normal = weather.direct_normal,
+      .diffuse_horizontal = weather.diffuse_horizontal,
+      .sky_infrared = {weather.sky_infrared.has_value(), weather.sky_infrared.value_or(0)},
+  };
+}
+
 inline Period to_period(const street_Period &period) {
   auto mean = period.mean.is_some ? std::optional(period.mean.value) : std::nullopt;
   return {period.hours, to_vector(period.band_hours), mean};
@@ -227,9 +257,10 @@ class Simulation {
   Hour step(const Weather &weather, const std::vector<int64_t> &watering_ml = {}) {
     using namespace detail;
     street_HourOrFault stepped;
+    street_Weather lent = lend(weather);
     street_IntSlice watering = {watering_ml.data(), watering_ml.size()};
     require_alive();
-    street_TryStatus status = street_try_Simulation_step(heap_.get(), &handle_, &weather, watering, &stepped);
+    street_TryStatus status = street_try_Simulation_step(heap_.get(), &handle_, &lent, watering, &stepped);
     if (status != street_RETURNED) heap_.reset();
     require_returned(status);
     if (stepped.kind == street_HourOrFault_failed) refuse(stepped.failed);

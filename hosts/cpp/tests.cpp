@@ -213,10 +213,12 @@ static void unlike_runs_are_not_compared() {
   EXPECT(thrown<street::Refused>([&] { elsewhere.change_from(baseline, 0, 0); }) ==
          "spot 0 isn't at the same point in the two");
 
-  // The number in a sky's infrared that's left out means nothing.
+  // The number that a sky's infrared once held means nothing.
   for (bool is_given : {false, true}) {
+    street::Weather weather = {28, 30, 2, 0, 0, 400};
+    if (!is_given) weather.sky_infrared.reset();
     baseline.step({28, 30, 2, 0, 0, {}});
-    design.step({28, 30, 2, 0, 0, {is_given, 400}});
+    design.step(weather);
   }
   EXPECT(design.change_from(baseline, 0, 1).at(0).night.mean.value().feels_like == 0);
   EXPECT(thrown<street::Refused>([&] { design.change_from(baseline, 0, 2); }) ==
