@@ -1,0 +1,63 @@
+// No heat passes through the outline, so a thin roof that's drawn in it is refused.
+
+import /src/faults { Fault }
+import /src/geometry { Point }
+import /src/samples { at }
+import /src/section { Layer, Material, Section, Stretch }
+import /street { Simulation, describe }
+import ./seville { after_ten_days, as_built, north_feel, seville }
+
+// Puts a steel roof through the corners before that stretch. The first corner is on the wall.
+fn with_roof(corners: [Point], stretch: Size = 0) -> Section {
+  var section = as_built()
+  layers: List<Layer> = [Layer { thickness_mm: 1, conductivity: 50.0, heat_capacity: 3.6e6 }]
+  section.materials.push(Material { albedo: 0.1, emissivity: 0.9, layers, back_temperature: none })
+  for index, to in corners {
+    section.outline.insert(stretch + index, Stretch {
+      to,
+      material: if index == 0 { 0 } else { 3 },
+    })
+  }
+
+  section
+}
+
+fn canopy(reach: Int, top: Int) -> Section {
+  with_roof([at(0, top), at(reach, top), at(reach, 3000), at(0, 3000)])
+}
+
+fn wedge(top: Int) -> Section { with_roof([at(0, top), at(3000, 3000), at(0, 3000)]) }
+
+fn outcome_of(section: Section) -> Text {
+  _ = Simulation.new(section, seville()) catch Fault(fault) { return describe(fault) }
+  "accepted"
+}
+
+test "a thin roof is refused by its underside" {
+  on_the_right = with_roof([at(9000, 3000), at(6000, 3000), at(6000, 3002), at(9000, 3002)], 4)
+  (section, stretch) = each(
+    (canopy(3000, 3002), 3),
+    (canopy(3000, 3049), 3),
+    (canopy(501, 3002), 3),
+    (wedge(3099), 2),
+    (on_the_right, 5),
+  )
+
+  expect outcome_of(section)
+    == "stretch {stretch} has less than 50 mm of roof above its middle, so draw a thin roof as an awning"
+}
+
+test "a roof that's thick enough, or narrow enough, is accepted" {
+  (section, by_day) =
+    each((canopy(3000, 3050), 38.09), (canopy(500, 3002), 45.08), (wedge(3100), 38.1))
+  expect north_feel(after_ten_days(section)).0.is_near(by_day, 0.02)
+}
+
+test "any other fault comes before a thin roof" {
+  var section = canopy(3000, 3002), setup = seville()
+  setup.band_limits = [32.0, 27.0]
+  expect Simulation.new(section, setup) fails :band_limits_not_rising
+
+  section.spot_positions_mm = [0, 0, 0]
+  expect Simulation.new(section, seville()) fails :more_positions_than_spots
+}
