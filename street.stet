@@ -2,7 +2,7 @@
 
 import ./src/bands { Bands }
 import ./src/faults {
-  Fault, are_different_spots, check_hour, check_section, check_sidewalk, is_good_hour,
+  Fault, are_different_spots, check_hour, check_section, check_sidewalk, is_good_hour, is_thin_roof,
   is_well_formed, is_well_placed,
 }
 import ./src/geometry { Point }
@@ -97,6 +97,11 @@ export fn Simulation.new(section: Section, setup: Setup) -> Simulation fails Fau
 
   claim succeeds == (limits_rise and check_section(section) succeeds)
   claim if succeeds { is_well_formed(section) and is_well_placed(section) }
+
+  // No heat passes from one face of the outline to another, which would make a thin roof too cool.
+  claim if succeeds {
+    every stretch in 0..section.outline.size { not is_thin_roof(section, stretch) }
+  }
 
   claim if succeeds {
     identical(result.section, section) and identical(result.setup, setup)

@@ -1,6 +1,6 @@
 // Finds what's wrong with the caller's input, before any physics is done on it.
 
-import ./geometry { Coordinate, Edge, Point, signed_double_area }
+import ./geometry { Coordinate, Edge, Point, is_just_over, signed_double_area }
 import ./ground { Ground }
 import ./section { Milliliters, Section, Tree }
 import ./weather { Measure, Weather }
@@ -140,6 +140,19 @@ fn check_placing(section: Section) fails Fault {
   for index, position in section.spot_positions_mm {
     if Coordinate.of(position) is none { fail :spot_position_out_of_range(index) }
   }
+}
+
+// Whether the stretch faces down, is more than 500 mm wide, and has some of the outline less than
+// 50 mm above its middle. The air is on its left, so it faces down if it runs from right to left.
+pub spec fn is_thin_roof(section: Section, stretch: Int) -> Bool {
+  under = stretch_of(section, stretch)
+  under.from.x - under.to.x > 500
+    and any other in 0..section.outline.size { is_just_over(stretch_of(section, other), under, 50) }
+}
+
+spec fn stretch_of(section: Section, index: Int) -> Edge {
+  from = section.outline.get(index - 1)?.to else section.start
+  Edge { from, to: section.outline.get(index)?.to else from }
 }
 
 pub spec fn is_good_hour(

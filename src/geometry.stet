@@ -63,6 +63,21 @@ pub fn Edge.blocks(self, origin: Point, ray: Ray) -> Bool {
   height >= 0
 }
 
+spec fn is_just_over_at(edge: Edge, weights: Weights, other: Edge, gap: Int) -> Bool {
+  total = weights.from + weights.to
+  x = weights.from * edge.from.x + weights.to * edge.to.x
+  z = weights.from * edge.from.z + weights.to * edge.to.z
+  is_on_edge = weights.from >= 0 and weights.to >= 0 and total > 0
+  is_on_edge
+    and 2 * x == total * (other.from.x + other.to.x)
+    and 0 < 2 * z - total * (other.from.z + other.to.z) < 2 * total * gap
+}
+
+// Whether the edge has any point straight above the middle of the other, by less than `gap`.
+pub spec fn is_just_over(edge: Edge, other: Edge, gap: Int) -> Bool {
+  any weights: Weights { is_just_over_at(edge, weights, other, gap) }
+}
+
 // Positive if the point is to the left of someone who walks along the edge, and 0 if it's in line.
 pub fn Edge.side_of(self, point: Point) -> Int {
   (@to.x - @from.x) * (point.z - @from.z) - (@to.z - @from.z) * (point.x - @from.x)
