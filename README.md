@@ -85,6 +85,12 @@ A crown needs some area outside the buildings and the ground, and an awning some
 or along their surface. Touching at a point isn't enough, and the plains beyond the outline's ends
 are ground. A shape that's buried is refused by its number.
 
+**Draw a thin roof as an awning.** No heat passes from one face of the outline to another, so the
+underside of a canopy never feels the sun on its top. An outline is refused, by the first such
+stretch, if one faces down, is more than 500 mm wide from left to right, and has another part of the
+outline less than 50 mm straight above its middle. A thicker canopy, or one drawn in short stretches,
+is accepted and may look too cool: dark steel by 1.4 C.
+
 A bad drawing, hour, span, list of spots or comparison throws `street::Refused`, which says what's
 wrong. So does a crown's length under 1, or a position more than 10 km from 0. Any other number
 outside its range in a section or a setup throws `street::Stopped`. With the usual 500 mm patches, a
@@ -193,12 +199,14 @@ position and the C++ wrapper are only tested too.
 - **Refused hours.** An hour is refused just when a measure of its weather is outside its range or
   isn't a number, it's a night hour with a beam above 50 W/m2, or its watering is the wrong length or
   out of range. The reason that's given is true, and nothing changes.
+- **Thin roofs.** No accepted street has a thin roof, as described above. A street with no other fault
+  is refused just when it has one, and the reason names the first. Any other fault is given before it.
 - **Refused streets.** In a street that's accepted, the band limits rise, and the outline runs from its
   leftmost point to its rightmost in known materials. Each awning has two different ends, each crown's
   length is at least 1 mm if it's given, each spot is between the outline's ends, and each position is
   within 10 km of 0. The other checks are only tested: that a spot is in the open air, that a crown has
   some area, that neither the outline nor a crown touches itself, and that nothing is buried. So are
-  the reason that's given, and that every good drawing is accepted.
+  the other reasons that are given, and that every good drawing is accepted.
 
 ## What's checked on every call
 That each number in a section or a setup is in its range, and that "feels like" is a finite number.

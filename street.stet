@@ -2,8 +2,8 @@
 
 import ./src/bands { Bands }
 import ./src/faults {
-  Fault, are_different_spots, check_hour, check_section, check_sidewalk, is_good_hour, is_thin_roof,
-  is_well_formed, is_well_placed,
+  Fault, are_different_spots, check_hour, check_roofs, check_section, check_sidewalk, is_good_hour,
+  is_thin_roof, is_well_formed, is_well_placed,
 }
 import ./src/geometry { Point }
 import ./src/heat { Budget, Heat, Scene }
@@ -95,13 +95,16 @@ export fn Simulation.new(section: Section, setup: Setup) -> Simulation fails Fau
     setup.band_limits[i - 1] < setup.band_limits[i]
   }
 
-  claim succeeds == (limits_rise and check_section(section) succeeds)
-  claim if succeeds { is_well_formed(section) and is_well_placed(section) }
+  spec is_otherwise_good = limits_rise and check_section(section) succeeds
 
   // No heat passes from one face of the outline to another, which would make a thin roof too cool.
-  claim if succeeds {
-    every stretch in 0..section.outline.size { not is_thin_roof(section, stretch) }
-  }
+  spec has_thin_roof = any stretch in 0..section.outline.size { is_thin_roof(section, stretch) }
+
+  claim succeeds == (is_otherwise_good and not has_thin_roof)
+  claim if succeeds { is_well_formed(section) and is_well_placed(section) }
+
+  // The reason is the first thin roof just when nothing else is wrong.
+  claim if fails Fault(fault) { fault.is_true_of_roofs(section) == is_otherwise_good }
 
   claim if succeeds {
     identical(result.section, section) and identical(result.setup, setup)
@@ -114,6 +117,7 @@ export fn Simulation.new(section: Section, setup: Setup) -> Simulation fails Fau
 
   check_section(section)
   bands = Bands.of(setup.band_limits) else fail Fault.band_limits_not_rising
+  check_roofs(section)
   heat = Heat.new(section, setup.patch_mm, setup.start_temperature)
   views = body_views(heat.radiation.mesh, section.spots)
   soils = section.trees.map(tree => Soil.new(tree.soil_capacity_ml, tree.soil_water_ml))

@@ -42,6 +42,9 @@ pub type Fault =
   // These two give the number as it was listed for a sidewalk, and not its place in that list.
   | unknown_spot(Int)
   | spot_listed_twice(Size)
+  // The first stretch that faces down, is more than 500 mm wide, and has some of the outline less
+  // than 50 mm above its middle.
+  | roof_too_thin(Size)
 
 Fault is Shown {
   fn text(self) -> Text {
@@ -72,6 +75,7 @@ Fault is Shown {
       :no_spots_listed => "a sidewalk needs at least one spot"
       :unknown_spot(number) => "there is no spot {number}"
       :spot_listed_twice(number) => "spot {number} is listed twice"
+      :roof_too_thin(index) => "stretch {index} has less than 50 mm of roof above its middle, so draw a thin roof as an awning"
     }
   }
 }
@@ -153,6 +157,27 @@ pub spec fn is_thin_roof(section: Section, stretch: Int) -> Bool {
 spec fn stretch_of(section: Section, index: Int) -> Edge {
   from = section.outline.get(index - 1)?.to else section.start
   Edge { from, to: section.outline.get(index)?.to else from }
+}
+
+// No heat passes from one face of the outline to another, so a thin roof's underside would be far
+// too cool.
+pub fn check_roofs(section: Section) fails Fault {
+  claim succeeds == every stretch in 0..section.outline.size { not is_thin_roof(section, stretch) }
+  claim if fails Fault(fault) { fault.is_true_of_roofs(section) }
+
+  edges = section.outline_edges()
+  for index, under in edges {
+    if under.from.x - under.to.x > 500 and edges.any(edge => edge.passes_just_over(under, 50)) {
+      fail :roof_too_thin(index)
+    }
+  }
+}
+
+// Whether this names the first thin roof.
+pub spec fn Fault.is_true_of_roofs(self, section: Section) -> Bool {
+  :roof_too_thin(stretch) = self else return false
+  is_thin_roof(section, stretch)
+    and every earlier in 0..stretch { not is_thin_roof(section, earlier) }
 }
 
 pub spec fn is_good_hour(

@@ -147,3 +147,25 @@ test "every small crown is accepted just if it's simple, with spots just outside
     }
   }
 }
+
+test "a roof is thin by the outline straight above its middle, even at half a millimeter" {
+  // The underside runs from (1001, 3000) to (0, 3000), so its middle is at x = 500.5.
+  (x, depth) = (each(500, 501), each(49, 50))
+  notch = [at(0, 4000), at(x, 4000), at(x, 3000 + depth), at(1001, 3000 + depth)]
+  section = outline(notch + [at(1001, 3000), at(0, 3000), at(0, 0), at(9000, 0)])
+  expect check_section(section) succeeds
+  if x == 500 and depth == 49 {
+    expect check_roofs(section) fails :roof_too_thin(4)
+  } else {
+    expect check_roofs(section) succeeds
+  }
+}
+
+test "a low slot under a thick roof isn't a thin roof, and a sliver 20 km wide is" {
+  slot = [at(0, 4000), at(900, 4000), at(900, 10), at(0, 10), at(0, 0), at(9000, 0)]
+  expect check_roofs(outline(slot)) succeeds
+
+  far = 10_000_000
+  sliver = [at(-far, far), at(far, -far), at(-far, far - 99), at(-far, -far), at(far - 1, -far)]
+  expect check_roofs(outline(sliver)) fails :roof_too_thin(1)
+}

@@ -78,6 +78,34 @@ pub spec fn is_just_over(edge: Edge, other: Edge, gap: Int) -> Bool {
   any weights: Weights { is_just_over_at(edge, weights, other, gap) }
 }
 
+// Whether this edge passes straight above the middle of the other, by less than `gap` millimeters.
+pub fn Edge.passes_just_over(self, other: Edge, gap: Coordinate) -> Bool {
+  claim result == is_just_over(self, other, gap)
+
+  // These are from the other's middle, in half millimeters.
+  (x, z) = (other.from.x + other.to.x, other.from.z + other.to.z)
+  (from_right, from_up) = (2 * @from.x - x, 2 * @from.z - z)
+  (to_right, to_up) = (2 * @to.x - x, 2 * @to.z - z)
+
+  if from_right == 0 and to_right == 0 {
+    prove is_just_over_at(self, Weights { from: 1, to: 0 }, other, gap) == (0 < from_up < 2 * gap)
+    prove is_just_over_at(self, Weights { from: 0, to: 1 }, other, gap) == (0 < to_up < 2 * gap)
+
+    // An edge that goes through the middle has a point a quarter of a millimeter above it.
+    spec barely = Weights { from: (2 * to_up - 1).abs(), to: (2 * from_up - 1).abs() }
+    prove if gap > 0 and (from_up > 0) != (to_up > 0) { is_just_over_at(self, barely, other, gap) }
+    return gap > 0 and max(from_up, to_up) > 0 and min(from_up, to_up) < 2 * gap
+  }
+
+  if (from_right > 0 and to_right > 0) or (from_right < 0 and to_right < 0) { return false }
+
+  height = to_right.abs() * from_up + from_right.abs() * to_up
+  spec crossing = Weights { from: to_right.abs(), to: from_right.abs() }
+  is_near = 0 < height < 2 * gap * (from_right.abs() + to_right.abs())
+  prove is_just_over_at(self, crossing, other, gap) == is_near
+  is_near
+}
+
 // Positive if the point is to the left of someone who walks along the edge, and 0 if it's in line.
 pub fn Edge.side_of(self, point: Point) -> Int {
   (@to.x - @from.x) * (point.z - @from.z) - (@to.z - @from.z) * (point.x - @from.x)

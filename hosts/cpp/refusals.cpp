@@ -138,6 +138,8 @@ static void each_fault_of_a_drawing_names_its_part() {
         section.trees[1].crown = {{5000, -4000}, {6000, -6000}, {7000, -4000}});
   SPOIL("spot 1 isn't in the open air of the street", section.spots[1] = {6000, 5000});
   SPOIL("each heat band's limit must be above the one before", setup.band_limits = {32, 27});
+  SPOIL("stretch 2 has less than 50 mm of roof above its middle, so draw a thin roof as an awning",
+        section.outline.insert(input.section.outline.begin(), {{{0, 8002}, 0}, {{900, 8000}, 0}, {{0, 8000}, 0}}));
 }
 
 int main() {
