@@ -59,5 +59,8 @@ grep -Eq '^ +6 m +-8\.2 +-0\.2 +3[23][0-9]{3} +0 +24 +53 +43 +0$' dist/heat_wave
 grep -Eq '^ +25 m +-2\.3 +\+0\.0 +8[23][0-9]{2} +0 +19 +19 +72 +10$' dist/heat_wave.txt
 grep -Eq '^ +100 m +-0\.6 +[-+]0\.0 +2[01][0-9]{2} +0 +17 +17 +57 +29$' dist/heat_wave.txt
 
+build slats
+dist/slats
+
 build large
 dist/large
