@@ -26,6 +26,8 @@
     spot's summary and change.
 14. A sidewalk's change is exactly the difference of its two summaries. By rule 6, its total exposure
     is the sum of the parts' differences, as a spot's is, which can differ in the last bits.
+15. With the usual patches, slats are within 0.25 C of what patches of 25 mm give in a summary, but for
+    the drawings that README.md lists.
 
 ## Other rules that a user would notice
 - A crown or an awning closes the line to the sun. What filters through the leaves or the cloth
@@ -44,6 +46,8 @@
   tie, the hotter band gets the hour.
 - Awnings and crowns may overlap each other and the walls. The outline, and each crown, may not
   touch itself or double back along itself. A repeated point is ignored.
+- An awning is cut finer by how near its middle is to another that it doesn't touch, so one that's
+  alone, or that's drawn in several joined parts of like length, has the usual patches.
 - A shape that's hidden inside a crown is accepted, though it only gets light in the row's gaps.
 - Shapes that touch or overlap trade light and infrared as they would across a thin gap. An awning
   that lies along a wall, the ground or a crown is on its outside. Where two awnings, or two crowns,

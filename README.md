@@ -97,6 +97,21 @@ outside its range in a section or a setup throws `street::Stopped`. With the usu
 year of a busy street takes about 5 s. Time and memory grow with the square of the number of patches,
 and the time to set up with its cube. The constructor takes an optional memory limit.
 
+### The size of the patches
+Each patch is evenly lit, so light slips through an opening that's much narrower than the patches
+around it, and the spot beneath looks too hot. Draw each slat as an awning. Awnings that are close
+together are cut finer by themselves, into as many as five pieces, and down to about 50 mm. With the
+usual 500 mm, that keeps most slats within 0.25 C of what 25 mm gives. These still need a smaller
+`patch_mm`, more so if they're pale:
+- **Slats that are under about 100 mm from edge to edge.** White ones of 42 mm were 0.5 C too hot.
+- **Slats that overlap several deep, across the whole street.** Sheer white ones were 0.3 C too hot.
+- **Slats or other fine detail in a crown or in the outline,** which aren't cut any finer. White slats
+  that were drawn as crowns were 1.2 C too hot.
+
+To tell, run two days with `patch_mm = 25` as well, which takes about 10 s in the sample's street, and
+look at `change_from` between the two. If that's more than you can accept, use the largest size that
+agrees with it. Halving 500 isn't enough of a test, since a slat's pieces are already smaller than that.
+
 ### Separate trees
 A row is an endless hedge unless you give it a `length_mm` that's less than its spacing. Each crown
 is then the drawn outline, running that far along the street, with flat ends. One begins at
@@ -230,6 +245,8 @@ C++ gets `street::Stopped` if not.
   is the sum of its parts, which can differ in the last bits.
 - **Each piece of the physics.** Shadows and views are held to exact geometry and Hottel's formula,
   conduction to textbook solutions, and the sun to NREL's example and NOAA's method.
+- **Slats.** Made-up slats from 100 to 800 mm, at any tilt, are held to patches of 25 mm through the
+  middle of a summer day, to 0.25 C. Of 400 sets tried by hand, one missed that, by 0.02 C.
 - **Shapes that touch or overlap.** Their shadows are held to exact geometry, though where two
   cross, light can be misplaced by up to a patch. A cloth or a hedge that touches something gives
   the hour that it does from 1 mm away. Nothing below the roofs lets more light or air in. In the

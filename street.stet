@@ -24,7 +24,7 @@ pub data Setup {
   // The share of the weather's wind that blows in the street. A narrow one gets 0.3 to 0.5.
   street_wind_share: F64,
   // Surfaces are cut into patches no longer than this, and 500 suits most streets. Half the size
-  // takes about four times the memory and the time.
+  // takes about four times the memory and the time. Slats get smaller ones by themselves.
   patch_mm: Length,
   // The "feels like" temperatures, in Celsius, at which one heat band ends and the next begins. The
   // US National Weather Service uses about 27, 32, 41 and 54, which make five bands.

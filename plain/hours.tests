@@ -2,6 +2,7 @@
 
 import math
 import random
+import /src/samples { at, awning }
 import /src/section { Section }
 import /street { Hour, Simulation, compare }
 import ./heat { Model }
@@ -93,6 +94,23 @@ test "every number of every hour of a day is the plain model's" {
 
   expect hours[12].trees[1].cooling_watts == 0.0 and hours[12].trees[0].cooling_watts > 0.0
   expect hours[13].trees[1].drained_ml == 1000
+}
+
+test "so is each hour under slats, which are cut finer than the rest" {
+  var section = lane(), setup = seville()
+  section.awnings = [
+    awning(at(11_300, 2700), at(11_000, 3000)),
+    awning(at(11_430, 2700), at(11_130, 3000)),
+    awning(at(11_500, 2700), at(11_400, 2790)),
+    awning(at(11_900, 2700), at(11_700, 3100)),
+    awning(at(11_700, 3100), at(12_900, 3300)),
+  ]
+
+  setup.start_unix_seconds += 12 * 3600
+  var simulation = Simulation.new(section, setup), model = Model.new(section, setup)
+  for index in 12..15 {
+    expect_same(simulation.step(weather_at(index), []), model.step(weather_at(index), []))
+  }
 }
 
 test "each spot's means, and what felling the trees changes, are the plain model's" {

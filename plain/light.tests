@@ -10,7 +10,7 @@
 
 import math
 import /src/geometry { Point }
-import /src/section { Cover, Material, Section, Tree }
+import /src/section { Awning, Cover, Material, Section, Tree }
 import /src/sun { Sun }
 
 // In meters. y runs along the street, and only a direction has one.
@@ -106,7 +106,7 @@ pub fn Drawing.without_views(section: Section, patch_mm: Int) -> Drawing {
   }
 
   for awning in section.awnings {
-    for piece in pieces(awning.from, awning.to, patch_mm) {
+    for piece in pieces(awning.from, awning.to, patch_mm, slat_count(awning, section.awnings)) {
       drawing.add(Body { kind: :cloth, cover: awning.cloth }, [piece, piece.back()])
     }
   }
@@ -193,8 +193,31 @@ fn Row.ends(self) -> List<Patch> {
 
 fn distance(a: Vector, b: Vector) -> F64 { a.minus(b).dot(a.minus(b)).sqrt() }
 
-fn pieces(from: Point, to: Point, patch_mm: Int) -> List<Patch> {
-  var count = 0
+// An awning gets up to five pieces, until they're down to 50 mm or to four fifths of the way from
+// its middle to each awning that it shares no end with.
+fn slat_count(slat: Awning, awnings: [Awning]) -> Int {
+  (from, to) = (Vector.of(slat.from), Vector.of(slat.to))
+  middle = from.moved(to.minus(from), 0.5)
+  var count = 1
+  for other in awnings {
+    if [other.from, other.to].any(end => end == slat.from or end == slat.to) { continue }
+
+    (a, b) = (Vector.of(other.from).minus(middle), Vector.of(other.to).minus(middle))
+    is_alongside = a.dot(b.minus(a)) < 0.0 < b.dot(b.minus(a))
+    gap = if is_alongside {
+      a.cross(b).abs() / distance(a, b)
+    } else {
+      min(a.dot(a), b.dot(b)).sqrt()
+    }
+
+    while count < 5 and distance(from, to) / F64(count) > max(0.05, 0.8 * gap) { count += 1 }
+  }
+
+  count
+}
+
+fn pieces(from: Point, to: Point, patch_mm: Int, at_least: Int = 0) -> List<Patch> {
+  var count = at_least
   while (count * patch_mm).pow(2) < (to.x - from.x).pow(2) + (to.z - from.z).pow(2) { count += 1 }
 
   whole = Vector.of(to).minus(Vector.of(from))

@@ -26,3 +26,28 @@ test "a crown faces outward, whichever way it was drawn" {
   expect mesh.bodies[3] == Body { part: :crown(0), first: 3, end: 7 }
   expect mesh.patches.any(top => top.from == Place { x: 4.0, z: 6.0 } and top.to.x == 6.0)
 }
+
+// How many pieces the first awning is cut into.
+fn pieces_of(awnings: List<Awning>, patch_mm: Length = 500) -> Int {
+  Mesh.new(Section { ..canyon(), awnings }, patch_mm).bodies.count(body => body.part == :awning(0))
+}
+
+test "a slat's pieces are shorter than its gap, as far as that's worth the time" {
+  (rise, spacing, patch_mm, wanted) = each(
+    (300, 150, 500, 5),
+    (100, 75, 500, 3),
+    (300, 300, 500, 3),
+    (300, 1, 500, 5),
+    (300, 150, 25, 17),
+    (30, 10, 500, 1),
+  )
+
+  slats = [1000, 1000 + spacing].map(x => awning(at(x, 3000), at(x - rise, 3000 + rise)))
+  expect pieces_of(slats, patch_mm) == wanted
+}
+
+test "an awning that's alone, far from the others or joined to them has the usual patches" {
+  sheet = awning(at(0, 3000), at(400, 3000))
+  other = each(sheet, awning(at(400, 3000), at(700, 2900)), awning(at(0, 3600), at(400, 3600)))
+  expect pieces_of([sheet]) == 1 and pieces_of([sheet, other]) == 1
+}
