@@ -1,6 +1,6 @@
 import random
 import ./plain/random_streets {
-  random_section, random_section_with_gaps, random_setup, random_weather,
+  add_shapes_beyond, random_section, random_section_with_gaps, random_setup, random_weather,
 }
 import ./src/geometry { Coordinate }
 import ./src/samples { Extras, at, awning, canyon, cluttered, hot_day, outline, tree, with_gaps }
@@ -317,8 +317,14 @@ test "any materials and trees in any weather keep the energy's books" (
   position_mm: Coordinate,
   setup: Setup,
   dice: [u8; 6],
+  has_shapes_outside: Bool,
 ) {
   var section = unburied(extras)
+  if has_shapes_outside {
+    section.trees.push(tree(at(10_001, 8000), at(13_000, 11_000)))
+    section.awnings.push(awning(at(-3000, 14_000), at(-500, 13_000)))
+  }
+
   section.trees.push(tree(at(3000, 5000), at(6000, 8000)))
   section.materials[0] = wall
   for edit each in section.awnings { each.cloth = kind.foliage }
@@ -370,6 +376,31 @@ test "in any street, moving everything, and each row by whole spacings, changes 
   for _ in 0..12 {
     weather = random_weather(edit rng)
     expect before.step_or_dim(weather, []) == after.step_or_dim(weather, [])
+  }
+}
+
+test "in any street, whatever is drawn far outside it changes nothing at a spot" (
+  seed: u64,
+  has_gaps: Bool,
+) {
+  var rng = random.new(seed)
+  section = if has_gaps { random_section_with_gaps(edit rng) } else { random_section(edit rng) }
+  var wider = copy section
+  add_shapes_beyond(edit rng, edit wider, 9_000_000)
+
+  // Means along the street are sampled between the drawing's corners, and a wider one has others.
+  slack = if has_gaps { 0.01 } else { 1e-6 }
+  setup = random_setup(edit rng)
+  var before = Simulation.new(section, setup), after = Simulation.new(wider, setup)
+  for _ in 0..3 {
+    // There's no beam, since a low enough sun casts a real shadow from any distance.
+    weather = Weather { ..random_weather(edit rng), direct_normal: 0.0 }
+    wanted = before.step(weather, []).spots
+    for spot, reading in after.step(weather, []).spots {
+      (a, b) = (reading.conditions, wanted[spot].conditions)
+      expect a.air_temperature.is_near(b.air_temperature, slack)
+      expect a.feels_like.is_near(b.feels_like, slack)
+    }
   }
 }
 

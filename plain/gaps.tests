@@ -113,3 +113,9 @@ test "so do an awning and an earlier row that are only uncovered in a row's gaps
   awnings: List<Awning> = [awning(at(600, 3500), at(4900, 3200))]
   expect_alike_at_noon(Section { ..sample.planted(rows, []), awnings }, 0.1)
 }
+
+test "so do separate trees on the roofs, outside the street, with a row in it or without" {
+  var rows: List<Tree> = [boxes(9001, 10_500, 13_000, 14_000, 8000, 3000)]
+  if each(false, true) { rows.push(boxes(500, 3000, 5000, 7500, 12_000, 6000)) }
+  expect_alike_at_noon(sample.planted(rows, []), 0.1)
+}

@@ -89,6 +89,7 @@ pub type Model {
   section: Section,
   setup: Setup,
   drawing: Drawing,
+  opening: F64,
   views: List<List<F64>>,
   columns: List<Column>,
   water_ml: List<Int>,
@@ -104,20 +105,39 @@ pub fn Model.new(section: Section, setup: Setup) -> Model {
 
   views = section.spots.map(spot => drawing.person_view(spot))
   water_ml = section.trees.map(tree => Int(tree.soil_water_ml))
-  Model { section, setup, drawing, views, columns, water_ml, now: setup.start_unix_seconds }
+  opening = drawing.opening(section, setup.patch_mm)
+  Model {
+    section,
+    setup,
+    drawing,
+    opening,
+    views,
+    columns,
+    water_ml,
+    now: setup.start_unix_seconds,
+  }
 }
 
 // Balances the whole network, and returns the temperature of the street's air.
-fn Model.settle(edit self, before: [Column], surfaces: [Surface], ventilation: Line) -> F64 {
+fn Model.settle(
+  edit self,
+  before: [Column],
+  surfaces: [Surface],
+  above: F64,
+  exchange: F64,
+) -> F64 {
   loop {
-    var line = ventilation, moved = 0.0
+    var line = toward(above, exchange), moved = 0.0
     for body, surface in surfaces {
-      line = line.plus(toward(@columns[body].temperatures[0], surface.convection))
+      if @drawing.bodies[body].is_in_street {
+        line = line.plus(toward(@columns[body].temperatures[0], surface.convection))
+      }
     }
 
     air = line.gain / line.loss
     for body, surface in surfaces {
-      var gained = surface.radiation.plus(toward(air, surface.convection))
+      around = if @drawing.bodies[body].is_in_street { air } else { above }
+      var gained = surface.radiation.plus(toward(around, surface.convection))
       if surface.evaporation.at(@columns[body].temperatures[0]) < 0.0 {
         gained = gained.plus(surface.evaporation)
       }
@@ -168,7 +188,7 @@ fn Model.five_minutes(edit self, sun: Sun?, weather: Weather, edit totals: Total
   above = weather.air_temperature
   vapor = saturated(above) * weather.relative_humidity / 100.0
   wind = @setup.street_wind_share * weather.wind_speed
-  exchange = 1160.0 * (0.05 + 0.04 * weather.wind_speed) * @drawing.opening()
+  exchange = 1160.0 * (0.05 + 0.04 * weather.wind_speed) * @opening
 
   before = copy @columns
   emitted = @drawing.patches.map(patch => {
@@ -183,8 +203,8 @@ fn Model.five_minutes(edit self, sun: Sun?, weather: Weather, edit totals: Total
   })
 
   // First find what the trees want, and then give them what their soil has.
-  _ = @settle(before, surfaces, toward(above, exchange))
-  var evaporation = 0.0
+  _ = @settle(before, surfaces, above, exchange)
+  var evaporation = 0.0, in_street = 0.0
   for body, edit surface in surfaces {
     :crown(tree) = @drawing.bodies[body].kind else continue
     watts_per_ml = 2430.0 / 300.0 / (F64(@section.trees[tree].spacing_mm) / 1e3)
@@ -197,13 +217,14 @@ fn Model.five_minutes(edit self, sun: Sun?, weather: Weather, edit totals: Total
     totals.trees[tree].cooling_watts += used_ml * 2430.0 / 3600.0
     surface.evaporation = Line { gain: -used_ml * watts_per_ml, loss: 0.0 }
     evaporation += used_ml * watts_per_ml
+    if @drawing.bodies[body].is_in_street { in_street += used_ml * watts_per_ml }
   }
 
-  air = @settle(before, surfaces, toward(above, exchange))
+  air = @settle(before, surfaces, above, exchange)
   for index, watts in light.glow { totals.light[index] += watts / 12.0 }
   for index, watts in warmth.glow { totals.warmth[index] += watts / 12.0 }
   totals.air += air / 12.0
-  totals.vapor += (vapor + 0.67 * evaporation / exchange) / 12.0
+  totals.vapor += (vapor + 0.67 * in_street / exchange) / 12.0
 
   edit budget = totals.budget
   budget.sunlight_in += light.entering / 12.0
@@ -214,6 +235,10 @@ fn Model.five_minutes(edit self, sun: Sun?, weather: Weather, edit totals: Total
   for body, column in @columns {
     (was, now, last) = (before[body].temperatures, column.temperatures, column.links.size)
     budget.in_transit += surfaces[body].radiation.loss * (now[0] - was[0]) / 12.0
+    if not @drawing.bodies[body].is_in_street {
+      budget.carried_off_by_air += surfaces[body].convection * (now[0] - above) / 12.0
+    }
+
     for node, joules in column.capacities {
       budget.stored += joules * (now[node] - was[node]) / 3600.0
     }

@@ -8,7 +8,7 @@ import /street { Hour, Simulation, compare }
 import ./heat { Model }
 import ./lane { lane, seville, watering_at, weather_at }
 import ./light { Drawing }
-import ./random_streets { random_section, random_setup, random_weather }
+import ./random_streets { add_shapes_beyond, random_section, random_setup, random_weather }
 
 test "a day's sunlight at each spot is the plain model's" {
   (section, setup) = (lane(), seville())
@@ -181,9 +181,11 @@ test "lane_hour.txt is the plain model's hour from 13:00" {
   expect table_of(model.step(weather_at(13), watering_at(13))) == recorded_hour.utf8_lossy()
 }
 
-fn expect_same_hours(seed: u64) {
-  var rng = random.new(seed)
-  (section, setup) = (random_section(edit rng), random_setup(edit rng))
+fn expect_same_hours(seed: u64, beyond_mm: Int? = none) {
+  var rng = random.new(seed), section = random_section(edit rng)
+  setup = random_setup(edit rng)
+  if beyond_mm is some(away_mm) { add_shapes_beyond(edit rng, edit section, away_mm) }
+
   var simulation = Simulation.new(section, setup), model = Model.new(section, setup)
   for _ in 0..3 {
     var watering_ml = List<Int>()
@@ -207,4 +209,8 @@ test "any street, at any place and time, gives the plain model's hours" (seed: u
 
 test "so does one with a layer just one and a half cells thick, and one that loses heat fast" {
   expect_same_hours(each(14_021_449_107_101_505_978, 1_221_383_537_341_339_119))
+}
+
+test "so does one with shapes that just reach its ends, or are any way beyond them" (seed: u64) {
+  expect_same_hours(seed, [0, 1, 700, 20_000][seed % 4])
 }

@@ -27,7 +27,7 @@ fn Vector.moved(self, by: Vector, times: F64) -> Vector {
 
 // Something with one temperature at its surface.
 pub type Kind = solid(Material) | cloth | crown(Size)
-pub data Body { kind: Kind, cover: Cover }
+pub data Body { kind: Kind, cover: Cover, is_in_street: Bool = true }
 
 pub type Patch {
   from: Vector,
@@ -60,6 +60,9 @@ pub type Drawing {
   pub readonly patches: List<Patch> = [],
   views: List<List<F64>> = [],
   rows: List<Row> = [],
+  // The outline's ends, where the plains begin.
+  left: Vector,
+  right: Vector,
 }
 
 pub fn Drawing.sky(self) -> Size { @patches.size }
@@ -94,7 +97,9 @@ pub fn Drawing.new(section: Section, patch_mm: Int) -> Drawing {
 
 // This is enough for `is_sunny`.
 pub fn Drawing.without_views(section: Section, patch_mm: Int) -> Drawing {
-  var drawing = Drawing {}, corner = section.start
+  last = section.outline[section.outline.size - 1].to
+  var drawing = Drawing { left: Vector.of(section.start), right: Vector.of(last) }
+  var corner = section.start
   for stretch in section.outline {
     material = section.materials[stretch.material]
     cover = Cover { albedo: material.albedo, transmittance: 0.0, emissivity: material.emissivity }
@@ -106,8 +111,9 @@ pub fn Drawing.without_views(section: Section, patch_mm: Int) -> Drawing {
   }
 
   for awning in section.awnings {
+    is_in_street = drawing.is_in_street([awning.from, awning.to])
     for piece in pieces(awning.from, awning.to, patch_mm, slat_count(awning, section.awnings)) {
-      drawing.add(Body { kind: :cloth, cover: awning.cloth }, [piece, piece.back()])
+      drawing.add(Body { kind: :cloth, cover: awning.cloth, is_in_street }, [piece, piece.back()])
     }
   }
 
@@ -126,10 +132,17 @@ pub fn Drawing.without_views(section: Section, patch_mm: Int) -> Drawing {
       drawing.rows.push(row)
     }
 
-    drawing.add(Body { kind: :crown(index), cover: tree.foliage }, outside)
+    is_in_street = drawing.is_in_street(tree.crown)
+    drawing.add(Body { kind: :crown(index), cover: tree.foliage, is_in_street }, outside)
   }
 
   drawing
+}
+
+// Whether the shape reaches an end's x, or between the ends.
+fn Drawing.is_in_street(self, corners: [Point]) -> Bool {
+  xs = corners.map(corner => Vector.of(corner).x)
+  xs.any(x => x >= @left.x) and xs.any(x => x <= @right.x)
 }
 
 fn Row.new(tree: Tree, length_mm: Int, body: Size) -> Row {
@@ -234,6 +247,12 @@ fn Drawing.add(edit self, take body: Body, patches: [Patch]) {
 // origin is from where a crown begins.
 fn Drawing.hit(self, origin: Vector, toward: Vector, offsets: [F64] = []) -> Size {
   var hit = if toward.z > 0.0 { @sky() } else { @beyond() }, nearest = F64.infinity()
+  for (end, outward) in [(@left, -1.0), (@right, 1.0)] {
+    away = (end.z - origin.z) / toward.z
+    is_on_plain = outward * (origin.moved(toward, away).x - end.x) > 0.0
+    if toward.z < 0.0 < away and is_on_plain { nearest = min(nearest, away) }
+  }
+
   for index, patch in @patches {
     skew = toward.cross(patch.run)
     if skew <= 0.0 { continue }
@@ -421,7 +440,17 @@ fn Drawing.open_length(self, patch: Size) -> F64 {
   @patches[patch].area * (@views[patch][@sky()] + @views[patch][@beyond()])
 }
 
-pub fn Drawing.opening(self) -> F64 { List.filled_by(@sky(), patch => @open_length(patch)).sum() }
+// The meters through which the street's air is swapped, as if nothing were drawn outside it.
+pub fn Drawing.opening(self, section: Section, patch_mm: Int) -> F64 {
+  if @bodies.all(body => body.is_in_street) {
+    return List.filled_by(@sky(), patch => @open_length(patch)).sum()
+  }
+
+  var street = copy section
+  street.awnings.retain(awning => @is_in_street([awning.from, awning.to]))
+  street.trees.retain(tree => @is_in_street(tree.crown))
+  Drawing.new(street, patch_mm).opening(street, patch_mm)
+}
 
 pub type Band = sunlight | infrared
 

@@ -105,6 +105,28 @@ pub fn random_section_with_gaps(edit rng: Rng) -> Section {
   section
 }
 
+// Moves a shape up onto the plain, with its nearest corner this far beyond one end of the outline.
+fn beyond(section: Section, corners: [Point], is_left: Bool, away_mm: Int) -> List<Point> {
+  end = if is_left { section.start } else { section.outline[section.outline.size - 1].to }
+  first_x = corners.map(corner => corner.x).min() else panic("it has corners")
+  corners.map(corner => {
+    out_mm = away_mm + corner.x - first_x
+    at(if is_left { end.x - out_mm } else { end.x + out_mm }, end.z + corner.z - 2500)
+  })
+}
+
+// Adds a hedge and an awning, each this far beyond either end, and anywhere in its list.
+pub fn add_shapes_beyond(edit rng: Rng, edit section: Section, away_mm: Int) {
+  var hedge = tree(edit rng, 0)
+  hedge.crown = beyond(section, hedge.crown, rng.below(2) == 0, away_mm)
+  section.trees.insert(rng.below(section.trees.size + 1), hedge)
+
+  drawn = [near(edit rng, 0, 8000), near(edit rng, 2000, 8000)]
+  ends = beyond(section, drawn, rng.below(2) == 0, away_mm)
+  sheet = Awning { from: ends[0], to: ends[1], cloth: cover(edit rng) }
+  section.awnings.insert(rng.below(section.awnings.size + 1), sheet)
+}
+
 pub fn random_setup(edit rng: Rng) -> Setup {
   Setup {
     site: Site {
