@@ -28,6 +28,8 @@
     is the sum of the parts' differences, as a spot's is, which can differ in the last bits.
 15. With the usual patches, slats are within 0.25 C of what patches of 25 mm give in a summary, but for
     the drawings that README.md lists.
+16. A shape that's wholly beyond an end of the outline trades no heat or vapor with the street's air,
+    and doesn't change how fast that's swapped. Rules 4 and 5 hold for it too.
 
 ## Other rules that a user would notice
 - A crown or an awning closes the line to the sun. What filters through the leaves or the cloth
@@ -62,8 +64,10 @@
   touches it, as far as they look out of the gap, and not at the next crown's end or into a solid.
 - Beyond each end of the outline is an open plain at that end's height and the air's temperature,
   with an albedo of 0.2. All below it is solid, so nothing is lit through the back of a wall.
-- All that's drawn warms one body of air, roofs included, so end the outline at the roofs' edges.
+- All that's in the street warms one body of air, roofs included, so end the outline at their edges.
   It's swapped with the air above at 0.05 m/s plus 4% of the wind, across the whole opening.
+- An hour's budget is for all that's drawn. What a shape outside the street gives to the air above
+  counts as carried off by air, and its water as evaporation.
 - A tree's pores close in the dark, and as the soil falls below half full. It recovers as soon as
   it's watered, and never drops its leaves. Its water use goes by the humidity above the roofs.
 - Watering arrives as its hour begins, and what the soil can't hold drains away. There's no rain,

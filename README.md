@@ -97,6 +97,15 @@ outside its range in a section or a setup throws `street::Stopped`. With the usu
 year of a busy street takes about 5 s. Time and memory grow with the square of the number of patches,
 and the time to set up with its cube. The constructor takes an optional memory limit.
 
+### Shapes outside the street
+A crown or an awning that lies wholly beyond one end of the outline is outside the street. It still
+shades, reflects and radiates, and it's in the street's wind. But it trades heat and vapor only with
+the air above the roofs, and doesn't change how fast the street's air is swapped. One that reaches an
+end's x, or between the ends, is in the street, all of it and however high it is.
+
+**The answer jumps as a shape crosses that line.** With the sample's hedge up on the right roof, the
+millimeter that takes it outside makes the night feel 0.3 C warmer.
+
 ### The size of the patches
 Each patch is evenly lit, so light slips through an opening that's much narrower than the patches
 around it, and the spot beneath looks too hot. Draw each slat as an awning. Awnings that are close
@@ -245,6 +254,9 @@ C++ gets `street::Stopped` if not.
   is the sum of its parts, which can differ in the last bits.
 - **Each piece of the physics.** Shadows and views are held to exact geometry and Hottel's formula,
   conduction to textbook solutions, and the sun to NREL's example and NOAA's method.
+- **Shapes outside the street.** Made-up ones, from an end's x to 20 m beyond it, are held to the plain
+  model, and the energy's books close with them. From 9 km, they change nothing at a spot in daylight
+  with no beam, or under 0.01 C if the street has separate trees.
 - **Slats.** Made-up slats from 100 to 800 mm, at any tilt, are held to patches of 25 mm through the
   middle of a summer day, to 0.25 C. Of 400 sets tried by hand, one missed that, by 0.02 C.
 - **Shapes that touch or overlap.** Their shadows are held to exact geometry, though where two

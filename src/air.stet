@@ -40,6 +40,11 @@ pub fn Balance.temperature(self, air: F64, cooling: F64) -> F64 {
   (@drive - cooling + @convection * air) / (@hold + @convection)
 }
 
+// The same body in other air, at a known temperature. It then gives nothing to the street's.
+pub fn Balance.in_other_air(self, air: F64) -> Balance {
+  Balance { drive: @drive + @convection * air, hold: @hold + @convection, convection: 0.0 }
+}
+
 // The share of a watt given to the body that ends up in the air.
 pub fn Balance.share_to_air(self) -> F64 { @convection / (@hold + @convection) }
 

@@ -15,7 +15,7 @@ import ./section { Length, Section, Tree }
 import ./slab { Slab }
 import ./soil { Soil }
 import ./sun { Sun }
-import ./views { Glow }
+import ./views { Glow, Views }
 import ./weather { Weather, black_body, black_body_slope }
 
 // Where the energy went, in watts for each meter of street. The first is the sum of the others.
@@ -56,6 +56,10 @@ pub type Heat {
   // One for each body of the outline.
   slabs: List<Slab>,
   trees: List<Tree>,
+  // For each body, whether it's outside the street, and so in the air above the roofs.
+  is_outside: List<Bool>,
+  // The meters through which the street's air is swapped, in which such bodies play no part.
+  opening: F64,
 }
 
 pub fn Heat.new(section: Section, patch_mm: Length, temperature: F64) -> Heat {
@@ -65,12 +69,21 @@ pub fn Heat.new(section: Section, patch_mm: Length, temperature: F64) -> Heat {
     Slab.new(section.materials[section.outline[index].material], temperature)
   })
 
-  Heat {
-    temperatures: List.filled(mesh.bodies.size, temperature),
-    radiation: Radiation.new(section, mesh),
-    slabs,
-    trees: section.trees,
+  is_outside = mesh.bodies.map(body => match body.part {
+    :stretch(_) => false
+    :awning(at) => section.is_outside_street([section.awnings[at].from, section.awnings[at].to])
+    :crown(at) => section.is_outside_street(section.trees[at].crown)
+  })
+
+  temperatures = List.filled(mesh.bodies.size, temperature)
+  radiation = Radiation.new(section, mesh)
+  opening = if is_outside.has(true) {
+    Views.new(Mesh.new(section.street_alone(), patch_mm)).opening()
+  } else {
+    radiation.opening()
   }
+
+  Heat { radiation, temperatures, slabs, trees: section.trees, is_outside, opening }
 }
 
 // The body that's the crown of this tree.
@@ -120,8 +133,8 @@ fn Heat.step(
 
   light = @radiation.sunlight(sun, weather)
   warmth = @radiation.warmth(@temperatures, weather)
-  balances = @begin_step(light, warmth, street_wind)
-  exchange = ventilation(weather) * @radiation.opening()
+  balances = @begin_step(light, warmth, street_wind, weather.air_temperature)
+  exchange = ventilation(weather) * @opening
   var air = AirBalance.new(balances, weather.air_temperature, exchange)
 
   thirsts = List.filled_by(@trees.size, tree => {
@@ -132,12 +145,13 @@ fn Heat.step(
   })
 
   air_if_watered = watered_air(air, thirsts)
-  var coolings = List.filled(balances.size, 0.0)
+  var coolings = List.filled(balances.size, 0.0), cooling_in_street = 0.0
   for tree in 0..soils.size {
     spacing = @trees[tree].spacing_meters()
     cooling = soils[tree].evaporate(thirsts[tree].watts(air_if_watered) * spacing) / spacing
     coolings[@crown_of(tree)] = cooling
     air.drive -= thirsts[tree].share_from_air * cooling
+    if not @is_outside[@crown_of(tree)] { cooling_in_street += cooling }
   }
 
   var budget = Budget {
@@ -150,14 +164,24 @@ fn Heat.step(
 
   for body, balance in balances {
     @settle(body, balance.temperature(air.temperature(), coolings[body]), edit budget)
+    if @is_outside[body] {
+      excess = @temperatures[body] - weather.air_temperature
+      budget.carried_off_by_air += @convection(body, street_wind) * excess
+    }
   }
 
-  vapor_pressure = weather.vapor_pressure() + psychrometric_constant * budget.evaporation / exchange
+  vapor_pressure = weather.vapor_pressure() + psychrometric_constant * cooling_in_street / exchange
   street_air = Air { temperature: air.temperature(), vapor_pressure, wind_speed: street_wind }
   Scene { light: light.glow, warmth: warmth.glow, air: street_air, budget }
 }
 
-fn Heat.begin_step(edit self, light: Bounced, warmth: Bounced, wind: F64) -> List<Balance> {
+fn Heat.begin_step(
+  edit self,
+  light: Bounced,
+  warmth: Bounced,
+  wind: F64,
+  above: F64,
+) -> List<Balance> {
   var balances = List<Balance>()
   for body, temperature in @temperatures {
     area = @radiation.area_of(body)
@@ -165,26 +189,27 @@ fn Heat.begin_step(edit self, light: Bounced, warmth: Bounced, wind: F64) -> Lis
     absorbed = @radiation.absorbed_by(body, light) + @radiation.absorbed_by(body, warmth)
     hold = emitting * black_body_slope(temperature)
     drive = absorbed - emitting * black_body(temperature) + hold * temperature
-    var balance = Balance { drive, hold, convection: area * surface_convection(wind) }
+    var balance = Balance { drive, hold, convection: @convection(body, wind) }
 
-    match @radiation.mesh.bodies[body].part {
-      :stretch(_) => {
-        uptake = @slabs[body].begin_step()
-        balance.drive += area * uptake.admittance * uptake.temperature
-        balance.hold += area * uptake.admittance
-      }
-      :awning(_) => {}
-      :crown(tree) => {
-        // A crown that blocks the sun has at least its own outside for the air to touch.
-        touched = max(2.0 * @trees[tree].leaves_per_meter(), area)
-        balance.convection = touched * leaf_convection(wind)
-      }
+    if edit @slabs.get(body) is some(slab) {
+      uptake = slab.begin_step()
+      balance.drive += area * uptake.admittance * uptake.temperature
+      balance.hold += area * uptake.admittance
     }
 
-    balances.push(balance)
+    balances.push(if @is_outside[body] { balance.in_other_air(above) } else { balance })
   }
 
   balances
+}
+
+// W/K between a body and the air around it, for each meter of street.
+fn Heat.convection(self, body: Size, wind: F64) -> F64 {
+  area = @radiation.area_of(body)
+  :crown(tree) = @radiation.mesh.bodies[body].part else return area * surface_convection(wind)
+
+  // A crown that blocks the sun has at least its own outside for the air to touch.
+  max(2.0 * @trees[tree].leaves_per_meter(), area) * leaf_convection(wind)
 }
 
 fn Heat.emitting_area(self, body: Size) -> F64 {

@@ -105,13 +105,7 @@ pub fn Radiation.warmth(self, temperatures: [F64], weather: Weather) -> Bounced 
   @infrared.spread(@views, own, List.filled(@mesh.patches.size, 0.0))
 }
 
-// The meters of the section that are open to the outside. It's the length of a sheet drawn tight
-// over it, which for a street between equal walls is its width.
-pub fn Radiation.opening(self) -> F64 {
-  var total = 0.0
-  for patch, view in @views.of { total += @views.areas[patch] * (view.sky + view.beyond) }
-  total
-}
+pub fn Radiation.opening(self) -> F64 { @views.opening() }
 
 // A body's square meters of surface for each meter of street.
 pub fn Radiation.area_of(self, body: Size) -> F64 {

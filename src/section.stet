@@ -115,6 +115,20 @@ pub fn Section.outline_edges(self) -> List<Edge> {
 
 pub fn Section.end(self) -> Point { @outline.last()?.to else @start }
 
+// Whether a crown or an awning with these corners lies wholly beyond one end of the outline.
+pub fn Section.is_outside_street(self, corners: [Point]) -> Bool {
+  corners.all(corner => corner.x < @start.x) or corners.all(corner => corner.x > @end().x)
+}
+
+// The section without the shapes that are outside the street.
+pub fn Section.street_alone(self) -> Section {
+  Section {
+    ..self,
+    awnings: @awnings.filter(awning => not @is_outside_street([awning.from, awning.to])),
+    trees: @trees.filter(tree => not @is_outside_street(tree.crown)),
+  }
+}
+
 pub fn Awning.edge(self) -> Edge { Edge { from: @from, to: @to } }
 
 pub fn Tree.crown_edge(self, index: Size) -> Edge {

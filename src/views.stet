@@ -110,3 +110,11 @@ pub fn Views.new(mesh: Mesh) -> Views {
   for edit view in views { areas.push(view.normalize()) }
   Views { of: views, areas }
 }
+
+// The meters of the section that are open to the outside. It's the length of a sheet drawn tight
+// over it, which for a street between equal walls is its width.
+pub fn Views.opening(self) -> F64 {
+  var total = 0.0
+  for patch, view in @of { total += @areas[patch] * (view.sky + view.beyond) }
+  total
+}
