@@ -1,9 +1,10 @@
 // Two designs are only compared at the same spots, after the same weather.
 
+import /src/faults { Fault }
 import /src/samples { at }
 import /src/section { Section }
 import /src/weather { Weather }
-import /street { Setup, Simulation, compare, compare_sidewalk }
+import /street { Setup, Simulation, compare, compare_sidewalk, describe }
 import ./seville {
   after_ten_days, as_built, north_trees, planted, run, separate_trees, seville, weather_at,
 }
@@ -26,6 +27,30 @@ test "spots need the same positions, even where that changes no number" {
 
   moved = after_ten_days(each(planted([row], [0, 18_000]), planted([], [0, 6001])))
   expect compare(baseline, moved, 48, 240) fails :spot_differs(1)
+}
+
+// The reasons for refusing the spots' changes, and a sidewalk's.
+fn reasons_against(baseline: Simulation, design: Simulation) -> List<Text> {
+  var reasons = List<Text>()
+  _ = compare(baseline, design, 0, 0) catch Fault(fault) { reasons.push(describe(fault)) }
+  _ = compare_sidewalk(baseline, design, [0], 0, 0) catch Fault(fault) {
+    reasons.push(describe(fault))
+  }
+
+  reasons
+}
+
+test "the reason speaks of a spot's point only if that differs, and otherwise of its position" {
+  (z, position_mm, reason) = each(
+    (1100, 6001, "spot 1 isn't at the same position along the street in the two"),
+    (1101, 6000, "spot 1 isn't at the same point in the two"),
+    (1101, 6001, "spot 1 isn't at the same point in the two"),
+  )
+
+  var design = planted([], [0, position_mm])
+  design.spots[1].z = z
+  baseline = Simulation.new(planted([], [0, 6000]), seville())
+  expect reasons_against(baseline, Simulation.new(design, seville())) == [reason, reason]
 }
 
 test "a position that's left out is 0, and the first spot that differs in any way is named" {
