@@ -396,7 +396,7 @@ export fn compare(
       :hours_not_stepped => not is_stepped
       :spot_differs(spot) => spot < design.section.spots.size
         and have_same_spots(baseline.section, design.section, spot)
-        and not have_same_spots(baseline.section, design.section, spot + 1)
+        and baseline.section.spots[spot] != design.section.spots[spot]
       :weather_differs(hour) =>
         hour < end_hour and first_differ_at(baseline.past_weather, design.past_weather, hour)
       else => false
