@@ -59,6 +59,7 @@
 - A length under 1 mm, or a position more than 10 km from 0, is refused by its tree or spot, even if
   no row has gaps. So are more positions than spots. These checks come after the drawing's others.
 - A thin roof is only named if nothing else is wrong with the drawing or the bands.
+- A spot that differs between two designs in both its point and its position is refused for its point.
 - If there are fewer positions than spots, the last spots are at 0.
 - A tree's pores open by the mean light on its crown. Its ends count, for that and for the air that
   touches it, as far as they look out of the gap, and not at the next crown's end or into a solid.

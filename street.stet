@@ -397,6 +397,10 @@ export fn compare(
       :spot_differs(spot) => spot < design.section.spots.size
         and have_same_spots(baseline.section, design.section, spot)
         and baseline.section.spots[spot] != design.section.spots[spot]
+      :spot_position_differs(spot) => spot < design.section.spots.size
+        and have_same_spots(baseline.section, design.section, spot)
+        and baseline.section.spots[spot] == design.section.spots[spot]
+        and not have_same_spots(baseline.section, design.section, spot + 1)
       :weather_differs(hour) =>
         hour < end_hour and first_differ_at(baseline.past_weather, design.past_weather, hour)
       else => false
@@ -463,9 +467,10 @@ fn check_comparison(baseline: Simulation, design: Simulation, first_hour: Int, e
   baseline.check_span(first_hour, end_hour)
   design.check_span(first_hour, end_hour)
   for spot, point in design.section.spots {
-    is_same = baseline.section.spots[spot] == point
-      and baseline.section.position_of(spot) == design.section.position_of(spot)
-    if not is_same { fail :spot_differs(spot) }
+    if baseline.section.spots[spot] != point { fail :spot_differs(spot) }
+    if baseline.section.position_of(spot) != design.section.position_of(spot) {
+      fail :spot_position_differs(spot)
+    }
   }
 
   // Walls remember the hours before the span.

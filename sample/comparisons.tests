@@ -26,7 +26,7 @@ test "spots need the same positions, even where that changes no number" {
   expect compare(baseline, after_ten_days(planted([row], [0, 6000])), 48, 240) succeeds
 
   moved = after_ten_days(each(planted([row], [0, 18_000]), planted([], [0, 6001])))
-  expect compare(baseline, moved, 48, 240) fails :spot_differs(1)
+  expect compare(baseline, moved, 48, 240) fails :spot_position_differs(1)
 }
 
 // The reasons for refusing the spots' changes, and a sidewalk's.
@@ -58,11 +58,13 @@ test "a position that's left out is 0, and the first spot that differs in any wa
   var design = Section { ..as_built(), spot_positions_mm: [0] }
   expect compare(baseline, Simulation.new(design, seville()), 0, 0) succeeds
 
-  (moved_along, moved_up) = each((0, 1), (1, 0))
+  (moved_along, moved_up, wanted) =
+    each((0, 1, Fault.spot_position_differs(0)), (1, 0, Fault.spot_differs(0)))
   design.spot_positions_mm = [0, 0]
   design.spot_positions_mm[moved_along] = 1
   design.spots[moved_up].z += 1
-  expect compare(baseline, Simulation.new(design, seville()), 0, 0) fails :spot_differs(0)
+  expect compare(baseline, Simulation.new(design, seville()), 0, 0) fails Fault(fault)
+    and fault == wanted
 }
 
 fn pale_paving_with(hour_100: Weather) -> Simulation {

@@ -90,11 +90,11 @@ test "a tree every 25 m takes 22 hours out of the hottest band" {
 test "a change is refused over a spot that isn't listed, and before the list is looked at" {
   baseline = after_ten_days(planted([], [0, 6000]))
   design = after_ten_days(planted([], [0, 6001]))
-  expect compare_sidewalk(baseline, design, [0], 48, 240) fails :spot_differs(1)
+  expect compare_sidewalk(baseline, design, [0], 48, 240) fails :spot_position_differs(1)
   expect baseline.sidewalk_summary([0], 48, 240) succeeds
   expect design.sidewalk_summary([0], 48, 240) succeeds
 
-  expect compare_sidewalk(baseline, design, [], 48, 240) fails :spot_differs(1)
+  expect compare_sidewalk(baseline, design, [], 48, 240) fails :spot_position_differs(1)
   expect compare_sidewalk(baseline, design, [], 48, 241) fails :hours_not_stepped
   one_spot = Simulation.new(planted([], [0]), seville())
   expect compare_sidewalk(baseline, one_spot, [], 48, 241) fails :not_comparable

@@ -22,7 +22,7 @@ pub type Fault =
   | hours_not_stepped
   // Two simulations differ in their site, their start, their bands or how many spots they have.
   | not_comparable
-  // The first spot that isn't at the same point, and the same position along the street, in both.
+  // The first spot that differs between the two isn't at the same point.
   | spot_differs(Size)
   // The first hour whose weather isn't the same in both. The first that was stepped is 0.
   | weather_differs(Size)
@@ -45,6 +45,8 @@ pub type Fault =
   // The first stretch that faces down, is more than 500 mm wide, and has some of the outline less
   // than 50 mm above its middle.
   | roof_too_thin(Size)
+  // The first spot that differs between the two is at the same point, but not at the same position.
+  | spot_position_differs(Size)
 
 Fault is Shown {
   fn text(self) -> Text {
@@ -63,6 +65,8 @@ Fault is Shown {
       :hours_not_stepped => "that isn't a span of the hours that have been stepped"
       :not_comparable => "the two need the same site, start, heat bands and number of spots"
       :spot_differs(index) => "spot {index} isn't at the same point in the two"
+      :spot_position_differs(index) =>
+        "spot {index} isn't at the same position along the street in the two"
       :weather_differs(hour) => "the two had different weather in hour {hour}"
       :sunshine_at_night =>
         "the weather has sunshine while the sun is down, so check that the start is in UTC"

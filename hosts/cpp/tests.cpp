@@ -213,6 +213,11 @@ static void unlike_runs_are_not_compared() {
   EXPECT(thrown<street::Refused>([&] { elsewhere.change_from(baseline, 0, 0); }) ==
          "spot 0 isn't at the same point in the two");
 
+  street::Section along = canyon();
+  along.spot_positions_mm = {1};
+  EXPECT(thrown<street::Refused>([&] { street::Simulation(along, equator()).change_from(baseline, 0, 0); }) ==
+         "spot 0 isn't at the same position along the street in the two");
+
   // The number that a sky's infrared once held means nothing.
   for (bool is_given : {false, true}) {
     street::Weather weather = {28, 30, 2, 0, 0, 400};
