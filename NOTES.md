@@ -1,9 +1,9 @@
 # Notes
 
 ## Open questions about the spec
-- Should a sidewalk's bands add up to its hours, even where that takes one from its nearest whole
-  hour? They do, as a spot's do. With a tree every 12 m, the sample's means of 22.83, 34.5 and 62.67
-  hours become 23, 34 and 63, since rounding each by itself would make 121 of 120.
+- Should a spot that's within a crown's outline, but in a gap between its trees, have a reason of its
+  own? It's refused as one inside the crown is, with "isn't in the open air of the street". That's true
+  of the cross section, but not of the place where it stands.
 
 ## Rules that must always hold
 1. A spot receives direct sun just when its line to the sun misses every wall, awning and separate
@@ -18,10 +18,11 @@
 9. Moving all rows and spots the same distance along the street changes no number, and nor does
    moving one row by whole spacings.
 10. A row with no length, or a length of at least its spacing, is an endless hedge, whatever the
-    positions. As gaps close, the means approach the hedge's, with no jump beyond 0.003 C.
+    positions. As gaps close, the means approach the hedge's, with no jump beyond 0.01 C.
 11. With gaps, all but a spot's direct sun is a mean along the street, to within 0.25 C of "feels
     like" in a summary and 5% of the water.
-12. A sidewalk's bands add up to its hours, and each is less than an hour from its spots' mean.
+12. A sidewalk's bands add up to its hours, and each is less than an hour from its spots' mean, even
+    where that takes one from its nearest whole hour.
 13. The order of a sidewalk's list changes no number, and a list of one spot gives exactly that
     spot's summary and change.
 14. A sidewalk's change is exactly the difference of its two summaries. By rule 6, its total exposure

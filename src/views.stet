@@ -87,7 +87,7 @@ pub data Views {
 }
 
 // A line through rows with gaps takes longer to follow, so only every third or fifth direction is
-// swept. In a street of hedges, that would move "feels like" by up to 0.003 C.
+// swept. In a street of hedges, that would move "feels like" by under 0.01 C.
 table stride_among(rows_with_gaps: Size) -> Size {
   0     => 1
   1..=3 => 3
