@@ -109,9 +109,10 @@ millimeter that takes it outside makes the night feel 0.3 C warmer.
 ### The size of the patches
 Each patch is evenly lit, so light slips through an opening that's much narrower than the patches
 around it, and the spot beneath looks too hot. Draw each slat as an awning. Awnings that are close
-together are cut finer by themselves, into as many as five pieces, and down to about 50 mm. With the
-usual 500 mm, that keeps most slats within 0.25 C of what 25 mm gives. These still need a smaller
-`patch_mm`, more so if they're pale:
+together are cut finer by themselves, into as many as five pieces, and down to about 50 mm. That
+takes time: ten days under 39 slats take about 0.3 s, and one day under 400 takes 10 s. With the usual
+500 mm, it keeps most slats within 0.25 C of what 25 mm gives. These still need a smaller `patch_mm`,
+more so if they're pale:
 - **Slats that are under about 100 mm from edge to edge.** White ones of 42 mm were 0.5 C too hot.
 - **Slats that overlap several deep, across the whole street.** Sheer white ones were 0.3 C too hot.
 - **Slats or other fine detail in a crown or in the outline,** which aren't cut any finer. White slats
@@ -193,7 +194,7 @@ A weaker beam is dropped, and diffuse light isn't checked. That catches a start 
 ## What's proved
 These rules are proved for every call that returns. **Whether a temperature, an exposure or a mean has
 the right value is only tested,** and the same goes for its change between two designs. The sun's
-position and the C++ wrapper are only tested too.
+position, the words that each reason is put in and the C++ wrapper are only tested too.
 - **Direct sun.** A spot's sunny minutes are exactly the five-minute steps in which its line to the
   sun touches no wall, ground, awning or crown. A separate crown blocks it by its side or its end,
   however many trees away, and a dry tree blocks it as a wet one does. The spot gets the weather's beam
@@ -271,7 +272,8 @@ C++ gets `street::Stopped` if not.
   among made-up outlines on a grid of five by five, are refused as buried just if a plain model finds
   them so, at the smallest scale and the largest.
 - **The C++ wrapper.** An hour that comes through it is held to the plain model's. It's also given
-  both ends of the ranges, numbers just beyond them, and each kind of bad drawing and bad hour.
+  both ends of the ranges, numbers just beyond them, and each kind of bad drawing and bad hour. Each
+  of 18 ways to write a sky's infrared gives what it says, or doesn't compile.
 
 **It hasn't been checked against measurements in a real street.** Use it to rank designs, and not to
 forecast temperatures. The street is the same all along, but for the gaps between trees. Surfaces are
