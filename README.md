@@ -83,7 +83,12 @@ spots or another year's weather, use each design's `summaries`.
 
 A crown needs some area outside the buildings and the ground, and an awning some length outside them
 or along their surface. Touching at a point isn't enough, and the plains beyond the outline's ends
-are ground. A shape that's buried is refused by its number.
+are ground. A shape that's buried is refused by its number. Where two awnings, or two crowns, are
+drawn in the same place, the later one hides the earlier.
+
+A spot has to be in the open air, which is judged in the cross section. It must be strictly between
+the outline's ends, above the outline, and outside every awning and every crown's outline. So a spot
+within a crown's outline is refused even if it stands in a gap between the trees.
 
 **Draw a thin roof as an awning.** No heat passes from one face of the outline to another, so the
 underside of a canopy never feels the sun on its top. An outline is refused, by the first such
