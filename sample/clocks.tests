@@ -2,7 +2,7 @@
 
 import /src/weather { Weather }
 import /street { Setup, Simulation }
-import ./seville { as_built, run, seville, weather_at }
+import ./seville { as_built, seville, step_through, weather_at }
 
 fn started_late(hours: Int) -> Simulation {
   start_unix_seconds = seville().start_unix_seconds + 3600 * hours
@@ -15,21 +15,21 @@ fn with_beam(hour: Size, direct_normal: F64) -> Weather {
 
 test "a start that's five hours early is refused on the first morning" {
   var simulation = started_late(-5)
-  _ = run(edit simulation, 0, 6)
+  _ = step_through(edit simulation, 0, 6)
   expect simulation.step(weather_at(6), []) fails :sunshine_at_night
 }
 
 test "a night's beam is refused above 50 W/m2, and dropped up to that" {
   var refused = started_late(2), dark = started_late(2)
-  expect run(edit refused, 0, 18) == run(edit dark, 0, 18)
+  expect step_through(edit refused, 0, 18) == step_through(edit dark, 0, 18)
   expect weather_at(18).direct_normal.is_near(473.0, 1.0)
   expect refused.step(weather_at(18), []) fails :sunshine_at_night
   expect refused.step(with_beam(18, 50.1), []) fails :sunshine_at_night
   expect refused.step(with_beam(18, 50.0), []) == dark.step(with_beam(18, 0.0), [])
-  expect run(edit refused, 19, 30) == run(edit dark, 19, 30)
+  expect step_through(edit refused, 19, 30) == step_through(edit dark, 19, 30)
 }
 
 test "a start that's one hour late still passes" {
   var simulation = started_late(1)
-  expect run(edit simulation, 0, 240) succeeds
+  expect step_through(edit simulation, 0, 240) succeeds
 }

@@ -6,26 +6,26 @@ import /src/section { Section }
 import /src/weather { Weather }
 import /street { Setup, Simulation, compare, compare_sidewalk, describe }
 import ./seville {
-  after_ten_days, as_built, north_trees, planted, run, separate_trees, seville, weather_at,
+  Run, as_built, north_trees, planted, separate_trees, seville, step_through, weather_at,
 }
 
 test "spots that were swapped or moved aren't compared" {
   (north, south) = (as_built().spots[0], as_built().spots[1])
-  baseline = after_ten_days(as_built())
+  baseline = Run(as_built()).simulation
 
-  swapped = after_ten_days(Section { ..as_built(), spots: [south, north] })
+  swapped = Run(Section { ..as_built(), spots: [south, north] }).simulation
   expect compare(baseline, swapped, 48, 240) fails :spot_differs(0)
 
-  moved = after_ten_days(Section { ..as_built(), spots: [north, at(7500, 1101)] })
+  moved = Run(Section { ..as_built(), spots: [north, at(7500, 1101)] }).simulation
   expect compare(baseline, moved, 48, 240) fails :spot_differs(1)
 }
 
 test "spots need the same positions, even where that changes no number" {
-  baseline = after_ten_days(planted([], [0, 6000]))
+  baseline = Run(planted([], [0, 6000])).simulation
   row = separate_trees(12_000)
-  expect compare(baseline, after_ten_days(planted([row], [0, 6000])), 48, 240) succeeds
+  expect compare(baseline, Run(planted([row], [0, 6000])).simulation, 48, 240) succeeds
 
-  moved = after_ten_days(each(planted([row], [0, 18_000]), planted([], [0, 6001])))
+  moved = Run(each(planted([row], [0, 18_000]), planted([], [0, 6001]))).simulation
   expect compare(baseline, moved, 48, 240) fails :spot_position_differs(1)
 }
 
@@ -71,9 +71,9 @@ fn pale_paving_with(hour_100: Weather) -> Simulation {
   var section = as_built()
   for material in [1, 2] { section.materials[material].albedo = 0.45 }
   var simulation = Simulation.new(section, seville())
-  _ = run(edit simulation, 0, 100)
+  _ = step_through(edit simulation, 0, 100)
   _ = simulation.step(hour_100, [])
-  _ = run(edit simulation, 101, 240)
+  _ = step_through(edit simulation, 101, 240)
   simulation
 }
 
@@ -84,7 +84,7 @@ test "a span is only compared if it ends before the weather first differs" {
     Weather { ..usual, sky_infrared: 400.0 },
   )
 
-  (baseline, design) = (after_ten_days(as_built()), pale_paving_with(odd))
+  (baseline, design) = (Run(as_built()).simulation, pale_paving_with(odd))
   expect compare(baseline, design, 48, 100) == compare(baseline, pale_paving_with(usual), 48, 100)
   expect compare(baseline, design, 48, 101) fails :weather_differs(100)
   expect compare(baseline, design, 120, 240) fails :weather_differs(100)
@@ -95,9 +95,9 @@ test "a span is only compared if it ends before the weather first differs" {
 test "the drawing, the watering, the rest of the setup and refused hours may all differ" {
   setup = Setup { ..seville(), start_temperature: 30.0, street_wind_share: 0.3, patch_mm: 250 }
   var design = Simulation.new(Section { ..as_built(), trees: [north_trees()] }, setup)
-  _ = run(edit design, 0, 10, rows: 1)
+  _ = step_through(edit design, 0, 10, rows: 1)
   gap = Weather { ..weather_at(10), air_temperature: 999.0 }
   expect design.step(gap, []) fails :weather_out_of_range(:air_temperature)
-  _ = run(edit design, 10, 240, rows: 1)
-  expect compare(after_ten_days(as_built()), design, 48, 240) succeeds
+  _ = step_through(edit design, 10, 240, rows: 1)
+  expect compare(Run(as_built()).simulation, design, 48, 240) succeeds
 }

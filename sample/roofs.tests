@@ -5,7 +5,7 @@ import /src/geometry { Point }
 import /src/samples { at }
 import /src/section { Layer, Material, Section, Stretch }
 import /street { Simulation, describe }
-import ./seville { after_ten_days, as_built, north_feel, seville }
+import ./seville { Run, as_built, seville }
 
 // Puts a steel roof through the corners before that stretch. The first corner is on the wall.
 fn with_roof(corners: [Point], stretch: Size = 0) -> Section {
@@ -50,7 +50,7 @@ test "a thin roof is refused by its underside" {
 test "a roof that's thick enough, or narrow enough, is accepted" {
   (section, by_day) =
     each((canopy(3000, 3050), 38.09), (canopy(500, 3002), 45.08), (wedge(3100), 38.1))
-  expect north_feel(after_ten_days(section)).0.is_near(by_day, 0.02)
+  expect Run(section).north_feel().day.is_near(by_day, 0.02)
 }
 
 test "any other fault comes before a thin roof" {

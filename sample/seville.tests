@@ -3,9 +3,13 @@
 import math { pi }
 import /src/samples { at }
 import /src/section { Awning, Cover, Layer, Material, Section, Stretch, Tree }
+import /src/summary { Period, Summary }
 import /src/sun { Site }
 import /src/weather { Weather }
 import /street { Hour, Setup, Simulation }
+
+// Where a pedestrian on the north sidewalk stands.
+const north_spot = at(1500, 1100)
 
 // From 00:00 UTC on 20 July 2027.
 pub fn seville() -> Setup {
@@ -55,7 +59,7 @@ pub fn as_built() -> Section {
     ],
     awnings: [],
     trees: [],
-    spots: [at(1500, 1100), at(7500, 1100)],
+    spots: [north_spot, at(7500, 1100)],
   }
 }
 
@@ -92,7 +96,7 @@ pub fn separate_trees(spacing_mm: Int) -> Tree {
 
 // The street with these rows, and a spot on the north sidewalk at each of the positions.
 pub fn planted(trees: List<Tree>, positions_mm: List<Int>) -> Section {
-  spots = positions_mm.map(_ => at(1500, 1100))
+  spots = positions_mm.map(_ => north_spot)
   Section { ..as_built(), trees, spots, spot_positions_mm: positions_mm }
 }
 
@@ -101,7 +105,12 @@ pub fn each_meter_of(length_mm: Int) -> List<Int> {
 }
 
 // Steps through these hours of the weather, and waters each of the rows at 05:00.
-pub fn run(edit simulation: Simulation, first: Size, end: Size, rows: Size = 0) -> List<Hour> {
+pub fn step_through(
+  edit simulation: Simulation,
+  first: Size,
+  end: Size,
+  rows: Size = 0,
+) -> List<Hour> {
   var hours = List<Hour>()
   for hour in first..end {
     watering_ml = List.filled(if hour % 24 == 5 { rows } else { 0 }, 150_000)
@@ -111,15 +120,44 @@ pub fn run(edit simulation: Simulation, first: Size, end: Size, rows: Size = 0) 
   hours
 }
 
-pub fn after_ten_days(section: Section) -> Simulation {
-  var simulation = Simulation.new(section, seville())
-  _ = run(edit simulation, 0, 240, section.trees.size)
-  simulation
+// A design that has been through the heat wave, and the hours that it gave.
+pub data Run { section: Section, simulation: Simulation, hours: List<Hour> }
+
+pub fn Run.new(
+  section: Section,
+  hour_count: Size = 240,
+  setup: Setup = seville(),
+  is_watered: Bool = true,
+) -> Run {
+  var simulation = Simulation.new(section, setup)
+  rows = if is_watered { section.trees.size } else { 0 }
+  hours = step_through(edit simulation, 0, hour_count, rows)
+  Run { section, simulation, hours }
 }
 
-// How the north sidewalk feels by day and by night, over hours 48 to 240.
-pub fn north_feel(simulation: Simulation) -> (F64, F64) {
-  summary = simulation.summaries(48, 240)[0]
-  (day, night) = (summary.day.mean else panic("no day"), summary.night.mean else panic("no night"))
-  (day.feels_like, night.feels_like)
+// What one tree of the row evaporated.
+pub fn Run.liters(self, row: Size = 0) -> F64 {
+  F64(@hours.sum(hour => hour.trees[row].evaporated_ml)) / 1000.0
+}
+
+// The mean of "feels like", in Celsius.
+pub data Feel { day: F64, night: F64 }
+
+// Over all the spots on the north sidewalk, and hours 48 to 240.
+pub fn Run.north_feel(self) -> Feel {
+  var north = List<Summary>()
+  for spot, summary in @simulation.summaries(48, 240) {
+    if @section.spots[spot] == north_spot { north.push(summary) }
+  }
+
+  Feel {
+    day: north.sum(summary => feel_of(summary.day)) / F64(north.size),
+    night: north.sum(summary => feel_of(summary.night)) / F64(north.size),
+  }
+}
+
+pub fn feel_of(period: Period) -> F64 { (period.mean else panic("it has no hours")).feels_like }
+
+pub fn Feel.is_near(self, day: F64, night: F64, slack: F64) -> Bool {
+  @day.is_near(day, slack) and @night.is_near(night, slack)
 }

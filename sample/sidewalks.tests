@@ -3,10 +3,10 @@
 import /src/faults { Fault }
 import /src/summary { Period }
 import /street { Simulation, compare, compare_sidewalk }
-import ./seville { after_ten_days, as_built, each_meter_of, planted, separate_trees, seville }
+import ./seville { Run, as_built, each_meter_of, planted, separate_trees, seville }
 
 fn trees_every(spacing_mm: Int) -> Simulation {
-  after_ten_days(planted([separate_trees(spacing_mm)], each_meter_of(spacing_mm)))
+  Run(planted([separate_trees(spacing_mm)], each_meter_of(spacing_mm))).simulation
 }
 
 fn first_spots(count: Size) -> List<Int> { List.filled_by(count, spot => spot) }
@@ -17,7 +17,7 @@ fn expect_period(period: Period, hours: Int, band_hours: List<Int>, feels_like: 
 }
 
 test "the two spots of the street as built make one summary" {
-  both = after_ten_days(as_built()).sidewalk_summary([0, 1], 48, 240)
+  both = Run(as_built()).simulation.sidewalk_summary([0, 1], 48, 240)
   expect_period(both.day, 120, [4, 12, 28, 60, 16], 43.58)
   expect_period(both.night, 72, [4, 36, 32, 0, 0], 31.71)
 
@@ -50,7 +50,7 @@ test "the bands add up to the hours, where rounding each would make one more" {
 }
 
 test "a span may have no day, or no hours at all, but has to have been stepped" {
-  street = after_ten_days(as_built())
+  street = Run(as_built()).simulation
   nothing = Period { hours: 0, band_hours: [0, 0, 0, 0, 0], mean: none }
   small_hours = street.sidewalk_summary([0, 1], 48, 52)
   expect small_hours.day == nothing
@@ -63,7 +63,7 @@ test "a span may have no day, or no hours at all, but has to have been stepped" 
 }
 
 test "a bad list is refused by its first bad number, in a summary and in a change" {
-  street = after_ten_days(as_built())
+  street = Run(as_built()).simulation
   cases: List<(List<Int>, Fault)> = [
     ([], :no_spots_listed),
     ([0, 2], :unknown_spot(2)),
@@ -80,7 +80,7 @@ test "a bad list is refused by its first bad number, in a summary and in a chang
 }
 
 test "a tree every 25 m takes 22 hours out of the hottest band" {
-  (baseline, design) = (after_ten_days(planted([], each_meter_of(25_000))), trees_every(25_000))
+  (baseline, design) = (Run(planted([], each_meter_of(25_000))).simulation, trees_every(25_000))
   change = compare_sidewalk(baseline, design, first_spots(25), 48, 240)
   expect_period(change.day, 120, [0, 3, 3, 16, -22], -2.29)
   expect_period(change.night, 72, [0, 0, 0, 0, 0], 0.01)
@@ -88,8 +88,8 @@ test "a tree every 25 m takes 22 hours out of the hottest band" {
 }
 
 test "a change is refused over a spot that isn't listed, and before the list is looked at" {
-  baseline = after_ten_days(planted([], [0, 6000]))
-  design = after_ten_days(planted([], [0, 6001]))
+  baseline = Run(planted([], [0, 6000])).simulation
+  design = Run(planted([], [0, 6001])).simulation
   expect compare_sidewalk(baseline, design, [0], 48, 240) fails :spot_position_differs(1)
   expect baseline.sidewalk_summary([0], 48, 240) succeeds
   expect design.sidewalk_summary([0], 48, 240) succeeds

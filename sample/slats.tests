@@ -2,7 +2,7 @@
 
 import /src/samples { at }
 import /src/section { Awning, Cover, Section }
-import ./seville { after_ten_days, as_built, north_awning, north_feel }
+import ./seville { Run, as_built, north_awning }
 
 // Slats at 45 degrees over the north sidewalk, whose tops are toward the wall or away from it.
 fn slatted(rise: Int, spacing: Int, albedo: F64, leans_left: Bool = true) -> Section {
@@ -16,7 +16,7 @@ fn slatted(rise: Int, spacing: Int, albedo: F64, leans_left: Bool = true) -> Sec
   section
 }
 
-// The ticket allows 0.25 C. This asks more, so that a slip shows.
+// Slats may be out by 0.25 C. This asks more, so that a slip shows.
 test "slats feel as they do with small patches" {
   set_time_limit(120s)
   (section, count, by_day) = each(
@@ -27,10 +27,10 @@ test "slats feel as they do with small patches" {
   )
 
   expect section.awnings.size == count
-  expect north_feel(after_ten_days(section)).0.is_near(by_day, 0.1)
+  expect Run(section).north_feel().day.is_near(by_day, 0.1)
 }
 
 test "the sample's own awning feels as it always has" {
-  (day, night) = north_feel(after_ten_days(Section { ..as_built(), awnings: [north_awning()] }))
-  expect day.is_near(39.25, 0.02) and night.is_near(32.12, 0.02)
+  run = Run(Section { ..as_built(), awnings: [north_awning()] })
+  expect run.north_feel().is_near(39.25, 32.12, 0.02)
 }
