@@ -86,7 +86,7 @@ fn expect_alike_at_noon(section: Section, slack: F64) {
 }
 
 fn boxes(left: Int, bottom: Int, right: Int, top: Int, spacing_mm: Int, length_mm: Int) -> Tree {
-  crown: List<Point> = [at(left, bottom), at(right, bottom), at(right, top), at(left, top)]
+  crown = sample.box(left, bottom, right, top)
   Tree { ..sample.north_trees(), crown, spacing_mm, length_mm }
 }
 

@@ -4,7 +4,7 @@ import /src/geometry { Point }
 import /src/samples { at }
 import /src/section { Awning, Section, Tree }
 import /street { Simulation }
-import ./seville { as_built, north_awning, north_trees, seville }
+import ./seville { as_built, box, north_awning, north_trees, seville }
 
 fn with_crowns(crowns: [List<Point>]) -> Simulation {
   trees = crowns.map(crown => Tree { ..north_trees(), crown })
@@ -16,13 +16,9 @@ fn with_awnings(ends: [(Point, Point)]) -> Simulation {
   Simulation.new(Section { ..as_built(), awnings }, seville())
 }
 
-fn box_up_to(top: Int) -> List<Point> {
-  [at(1000, -3000), at(3000, -3000), at(3000, top), at(1000, top)]
-}
-
 test "a crown needs some area above the ground" {
-  expect with_crowns([box_up_to(0)]) fails :crown_is_buried(0)
-  expect with_crowns([box_up_to(1)]) succeeds
+  expect with_crowns([box(1000, -3000, 3000, 0)]) fails :crown_is_buried(0)
+  expect with_crowns([box(1000, -3000, 3000, 1)]) succeeds
 
   crown = north_trees().crown
   negated = crown.map(corner => at(corner.x, -corner.z))

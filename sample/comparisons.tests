@@ -6,7 +6,7 @@ import /src/section { Section }
 import /src/weather { Weather }
 import /street { Setup, Simulation, compare, compare_sidewalk, describe }
 import ./seville {
-  Run, as_built, north_trees, planted, separate_trees, seville, step_through, weather_at,
+  Run, as_built, feel_of, north_trees, planted, separate_trees, seville, step_through, weather_at,
 }
 
 test "spots that were swapped or moved aren't compared" {
@@ -100,4 +100,11 @@ test "the drawing, the watering, the rest of the setup and refused hours may all
   expect design.step(gap, []) fails :weather_out_of_range(:air_temperature)
   _ = step_through(edit design, 10, 240, rows: 1)
   expect compare(Run(as_built()).simulation, design, 48, 240) succeeds
+}
+
+test "a cooler start still shows after two days" {
+  (end_hour, wanted) = each((240, -0.1), (120, -0.21))
+  cooler = Run(as_built(), setup: Setup { ..seville(), start_temperature: 20.0 })
+  change = compare(Run(as_built()).simulation, cooler.simulation, 48, end_hour)[0]
+  expect feel_of(change.day).is_near(wanted, 0.02) and feel_of(change.night).is_near(wanted, 0.02)
 }

@@ -3,7 +3,7 @@
 import /src/samples { at }
 import /src/section { Section, Tree }
 import /street { Hour, Setup, Simulation }
-import ./seville { Run, each_meter_of, north_trees, planted, separate_trees, seville }
+import ./seville { Run, box, each_meter_of, north_trees, planted, separate_trees, seville }
 
 test "each spot has its own sunny minutes, and all have the same means" {
   day = Run(planted([separate_trees(12_000)], [0, 1800, 8000, -4000]), 24).hours
@@ -84,7 +84,7 @@ fn two_rows(second_mm: Int, moved_mm: Int = 0, hours: Size = 24) -> Run {
   first = Tree { ..separate_trees(12_000), position_mm: moved_mm }
   second = Tree {
     ..separate_trees(9000),
-    crown: [at(6000, 3000), at(8500, 3000), at(8500, 7000), at(6000, 7000)],
+    crown: box(6000, 3000, 8500, 7000),
     length_mm: 2500,
     position_mm: second_mm + moved_mm,
   }
@@ -110,4 +110,26 @@ test "staggering the rows changes the spots' sun, but not the means" {
   for index, hour in after {
     expect hour.trees == before[index].trees and hour.budget == before[index].budget
   }
+}
+
+// A tree every 6 m, drawn as this many rows that take turns.
+fn alternating(row_count: Size) -> Run {
+  rows = List.filled_by(row_count, row => Tree {
+    ..separate_trees(6000 * row_count),
+    crown: box(300, 3000, 5700, 8000),
+    position_mm: 6000 * row,
+  })
+
+  Run(planted(rows, each_meter_of(12_000)))
+}
+
+fn sunny_minutes_of(run: Run) -> List<Int> {
+  run.hours.flat_map(hour => hour.spots.map(spot => spot.sunny_minutes))
+}
+
+test "the same trees look hotter as several rows, whose gaps are unrelated, in the same sun" {
+  (row_count, by_day) = each((1, 37.47), (2, 38.03), (4, 38.27))
+  run = alternating(row_count)
+  expect run.north_feel().day.is_near(by_day, 0.02)
+  expect sunny_minutes_of(run) == sunny_minutes_of(alternating(1))
 }

@@ -3,9 +3,9 @@
 import /src/faults { Fault }
 import /src/geometry { Point }
 import /src/samples { at }
-import /src/section { Layer, Material, Section, Stretch }
-import /street { Simulation, describe }
-import ./seville { Run, as_built, seville }
+import /src/section { Awning, Layer, Material, Section, Stretch, Tree }
+import /street { Setup, Simulation, describe }
+import ./seville { Run, as_built, box, north_awning, separate_trees, seville }
 
 // Puts a steel roof through the corners before that stretch. The first corner is on the wall.
 fn with_roof(corners: [Point], stretch: Size = 0) -> Section {
@@ -53,6 +53,17 @@ test "a roof that's thick enough, or narrow enough, is accepted" {
   expect Run(section).north_feel().day.is_near(by_day, 0.02)
 }
 
+// A canopy 3 m deep and 2 mm thick, whose underside is drawn in six stretches.
+fn ribbed_canopy(first_x: Int) -> Section {
+  underside = [3000, first_x, 2000, 1500, 1000, 500, 0].map(x => at(x, 3000))
+  with_roof([at(0, 3002), at(3000, 3002)] + underside)
+}
+
+test "a thin roof is accepted in stretches of 500 mm, but not with one of 501" {
+  expect Run(ribbed_canopy(2500)).north_feel().day.is_near(38.09, 0.02)
+  expect Simulation.new(ribbed_canopy(2499), seville()) fails :roof_too_thin(3)
+}
+
 test "any other fault comes before a thin roof" {
   var section = canopy(3000, 3002), setup = seville()
   setup.band_limits = [32.0, 27.0]
@@ -60,4 +71,31 @@ test "any other fault comes before a thin roof" {
 
   section.spot_positions_mm = [0, 0, 0]
   expect Simulation.new(section, seville()) fails :more_positions_than_spots
+}
+
+test "a design with many faults is told them in a fixed order, which ends with the thin roof" {
+  var section = canopy(3000, 3002), setup = Setup { ..seville(), band_limits: [32.0, 27.0] }
+  section.awnings = [
+    Awning { ..north_awning(), from: at(0, 2500), to: at(-2000, 2500) },
+    Awning { ..north_awning(), from: at(500, 2500), to: at(500, 2500) },
+  ]
+
+  section.trees = [
+    Tree { ..separate_trees(12_000), crown: box(4000, 3000, 8000, 8000), length_mm: 0 },
+  ]
+  section.spots[1] = at(6000, 5000)
+  section.spot_positions_mm = [0, 8000]
+
+  expect Simulation.new(section, setup) fails :awning_has_no_length(1)
+  section.awnings.truncate(1)
+  expect Simulation.new(section, setup) fails :spot_not_in_open_air(1)
+  section.spots.truncate(1)
+  section.spot_positions_mm.truncate(1)
+  expect Simulation.new(section, setup) fails :awning_is_buried(0)
+  section.awnings.clear()
+  expect Simulation.new(section, setup) fails :crown_has_no_length(0)
+  section.trees[0].length_mm = 3600
+  expect Simulation.new(section, setup) fails :band_limits_not_rising
+  setup.band_limits = [27.0, 32.0]
+  expect Simulation.new(section, setup) fails :roof_too_thin(3)
 }

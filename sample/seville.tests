@@ -1,6 +1,7 @@
 // The street, the setup and the weather of hosts/cpp/heat_wave.cpp, for the tests beside this file.
 
 import math { pi }
+import /src/geometry { Point }
 import /src/samples { at }
 import /src/section { Awning, Cover, Layer, Material, Section, Stretch, Tree }
 import /src/summary { Period, Summary }
@@ -92,6 +93,11 @@ pub fn north_trees() -> Tree {
 // The same trees, each 3.6 m long, with gaps between them.
 pub fn separate_trees(spacing_mm: Int) -> Tree {
   Tree { ..north_trees(), spacing_mm, length_mm: 3600 }
+}
+
+// The corners of a crown that's a box.
+pub fn box(left: Int, bottom: Int, right: Int, top: Int) -> List<Point> {
+  [at(left, bottom), at(right, bottom), at(right, top), at(left, top)]
 }
 
 // The street with these rows, and a spot on the north sidewalk at each of the positions.
