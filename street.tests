@@ -2,8 +2,8 @@ import random
 import ./plain/random_streets {
   add_shapes_beyond, random_section, random_section_with_gaps, random_setup, random_weather,
 }
+import ./src/fixtures { Extras, at, awning, canyon, cluttered, hot_day, outline, tree, with_gaps }
 import ./src/geometry { Coordinate }
-import ./src/samples { Extras, at, awning, canyon, cluttered, hot_day, outline, tree, with_gaps }
 import ./src/section { Awning, Cover, Layer, Material, Tree }
 
 // A street that runs north on the equator, from midnight at the March equinox of 2027.

@@ -4,8 +4,8 @@
 
 import random { Rng }
 import /src/faults { check_section }
+import /src/fixtures { at, awning, outline, tree }
 import /src/geometry { Point }
-import /src/samples { at, awning, outline, tree }
 import /src/section { Section, Tree }
 
 data Place { x: F64, z: F64 }

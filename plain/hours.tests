@@ -2,21 +2,21 @@
 
 import math
 import random
-import /src/samples { at, awning }
+import /src/fixtures { at, awning }
 import /src/section { Section }
 import /street { Hour, Simulation, compare }
 import ./heat { Model }
-import ./lane { lane, seville, watering_at, weather_at }
+import ./lane { lane, lane_setup, lane_watering, lane_weather }
 import ./light { Drawing }
 import ./random_streets { add_shapes_beyond, random_section, random_setup, random_weather }
 
 test "a day's sunlight at each spot is the plain model's" {
-  (section, setup) = (lane(), seville())
+  (section, setup) = (lane(), lane_setup())
   drawing = Drawing.new(section, setup.patch_mm)
   views = section.spots.map(spot => drawing.person_view(spot))
   var simulation = Simulation.new(section, setup)
   for index in 0..24 {
-    weather = weather_at(index)
+    weather = lane_weather(index)
     hour = simulation.step(weather, [])
     suns = List.filled_by(12, step => setup.site.sun_at(hour.start_unix_seconds + 300 * step + 150))
     lights =
@@ -80,11 +80,11 @@ fn expect_same(found: Hour, wanted: Hour) {
 }
 
 test "every number of every hour of a day is the plain model's" {
-  var simulation = Simulation.new(lane(), seville()), model = Model.new(lane(), seville())
+  var simulation = Simulation.new(lane(), lane_setup()), model = Model.new(lane(), lane_setup())
   var hours = List<Hour>()
   for index in 0..24 {
-    hours.push(simulation.step(weather_at(index), watering_at(index)))
-    expect_same(hours[index], model.step(weather_at(index), watering_at(index)))
+    hours.push(simulation.step(lane_weather(index), lane_watering(index)))
+    expect_same(hours[index], model.step(lane_weather(index), lane_watering(index)))
   }
 
   // The day is worth comparing: each spot has sun, and the small tree runs dry and then overflows.
@@ -97,7 +97,7 @@ test "every number of every hour of a day is the plain model's" {
 }
 
 test "so is each hour under slats, which are cut finer than the rest" {
-  var section = lane(), setup = seville()
+  var section = lane(), setup = lane_setup()
   section.awnings = [
     awning(at(11_300, 2700), at(11_000, 3000)),
     awning(at(11_430, 2700), at(11_130, 3000)),
@@ -109,17 +109,17 @@ test "so is each hour under slats, which are cut finer than the rest" {
   setup.start_unix_seconds += 12 * 3600
   var simulation = Simulation.new(section, setup), model = Model.new(section, setup)
   for index in 12..15 {
-    expect_same(simulation.step(weather_at(index), []), model.step(weather_at(index), []))
+    expect_same(simulation.step(lane_weather(index), []), model.step(lane_weather(index), []))
   }
 }
 
 test "each spot's means, and what felling the trees changes, are the plain model's" {
   felled = Section { ..lane(), trees: [] }
-  var before = Simulation.new(lane(), seville()), after = Simulation.new(felled, seville())
-  var model_before = Model.new(lane(), seville()), model_after = Model.new(felled, seville())
+  var before = Simulation.new(lane(), lane_setup()), after = Simulation.new(felled, lane_setup())
+  var model_before = Model.new(lane(), lane_setup()), model_after = Model.new(felled, lane_setup())
   var hours = List<(Hour, Hour)>()
   for index in 0..16 {
-    weather = weather_at(index)
+    weather = lane_weather(index)
     _ = (before.step(weather, []), after.step(weather, []))
     hours.push((model_before.step(weather, []), model_after.step(weather, [])))
   }
@@ -176,9 +176,9 @@ fn table_of(hour: Hour) -> Text {
 const recorded_hour: [u8] = embed "lane_hour.txt"
 
 test "lane_hour.txt is the plain model's hour from 13:00" {
-  var model = Model.new(lane(), seville())
-  for index in 0..13 { _ = model.step(weather_at(index), watering_at(index)) }
-  expect table_of(model.step(weather_at(13), watering_at(13))) == recorded_hour.utf8_lossy()
+  var model = Model.new(lane(), lane_setup())
+  for index in 0..13 { _ = model.step(lane_weather(index), lane_watering(index)) }
+  expect table_of(model.step(lane_weather(13), lane_watering(13))) == recorded_hour.utf8_lossy()
 }
 
 fn expect_same_hours(seed: u64, beyond_mm: Int? = none) {

@@ -1,6 +1,6 @@
 // A street in which no two parts are alike, so that using the wrong one shows.
 
-import /src/samples { at }
+import /src/fixtures { at }
 import /src/section { Awning, Cover, Layer, Material, Section, Stretch, Tree }
 import /src/sun { Site }
 import /src/weather { Weather }
@@ -80,7 +80,7 @@ pub fn lane() -> Section {
 }
 
 // From 00:00 UTC on 20 July 2027.
-pub fn seville() -> Setup {
+pub fn lane_setup() -> Setup {
   Setup {
     site: Site { latitude: 37.39, longitude: -5.99, bearing: 25.0 },
     start_unix_seconds: 1_816_041_600,
@@ -92,7 +92,7 @@ pub fn seville() -> Setup {
 }
 
 // No two hours are alike. Some beam is left on at night, when it should be ignored.
-pub fn weather_at(hour: Size) -> Weather {
+pub fn lane_weather(hour: Size) -> Weather {
   warmth = F64(12 - (hour - 15).abs())
   Weather {
     air_temperature: 28.0 + warmth,
@@ -104,6 +104,6 @@ pub fn weather_at(hour: Size) -> Weather {
   }
 }
 
-pub fn watering_at(hour: Size) -> List<Int> {
+pub fn lane_watering(hour: Size) -> List<Int> {
   if hour == 13 { [5000, 9000] } else { [] }
 }

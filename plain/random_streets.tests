@@ -2,8 +2,8 @@
 // the plain model is only for shapes that don't overlap.
 
 import random { Rng }
+import /src/fixtures { at }
 import /src/geometry { Point }
-import /src/samples { at }
 import /src/section { Awning, Cover, Layer, Material, Section, Stretch, Tree }
 import /src/sun { Site }
 import /src/weather { Weather }

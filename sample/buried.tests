@@ -1,7 +1,7 @@
 // A shape that's wholly inside the buildings and the ground is refused.
 
+import /src/fixtures { at }
 import /src/geometry { Point }
-import /src/samples { at }
 import /src/section { Awning, Section, Tree }
 import /street { Simulation }
 import ./seville { as_built, box, north_awning, north_trees, seville }

@@ -1,7 +1,7 @@
 // Two designs are only compared at the same spots, after the same weather.
 
 import /src/faults { Fault }
-import /src/samples { at }
+import /src/fixtures { at }
 import /src/section { Section }
 import /src/weather { Weather }
 import /street { Setup, Simulation, compare, compare_sidewalk, describe }

@@ -1,7 +1,7 @@
 // A shape that's wholly beyond an end of the outline leaves the street's air alone.
 
+import /src/fixtures { at }
 import /src/geometry { Point }
-import /src/samples { at }
 import /src/section { Awning, Section, Tree }
 import ./seville { Run, as_built, north_awning, north_trees }
 

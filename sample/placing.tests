@@ -1,6 +1,6 @@
 // Lengths and positions along the street that make no sense are refused.
 
-import /src/samples { at }
+import /src/fixtures { at }
 import /src/section { Section, Tree }
 import /street { Simulation }
 import ./seville { planted, separate_trees, seville }

@@ -1,8 +1,8 @@
 // No heat passes through the outline, so a thin roof that's drawn in it is refused.
 
 import /src/faults { Fault }
+import /src/fixtures { at }
 import /src/geometry { Point }
-import /src/samples { at }
 import /src/section { Awning, Layer, Material, Section, Stretch, Tree }
 import /street { Setup, Simulation, describe }
 import ./seville { Run, as_built, box, north_awning, separate_trees, seville }

@@ -1,8 +1,8 @@
 // The street, the setup and the weather of hosts/cpp/heat_wave.cpp, for the tests beside this file.
 
 import math { pi }
+import /src/fixtures { at }
 import /src/geometry { Point }
-import /src/samples { at }
 import /src/section { Awning, Cover, Layer, Material, Section, Stretch, Tree }
 import /src/summary { Period, Summary }
 import /src/sun { Site }

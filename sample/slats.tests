@@ -1,6 +1,6 @@
 // With the usual patches, slats feel as they do with patches of 25 mm.
 
-import /src/samples { at }
+import /src/fixtures { at }
 import /src/section { Awning, Cover, Section }
 import ./seville { Run, as_built, north_awning }
 

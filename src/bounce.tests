@@ -1,4 +1,4 @@
-import ./samples { Extras, at, awning, canyon, cluttered, outline }
+import ./fixtures { Extras, at, awning, canyon, cluttered, outline }
 import ./section { Section }
 
 type Percent = Int where 0 <= it <= 99

@@ -1,5 +1,5 @@
+import ./fixtures { at }
 import ./geometry { max_along, ray_scale }
-import ./samples { at }
 
 fn box() -> List<Point> { [at(-10, 100), at(10, 100), at(10, 120), at(-10, 120)] }
 

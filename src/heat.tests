@@ -1,4 +1,4 @@
-import ./samples { Extras, at, awning, canyon, cluttered, hot_day, outline, tree }
+import ./fixtures { Extras, at, awning, canyon, cluttered, hot_day, outline, tree }
 import ./sun { sun_toward }
 
 // A section with the soil of its trees, under a steady wind of 1 m/s.

@@ -1,4 +1,4 @@
-import ./samples { at, tree }
+import ./fixtures { at, tree }
 
 // A crown that would settle at 40 C in air of 35 C, if it had no water.
 const sunny_crown = Balance { drive: 100.0 * 40.0 + 400.0 * 5.0, hold: 100.0, convection: 400.0 }

@@ -1,4 +1,4 @@
-import ./samples { at, awning, canyon, outline, tree }
+import ./fixtures { at, awning, canyon, outline, tree }
 
 test "the outline is cut evenly into patches of at most the given size" {
   mesh = Mesh.new(canyon(), 3000)

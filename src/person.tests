@@ -1,5 +1,5 @@
+import ./fixtures { Extras, at, canyon, cluttered, outline }
 import ./heat { Budget }
-import ./samples { Extras, at, canyon, cluttered, outline }
 import ./sun { sun_toward }
 import ./views { Glow }
 

@@ -1,4 +1,4 @@
-import ./samples {
+import ./fixtures {
   CrownLengths, Extras, at, awning, canyon, cluttered, hot_day, outline, tree, with_gaps,
 }
 import ./sun { sun_toward }
@@ -30,7 +30,7 @@ test "light that gets through a cloth is taken in by the black ground that it li
   expect radiation.absorbed_by(0, light).is_near(4.0 * 0.9 * 900.0, 0.1)
 }
 
-// Meters. These reach past both ends of the samples and into the ground, but not up to a roof.
+// Meters. These reach past both ends of the fixtures and into the ground, but not up to a roof.
 type Across = Int where -4 <= it <= 14
 type Low = Int where -4 <= it <= 6
 data Sunken { is_tree: Bool, from: (Across, Low), to: (Across, Low) }

@@ -1,4 +1,4 @@
-import ./samples { at, awning, canyon, outline, tree }
+import ./fixtures { at, awning, canyon, outline, tree }
 
 const overhead = Ray { right: 0, up: 1 }
 

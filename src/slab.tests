@@ -1,5 +1,5 @@
 import math
-import ./samples { asphalt, brick }
+import ./fixtures { asphalt, brick }
 import ./section { Celsius, Layer }
 
 // Puts `flux` W/m2 into the slab for one step, and returns its surface's temperature.

@@ -1,11 +1,11 @@
+import ./fixtures { Extras, at, awning, canyon, cluttered, tree }
 import ./geometry { Ray }
 import ./mesh { place_of }
-import ./samples { Extras, at, awning, canyon, cluttered, tree }
 import ./section { Section }
 
 type Slant = Int where -40 <= it <= 40
 
-// These rays pass through no corner of a sample from its spot.
+// These rays pass through no corner of a fixture from its spot.
 fn ray_of(slant: Slant) -> Ray { Ray { right: 1009 * slant + 1, up: 10_007 } }
 
 fn toward(ray: Ray) -> Direction {

@@ -1,4 +1,4 @@
-import ./samples { CrownLengths, Extras, at, canyon, cluttered, outline, tree, with_gaps }
+import ./fixtures { CrownLengths, Extras, at, canyon, cluttered, outline, tree, with_gaps }
 import ./section { Section, Tree }
 
 test "a canyon's views are those of Hottel's crossed strings" {

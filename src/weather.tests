@@ -1,4 +1,4 @@
-import ./samples { hot_day }
+import ./fixtures { hot_day }
 
 test "a gap in a weather file is noticed, whichever measure it's in" {
   gap = each(9999.0, -999.0, F64.nan(), F64.infinity())

@@ -24,7 +24,7 @@ static const street::Section lane = {
     .spots = {{2700, 1100}, {7000, 1200}, {12100, 900}},
 };
 
-static const street::Setup seville = {
+static const street::Setup lane_setup = {
     .site = {.latitude = 37.39, .longitude = -5.99, .bearing = 25},
     .start_unix_seconds = 1816041600,
     .start_temperature = 26,
@@ -33,7 +33,7 @@ static const street::Setup seville = {
     .band_limits = {24, 38, 44, 47},
 };
 
-static street::Weather weather_at(int hour) {
+static street::Weather lane_weather(int hour) {
   double warmth = 12 - std::abs(hour - 15);
   return {
       .air_temperature = 28 + warmth,
@@ -58,9 +58,9 @@ template <class... Numbers> static void expect_row(const std::string &name, Numb
 }
 
 int main() {
-  street::Simulation simulation(lane, seville);
-  for (int hour = 0; hour < 13; hour++) simulation.step(weather_at(hour));
-  street::Hour hour = simulation.step(weather_at(13), {5000, 9000});
+  street::Simulation simulation(lane, lane_setup);
+  for (int hour = 0; hour < 13; hour++) simulation.step(lane_weather(hour));
+  street::Hour hour = simulation.step(lane_weather(13), {5000, 9000});
 
   for (const street::Reading &spot : hour.spots) {
     const street::Conditions &felt = spot.conditions;

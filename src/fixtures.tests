@@ -1,4 +1,4 @@
-// Streets and their parts, for the other tests to share.
+// Simple streets and their parts, for the other tests to share. The sample's street is in sample/.
 
 import ./geometry { Coordinate, Point }
 import ./section { Awning, Cover, Layer, Material, Milliliters, Section, Stretch, Tree }
