@@ -1,6 +1,7 @@
 import random
 import ./plain/random_streets {
   add_shapes_beyond, random_section, random_section_with_gaps, random_setup, random_weather,
+  step_or_dim,
 }
 import ./src/fixtures { Extras, at, awning, canyon, cluttered, hot_day, outline, tree, with_gaps }
 import ./src/geometry { Coordinate }
@@ -27,16 +28,6 @@ fn Simulation.run(edit self, hours: Size) -> List<Hour> {
   var results = List<Hour>()
   for _ in 0..hours { results.push(@step(weather_at(@hours), [])) }
   results
-}
-
-// For weather that was made up with no regard to the sun. If its beam is refused, it's dimmed to
-// the most that a night can have.
-fn Simulation.step_or_dim(edit self, weather: Weather, watering_ml: [Int]) -> Hour {
-  @step(weather, watering_ml) catch :sunshine_at_night {
-    dimmed = @step(Weather { ..weather, direct_normal: 50.0 }, watering_ml)
-    expect not dimmed.is_day
-    dimmed
-  }
 }
 
 fn first_day(section: Section) -> List<Hour> {
@@ -239,8 +230,9 @@ test "in any street, a dry tree shades as a wet one does, and is as warm as one 
 
   for _ in 0..3 {
     weather = random_weather(edit rng)
-    (hour, wet_hour, shut_hour) =
-      (dry.step_or_dim(weather, []), wet.step_or_dim(weather, []), shut.step_or_dim(weather, []))
+    hour = step_or_dim(edit dry, weather).hour
+    wet_hour = step_or_dim(edit wet, weather).hour
+    shut_hour = step_or_dim(edit shut, weather).hour
     expect hour.spots == shut_hour.spots and hour.budget == shut_hour.budget
     expect hour.trees[chosen].leaf_temperature == shut_hour.trees[chosen].leaf_temperature
     expect hour.budget.sunlight_out == wet_hour.budget.sunlight_out
@@ -302,7 +294,7 @@ test "any materials in any weather give parts that add up" (
 
   var simulation = Simulation.new(section, Setup { ..equator(), site, patch_mm: 20_000 })
   for roll in dice {
-    exposure = simulation.step_or_dim(wild_weather(roll), []).spots[0].conditions.exposure
+    exposure = step_or_dim(edit simulation, wild_weather(roll)).hour.spots[0].conditions.exposure
     expect exposure.total == exposure.sun + exposure.reflections + exposure.warm_surfaces
     expect 0.0 <= exposure.direct_sun <= exposure.sun and exposure.reflections >= 0.0
     expect 0.0 <= exposure.sky_infrared <= exposure.warm_surfaces < 10_000.0
@@ -334,8 +326,8 @@ test "any materials and trees in any weather keep the energy's books" (
 
   var simulation = Simulation.new(section, Setup { ..setup, patch_mm: 20_000, band_limits: [] })
   for roll in dice {
-    hour =
-      simulation.step_or_dim(wild_weather(roll), section.trees.map(_ => Int(roll / 64).pow(20)))
+    watering_ml = section.trees.map(_ => Int(roll / 64).pow(20))
+    hour = step_or_dim(edit simulation, wild_weather(roll), watering_ml).hour
     b = hour.budget
     flows = [
       b.sunlight_out,
@@ -375,7 +367,7 @@ test "in any street, moving everything, and each row by whole spacings, changes 
   var before = Simulation.new(section, setup), after = Simulation.new(moved, setup)
   for _ in 0..12 {
     weather = random_weather(edit rng)
-    expect before.step_or_dim(weather, []) == after.step_or_dim(weather, [])
+    expect step_or_dim(edit before, weather).hour == step_or_dim(edit after, weather).hour
   }
 }
 

@@ -10,7 +10,9 @@ import /street { Setup, Simulation }
 import ./heat { Model }
 import ./lane { lane, lane_setup, lane_weather }
 import ./light { Drawing }
-import ./random_streets { random_section_with_gaps, random_setup, random_weather }
+import ./random_streets {
+  Stepped, random_section_with_gaps, random_setup, random_weather, step_or_dim,
+}
 
 test "in any street, a spot has the sun just when the plain model's ray gets to the sky" (
   seed: u64,
@@ -47,13 +49,10 @@ fn expect_alike(section: Section, setup: Setup, weathers: [Weather], slack: F64,
   var simulation = Simulation.new(section, setup), model = Model.new(section, setup)
   var found_ml = section.trees.map(_ => 0.0), wanted_ml = section.trees.map(_ => 0.0)
   for given in weathers {
-    weather = if model.is_too_sunny(given) {
-      Weather { ..given, direct_normal: 0.0 }
-    } else {
-      given
-    }
+    Stepped { weather, hour: found } = step_or_dim(edit simulation, given)
+    expect (weather != given) == model.is_too_sunny(given)
 
-    (found, wanted) = (simulation.step(weather, []), model.step(weather, []))
+    wanted = model.step(weather, [])
     for spot, reading in found.spots {
       expect reading.sunny_minutes == wanted.spots[spot].sunny_minutes
       expect reading.conditions.feels_like.is_near(wanted.spots[spot].conditions.feels_like, slack)

@@ -8,7 +8,9 @@ import /street { Hour, Simulation, compare }
 import ./heat { Model }
 import ./lane { lane, lane_setup, lane_watering, lane_weather }
 import ./light { Drawing }
-import ./random_streets { add_shapes_beyond, random_section, random_setup, random_weather }
+import ./random_streets {
+  Stepped, add_shapes_beyond, random_section, random_setup, random_weather, step_or_dim,
+}
 
 test "a day's sunlight at each spot is the plain model's" {
   (section, setup) = (lane(), lane_setup())
@@ -193,13 +195,10 @@ fn expect_same_hours(seed: u64, beyond_mm: Int? = none) {
       for _ in section.trees { watering_ml.push(rng.below(20_000)) }
     }
 
-    var weather = random_weather(edit rng)
-    if model.is_too_sunny(weather) {
-      expect simulation.step(weather, watering_ml) fails :sunshine_at_night
-      weather.direct_normal = 50.0
-    }
-
-    expect_same(simulation.step(weather, watering_ml), model.step(weather, watering_ml))
+    given = random_weather(edit rng)
+    Stepped { weather, hour } = step_or_dim(edit simulation, given, watering_ml)
+    expect (weather != given) == model.is_too_sunny(given)
+    expect_same(hour, model.step(weather, watering_ml))
   }
 }
 

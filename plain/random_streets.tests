@@ -7,7 +7,7 @@ import /src/geometry { Point }
 import /src/section { Awning, Cover, Layer, Material, Section, Stretch, Tree }
 import /src/sun { Site }
 import /src/weather { Weather }
-import /street { Setup }
+import /street { Hour, Setup, Simulation }
 
 fn between(edit rng: Rng, low: F64, high: F64) -> F64 { low + (high - low) * rng.float() }
 
@@ -151,4 +151,24 @@ pub fn random_weather(edit rng: Rng) -> Weather {
     diffuse_horizontal: between(edit rng, 0.0, 300.0),
     sky_infrared: if rng.below(2) == 0 { between(edit rng, 200.0, 500.0) } else { none },
   }
+}
+
+// An hour, and the weather that it was stepped with.
+pub data Stepped { weather: Weather, hour: Hour }
+
+// Steps weather that was made up with no regard to the sun. If its beam is refused, it's dimmed to
+// the most that a night can have.
+pub fn step_or_dim(
+  edit simulation: Simulation,
+  weather: Weather,
+  watering_ml: [Int] = [],
+) -> Stepped {
+  hour = simulation.step(weather, watering_ml) catch :sunshine_at_night {
+    dimmed = Weather { ..weather, direct_normal: 50.0 }
+    night = simulation.step(dimmed, watering_ml)
+    expect not night.is_day
+    return Stepped { weather: dimmed, hour: night }
+  }
+
+  Stepped { weather, hour }
 }

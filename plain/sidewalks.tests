@@ -4,7 +4,7 @@ import random { Rng }
 import /src/person { Conditions }
 import /src/summary { Period }
 import /street { Hour, Setup, Simulation, compare, compare_sidewalk }
-import ./random_streets { random_section_with_gaps, random_setup, random_weather }
+import ./random_streets { random_section_with_gaps, random_setup, random_weather, step_or_dim }
 
 // A street before and after its trees were planted, with some of its spots and some of its hours.
 type Trial {
@@ -29,12 +29,7 @@ fn Trial.new(seed: u64) -> Trial {
   section.trees = []
   var baseline = Simulation.new(section, setup)
   for _ in 0..12 {
-    var weather = random_weather(edit rng)
-    _ = baseline.step(weather, []) catch :sunshine_at_night {
-      weather.direct_normal = 0.0
-      baseline.step(weather, [])
-    }
-
+    weather = step_or_dim(edit baseline, random_weather(edit rng)).weather
     design_hours.push(design.step(weather, []))
   }
 
