@@ -174,7 +174,7 @@ fn table_of(hour: Hour) -> Text {
   text + row("heat", [b.carried_off_by_air, b.evaporation, b.stored, b.passed_behind, b.in_transit])
 }
 
-// hosts/cpp/lane.cpp draws the same lane, and holds what comes through the wrapper to this file.
+// test/cpp/lane.cpp draws the same lane, and holds what comes through the wrapper to this file.
 const recorded_hour: [u8] = embed "lane_hour.txt"
 
 test "lane_hour.txt is the plain model's hour from 13:00" {

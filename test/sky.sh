@@ -7,7 +7,7 @@ stet build --lib c street.stet -o dist/sky
 
 # A caller may not turn warnings on, or read them, so only an error counts as a refusal.
 meaning_of() {
-  if c++ -std=c++20 -w -isystem dist/sky "-DSKY=$1" hosts/cpp/sky.cpp \
+  if c++ -std=c++20 -w -isystem dist/sky -Ihosts/cpp "-DSKY=$1" test/cpp/sky.cpp \
     dist/sky/*.o dist/sky/libstreet.a -pthread -o dist/sky/caller 2> /dev/null; then
     dist/sky/caller
   else
