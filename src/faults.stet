@@ -6,6 +6,9 @@ import ./section { Milliliters, Section, Tree }
 import ./weather { Measure, Weather }
 
 // Why a call was refused. Each number is a position in a list, or an hour, and counts from 0.
+//
+// In C, the kinds are numbered from 0 in this order, and callers rely on those numbers. So a new
+// kind goes at the end, and none may be moved or removed.
 pub type Fault =
   // The outline doesn't run from its leftmost point to its rightmost.
   | outline_not_left_to_right

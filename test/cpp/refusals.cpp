@@ -7,6 +7,35 @@
 
 #include "street.hpp"
 
+// Callers rely on these numbers, which come from the order of the kinds in src/faults.stet.
+static_assert(street_Fault_outline_not_left_to_right == 0);
+static_assert(street_Fault_outline_touches_itself == 1);
+static_assert(street_Fault_unknown_material == 2);
+static_assert(street_Fault_awning_has_no_length == 3);
+static_assert(street_Fault_crown_has_no_area == 4);
+static_assert(street_Fault_crown_touches_itself == 5);
+static_assert(street_Fault_spot_not_in_open_air == 6);
+static_assert(street_Fault_band_limits_not_rising == 7);
+static_assert(street_Fault_weather_out_of_range == 8);
+static_assert(street_Fault_watering_not_one_for_each_tree == 9);
+static_assert(street_Fault_watering_out_of_range == 10);
+static_assert(street_Fault_hours_not_stepped == 11);
+static_assert(street_Fault_not_comparable == 12);
+static_assert(street_Fault_spot_differs == 13);
+static_assert(street_Fault_weather_differs == 14);
+static_assert(street_Fault_sunshine_at_night == 15);
+static_assert(street_Fault_crown_is_buried == 16);
+static_assert(street_Fault_awning_is_buried == 17);
+static_assert(street_Fault_crown_has_no_length == 18);
+static_assert(street_Fault_tree_position_out_of_range == 19);
+static_assert(street_Fault_spot_position_out_of_range == 20);
+static_assert(street_Fault_more_positions_than_spots == 21);
+static_assert(street_Fault_no_spots_listed == 22);
+static_assert(street_Fault_unknown_spot == 23);
+static_assert(street_Fault_spot_listed_twice == 24);
+static_assert(street_Fault_roof_too_thin == 25);
+static_assert(street_Fault_spot_position_differs == 26);
+
 // A good street and a good hour, for each test to spoil in one way.
 struct Input {
   street::Section section = {

@@ -73,6 +73,32 @@ static void a_bad_drawing_is_refused_with_the_reason() {
   EXPECT(thrown<street::Stopped>(make).find("LightShare") != std::string::npos);
 }
 
+// Returns the number of the kind of fault that the action is refused for, or -1.
+template <class Action> static int kind_refused(Action action) {
+  try {
+    action();
+  } catch (const street::Refused &refused) {
+    return refused.fault.kind;
+  }
+  return -1;
+}
+
+static void a_refusal_has_its_kinds_number() {
+  street::Section backward = canyon(), roofed = canyon(), along = canyon();
+  backward.start.x = 1;
+  roofed.outline.insert(roofed.outline.begin(), {{{0, 8002}, 0}, {{900, 8000}, 0}, {{0, 8000}, 0}});
+  along.spot_positions_mm = {1};
+  street::Setup falling = equator();
+  falling.band_limits = {32, 27};
+  street::Simulation simulation(canyon(), equator());
+
+  EXPECT(kind_refused([&] { street::Simulation(backward, equator()); }) == 0);
+  EXPECT(kind_refused([&] { street::Simulation(canyon(), falling); }) == 7);
+  EXPECT(kind_refused([&] { simulation.step(hot_at(12)); }) == 15);
+  EXPECT(kind_refused([&] { street::Simulation(roofed, equator()); }) == 25);
+  EXPECT(kind_refused([&] { street::Simulation(along, equator()).change_from(simulation, 0, 0); }) == 26);
+}
+
 static void a_tree_drinks_what_it_is_given_and_then_only_shades() {
   street::Section section = canyon();
   section.trees = {{
@@ -283,6 +309,7 @@ static void a_bad_list_of_spots_is_refused_with_the_reason() {
 int main() {
   the_sun_crosses_the_gap_around_noon();
   a_bad_drawing_is_refused_with_the_reason();
+  a_refusal_has_its_kinds_number();
   a_tree_drinks_what_it_is_given_and_then_only_shades();
   a_spot_in_a_gap_gets_the_sun();
   a_simulation_carries_on_after_a_refused_hour();
