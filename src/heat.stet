@@ -56,10 +56,10 @@ pub type Heat {
   // One for each body of the outline.
   slabs: List<Slab>,
   trees: List<Tree>,
-  // For each body, whether it's outside the street, and so in the air above the roofs.
-  is_outside: List<Bool>,
-  // The meters through which the street's air is swapped, in which such bodies play no part.
-  opening: F64,
+  // One for each body. Those outside the street are in the air above the roofs.
+  is_in_street: List<Bool>,
+  // The meters through which the street's air is swapped for that above.
+  vent_width: F64,
 }
 
 pub fn Heat.new(section: Section, patch_mm: Length, temperature: F64) -> Heat {
@@ -69,21 +69,18 @@ pub fn Heat.new(section: Section, patch_mm: Length, temperature: F64) -> Heat {
     Slab.new(section.materials[section.outline[index].material], temperature)
   })
 
-  is_outside = mesh.bodies.map(body => match body.part {
-    :stretch(_) => false
-    :awning(at) => section.is_outside_street([section.awnings[at].from, section.awnings[at].to])
-    :crown(at) => section.is_outside_street(section.trees[at].crown)
-  })
-
+  is_in_street = mesh.bodies.map(body => section.is_in_street(body.part))
   temperatures = List.filled(mesh.bodies.size, temperature)
   radiation = Radiation.new(section, mesh)
-  opening = if is_outside.has(true) {
+
+  // Shapes outside the street don't air it, so if there are any, it's measured again without them.
+  vent_width = if is_in_street.has(false) {
     Views.new(Mesh.new(section.street_alone(), patch_mm)).opening()
   } else {
-    radiation.opening()
+    radiation.views.opening()
   }
 
-  Heat { radiation, temperatures, slabs, trees: section.trees, is_outside, opening }
+  Heat { radiation, temperatures, slabs, trees: section.trees, is_in_street, vent_width }
 }
 
 // The body that's the crown of this tree.
@@ -134,7 +131,7 @@ fn Heat.step(
   light = @radiation.sunlight(sun, weather)
   warmth = @radiation.warmth(@temperatures, weather)
   balances = @begin_step(light, warmth, street_wind, weather.air_temperature)
-  exchange = ventilation(weather) * @opening
+  exchange = ventilation(weather) * @vent_width
   var air = AirBalance.new(balances, weather.air_temperature, exchange)
 
   thirsts = List.filled_by(@trees.size, tree => {
@@ -151,7 +148,7 @@ fn Heat.step(
     cooling = soils[tree].evaporate(thirsts[tree].watts(air_if_watered) * spacing) / spacing
     coolings[@crown_of(tree)] = cooling
     air.drive -= thirsts[tree].share_from_air * cooling
-    if not @is_outside[@crown_of(tree)] { cooling_in_street += cooling }
+    if @is_in_street[@crown_of(tree)] { cooling_in_street += cooling }
   }
 
   var budget = Budget {
@@ -164,7 +161,7 @@ fn Heat.step(
 
   for body, balance in balances {
     @settle(body, balance.temperature(air.temperature(), coolings[body]), edit budget)
-    if @is_outside[body] {
+    if not @is_in_street[body] {
       excess = @temperatures[body] - weather.air_temperature
       budget.carried_off_by_air += @convection(body, street_wind) * excess
     }
@@ -197,7 +194,7 @@ fn Heat.begin_step(
       balance.hold += area * uptake.admittance
     }
 
-    balances.push(if @is_outside[body] { balance.in_other_air(above) } else { balance })
+    balances.push(if @is_in_street[body] { balance } else { balance.in_other_air(above) })
   }
 
   balances

@@ -1,7 +1,7 @@
 // Cuts a drawing into short patches, each of which is taken to be evenly lit and evenly warm.
 
 import ./geometry { Edge, Point, signed_double_area }
-import ./section { Awning, Length, Section, Tree }
+import ./section { Awning, Length, Part, Section, Tree }
 
 // A place in the cross section, in meters.
 pub data Place { x: F64, z: F64 }
@@ -17,9 +17,6 @@ pub data Face {
   // For a crown with gaps, its position in the mesh's rows.
   row: Size? = none,
 }
-
-// What a surface was drawn as, with its position in the section's outline, awnings or trees.
-pub type Part = stretch(Size) | awning(Size) | crown(Size)
 
 // The patches from `first` up to `end`, which share one temperature. They're a piece of the
 // outline, the two sides of a piece of awning, or a whole crown.

@@ -1,8 +1,8 @@
 // Sunlight and infrared in one section, given the sun, the weather and how warm each body is.
 
 import ./bounce { Bounce, Bounced, Scattering }
-import ./mesh { Gaps, Mesh, Part }
-import ./section { Cover, Section }
+import ./mesh { Gaps, Mesh }
+import ./section { Cover, Part, Section }
 import ./sun { Sun }
 import ./sweep { Direction, lit_widths }
 import ./views { Glow, Views }
@@ -15,7 +15,7 @@ pub type Radiation {
   pub readonly mesh: Mesh,
   // One for each body.
   pub readonly emissivities: List<F64>,
-  views: Views,
+  pub readonly views: Views,
   light: Bounce,
   infrared: Bounce,
 }
@@ -104,8 +104,6 @@ pub fn Radiation.warmth(self, temperatures: [F64], weather: Weather) -> Bounced 
   own = Glow { patches, sky: weather.infrared_from_sky(), beyond }
   @infrared.spread(@views, own, List.filled(@mesh.patches.size, 0.0))
 }
-
-pub fn Radiation.opening(self) -> F64 { @views.opening() }
 
 // A body's square meters of surface for each meter of street.
 pub fn Radiation.area_of(self, body: Size) -> F64 {

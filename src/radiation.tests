@@ -53,7 +53,7 @@ test "nothing that's drawn below the roofs lets more light or air into the stree
   }
 
   filled = Radiation.new(section, Mesh.new(section, 20_000))
-  expect filled.opening().is_near(bare.opening(), 1e-6)
+  expect filled.views.opening().is_near(bare.views.opening(), 1e-6)
   for sun in [
     sun_toward(-0.9, 0.1),
     sun_toward(-0.5, 0.5),

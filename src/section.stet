@@ -100,6 +100,9 @@ pub data Section {
   spot_positions_mm: List<Int> = [],
 }
 
+// What a surface was drawn as, with its position in the section's outline, awnings or trees.
+pub type Part = stretch(Size) | awning(Size) | crown(Size)
+
 // Where along the street a spot is.
 pub fn Section.position_of(self, spot: Size) -> Int { @spot_positions_mm.get(spot) else 0 }
 
@@ -115,18 +118,31 @@ pub fn Section.outline_edges(self) -> List<Edge> {
 
 pub fn Section.end(self) -> Point { @outline.last()?.to else @start }
 
-// Whether a crown or an awning with these corners lies wholly beyond one end of the outline.
-pub fn Section.is_outside_street(self, corners: [Point]) -> Bool {
+// A crown or an awning is outside the street if it lies wholly beyond one end of the outline.
+pub fn Section.is_in_street(self, part: Part) -> Bool {
+  match part {
+    :stretch(_) => true
+    :awning(index) => not @is_beyond_an_end([@awnings[index].from, @awnings[index].to])
+    :crown(index) => not @is_beyond_an_end(@trees[index].crown)
+  }
+}
+
+fn Section.is_beyond_an_end(self, corners: [Point]) -> Bool {
   corners.all(corner => corner.x < @start.x) or corners.all(corner => corner.x > @end().x)
 }
 
 // The section without the shapes that are outside the street.
 pub fn Section.street_alone(self) -> Section {
-  Section {
-    ..self,
-    awnings: @awnings.filter(awning => not @is_outside_street([awning.from, awning.to])),
-    trees: @trees.filter(tree => not @is_outside_street(tree.crown)),
+  var street = Section { ..self, awnings: [], trees: [] }
+  for index, awning in @awnings {
+    if @is_in_street(:awning(index)) { street.awnings.push(awning) }
   }
+
+  for index, tree in @trees {
+    if @is_in_street(:crown(index)) { street.trees.push(tree) }
+  }
+
+  street
 }
 
 pub fn Awning.edge(self) -> Edge { Edge { from: @from, to: @to } }
