@@ -3,10 +3,7 @@
 // A step is implicit in conduction, in convection, in evaporation and in what a body radiates. Only
 // the infrared that it gets from the others is from the step's start.
 
-import ./air {
-  Air, AirBalance, Balance, leaf_convection, psychrometric_constant, surface_convection,
-  ventilation,
-}
+import ./air { Air, Balance, StreetAir, leaf_convection, surface_convection }
 import ./bounce { Bounced }
 import ./leaves { Thirst, crown_openness, watered_air }
 import ./mesh { Mesh }
@@ -131,47 +128,16 @@ fn Heat.step(
   light = @radiation.sunlight(sun, weather)
   warmth = @radiation.warmth(@temperatures, weather)
   balances = @begin_step(light, warmth, street_wind, weather.air_temperature)
-  exchange = ventilation(weather) * @vent_width
-  var air = AirBalance.new(balances, weather.air_temperature, exchange)
 
-  thirsts = List.filled_by(@trees.size, tree => {
-    crown = @crown_of(tree)
-    brightness = @radiation.absorbed_by(crown, light) / @radiation.area_of(crown)
-    openness = crown_openness(@trees[tree], brightness, soils[tree].wetness(), street_wind)
-    Thirst.new(balances[crown], openness, @temperatures[crown], weather.vapor_pressure())
-  })
+  var air = StreetAir.new(balances, weather, street_wind, @vent_width)
+  thirsts = @thirsts(balances, light, weather, street_wind, soils)
+  coolings = @evaporate(balances, thirsts, edit air, edit soils)
 
-  air_if_watered = watered_air(air, thirsts)
-  var coolings = List.filled(balances.size, 0.0), cooling_in_street = 0.0
-  for tree in 0..soils.size {
-    spacing = @trees[tree].spacing_meters()
-    cooling = soils[tree].evaporate(thirsts[tree].watts(air_if_watered) * spacing) / spacing
-    coolings[@crown_of(tree)] = cooling
-    air.drive -= thirsts[tree].share_from_air * cooling
-    if @is_in_street[@crown_of(tree)] { cooling_in_street += cooling }
-  }
-
-  var budget = Budget {
-    sunlight_in: light.entering,
-    sunlight_out: light.leaving,
-    infrared_out: warmth.leaving - warmth.entering,
-    carried_off_by_air: exchange * (air.temperature() - weather.air_temperature),
-    evaporation: coolings.sum(),
-  }
-
-  for body, balance in balances {
-    @settle(body, balance.temperature(air.temperature(), coolings[body]), edit budget)
-    if not @is_in_street[body] {
-      excess = @temperatures[body] - weather.air_temperature
-      budget.carried_off_by_air += @convection(body, street_wind) * excess
-    }
-  }
-
-  vapor_pressure = weather.vapor_pressure() + psychrometric_constant * cooling_in_street / exchange
-  street_air = Air { temperature: air.temperature(), vapor_pressure, wind_speed: street_wind }
-  Scene { light: light.glow, warmth: warmth.glow, air: street_air, budget }
+  budget = @finish_step(balances, coolings, air, light, warmth)
+  Scene { light: light.glow, warmth: warmth.glow, air: air.as_felt(), budget }
 }
 
+// Returns each body's balance. The rest of the step goes by those, and needn't ask where a body is.
 fn Heat.begin_step(
   edit self,
   light: Bounced,
@@ -181,7 +147,7 @@ fn Heat.begin_step(
 ) -> List<Balance> {
   var balances = List<Balance>()
   for body, temperature in @temperatures {
-    area = @radiation.area_of(body)
+    area = @radiation.body_areas[body]
     emitting = @emitting_area(body)
     absorbed = @radiation.absorbed_by(body, light) + @radiation.absorbed_by(body, warmth)
     hold = emitting * black_body_slope(temperature)
@@ -194,7 +160,7 @@ fn Heat.begin_step(
       balance.hold += area * uptake.admittance
     }
 
-    balances.push(if @is_in_street[body] { balance } else { balance.in_other_air(above) })
+    balances.push(if @is_in_street[body] { balance } else { balance.outside_street(above) })
   }
 
   balances
@@ -202,7 +168,7 @@ fn Heat.begin_step(
 
 // W/K between a body and the air around it, for each meter of street.
 fn Heat.convection(self, body: Size, wind: F64) -> F64 {
-  area = @radiation.area_of(body)
+  area = @radiation.body_areas[body]
   :crown(tree) = @radiation.mesh.bodies[body].part else return area * surface_convection(wind)
 
   // A crown that blocks the sun has at least its own outside for the air to touch.
@@ -210,7 +176,71 @@ fn Heat.convection(self, body: Size, wind: F64) -> F64 {
 }
 
 fn Heat.emitting_area(self, body: Size) -> F64 {
-  @radiation.area_of(body) * @radiation.emissivities[body]
+  @radiation.body_areas[body] * @radiation.emissivities[body]
+}
+
+// One for each tree.
+fn Heat.thirsts(
+  self,
+  balances: [Balance],
+  light: Bounced,
+  weather: Weather,
+  wind: F64,
+  soils: [Soil],
+) -> List<Thirst> {
+  List.filled_by(@trees.size, tree => {
+    crown = @crown_of(tree)
+    brightness = @radiation.absorbed_by(crown, light) / @radiation.body_areas[crown]
+    openness = crown_openness(@trees[tree], brightness, soils[tree].wetness(), wind)
+    Thirst.new(balances[crown], openness, @temperatures[crown], weather.vapor_pressure())
+  })
+}
+
+// Gives each tree as much of the water that it wants as its soil has. Returns each body's watts of
+// cooling, for each meter of street.
+fn Heat.evaporate(
+  self,
+  balances: [Balance],
+  thirsts: [Thirst],
+  edit air: StreetAir,
+  edit soils: [Soil],
+) -> List<F64> {
+  claim every tree in 0..soils.size { soils[tree].has_supply_of((old soils)[tree]) }
+
+  air_if_watered = watered_air(air.balance, thirsts)
+  var coolings = List.filled(balances.size, 0.0)
+  for tree in 0..soils.size {
+    (crown, spacing) = (@crown_of(tree), @trees[tree].spacing_meters())
+    coolings[crown] = soils[tree].evaporate(thirsts[tree].watts(air_if_watered) * spacing) / spacing
+    air.add_evaporation(balances[crown], coolings[crown])
+  }
+
+  coolings
+}
+
+// Takes each body to its new temperature, and returns where the step's energy went.
+fn Heat.finish_step(
+  edit self,
+  balances: [Balance],
+  coolings: [F64],
+  air: StreetAir,
+  light: Bounced,
+  warmth: Bounced,
+) -> Budget {
+  var budget = Budget {
+    sunlight_in: light.entering,
+    sunlight_out: light.leaving,
+    infrared_out: warmth.leaving - warmth.entering,
+    evaporation: coolings.sum(),
+  }
+
+  air_temperature = air.balance.temperature()
+  for body, balance in balances {
+    @settle(body, balance.temperature(air_temperature, coolings[body]), edit budget)
+  }
+
+  budget.carried_off_by_air = air.carried_off(balances, @temperatures)
+  budget
 }
 
 // Ends a body's step at its new temperature.
@@ -219,7 +249,7 @@ fn Heat.settle(edit self, body: Size, temperature: F64, edit budget: Budget) {
   budget.in_transit += @emitting_area(body) * black_body_slope(before) * (temperature - before)
 
   if edit @slabs.get(body) is some(slab) {
-    area = @radiation.area_of(body)
+    area = @radiation.body_areas[body]
     budget.stored += area * slab.finish_step(temperature)
     budget.passed_behind += area * slab.loss_behind()
   }

@@ -13,7 +13,8 @@ const albedo_beyond = 0.2
 
 pub type Radiation {
   pub readonly mesh: Mesh,
-  // One for each body.
+  // These have one for each body. An area is its square meters of surface for each meter of street.
+  pub readonly body_areas: List<F64>,
   pub readonly emissivities: List<F64>,
   pub readonly views: Views,
   light: Bounce,
@@ -40,8 +41,9 @@ pub fn Radiation.new(section: Section, take mesh: Mesh) -> Radiation {
     }
   })
 
+  body_areas = mesh.bodies.map(body => views.areas[body.first..body.end].sum())
   emissivities = mesh.bodies.map(body => F64(cover_of(section, body.part).emissivity))
-  Radiation { mesh, emissivities, views, light, infrared }
+  Radiation { mesh, body_areas, emissivities, views, light, infrared }
 }
 
 // What the ends reflect and what they let through both go into a gap. Some of that lands on the
@@ -103,11 +105,6 @@ pub fn Radiation.warmth(self, temperatures: [F64], weather: Weather) -> Bounced 
   beyond = black_body(weather.air_temperature)
   own = Glow { patches, sky: weather.infrared_from_sky(), beyond }
   @infrared.spread(@views, own, List.filled(@mesh.patches.size, 0.0))
-}
-
-// A body's square meters of surface for each meter of street.
-pub fn Radiation.area_of(self, body: Size) -> F64 {
-  @views.areas[@mesh.bodies[body].first..@mesh.bodies[body].end].sum()
 }
 
 // The watts that a body takes in for each meter of street.

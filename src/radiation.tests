@@ -71,7 +71,7 @@ test "where all is equally warm, each body takes in what it gives off" (extras: 
   weather = Weather { ..hot_day(), sky_infrared: black_body(35.0) }
   warmth = radiation.warmth(radiation.mesh.bodies.map(_ => 35.0), weather)
   for body, emissivity in radiation.emissivities {
-    emitted = emissivity * radiation.area_of(body) * black_body(35.0)
+    emitted = emissivity * radiation.body_areas[body] * black_body(35.0)
     expect radiation.absorbed_by(body, warmth).is_near(emitted, 1e-6)
   }
 }
@@ -89,7 +89,7 @@ test "with gaps too, all the light that enters is absorbed or leaves, and even w
   var absorbed = 0.0
   for body, emissivity in radiation.emissivities {
     absorbed += radiation.absorbed_by(body, light)
-    emitted = emissivity * radiation.area_of(body) * black_body(35.0)
+    emitted = emissivity * radiation.body_areas[body] * black_body(35.0)
     expect radiation.absorbed_by(body, warmth).is_near(emitted, 1e-6)
   }
 
