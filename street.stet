@@ -1,10 +1,12 @@
 // Steps sunlight and stored heat around a street's cross section, for a caller in C++.
 
 import ./src/bands { Bands }
-import ./src/faults {
-  Fault, are_different_spots, check_hour, check_roofs, check_section, check_sidewalk, is_good_hour,
-  is_thin_roof, is_well_formed, is_well_placed,
+import ./src/checks/design {
+  check_roofs, check_section, is_thin_roof, is_true_of_roofs, is_well_formed, is_well_placed,
 }
+import ./src/checks/hours { check_hour, is_good_hour, is_true_of_hour }
+import ./src/checks/sidewalk { are_different_spots, check_sidewalk, is_true_of_sidewalk }
+import ./src/faults { Fault }
 import ./src/geometry { Point }
 import ./src/heat { Budget, Heat, Scene }
 import ./src/person { Conditions, Finite, Sunshine, body_views, open_beam, open_steps }
@@ -104,7 +106,7 @@ export fn Simulation.new(section: Section, setup: Setup) -> Simulation fails Fau
   claim if succeeds { is_well_formed(section) and is_well_placed(section) }
 
   // The reason is the first thin roof just when nothing else is wrong.
-  claim if fails Fault(fault) { fault.is_true_of_roofs(section) == is_otherwise_good }
+  claim if fails Fault(fault) { is_true_of_roofs(fault, section) == is_otherwise_good }
 
   claim if succeeds {
     identical(result.section, section) and identical(result.setup, setup)
@@ -136,7 +138,10 @@ export fn Simulation.step(edit self, weather: Weather, watering_ml: [Int]) -> Ho
   // An hour is only refused for its weather or its watering. The reason is true, and nothing
   // changes.
   claim fails == not is_good_hour(weather, has_sun, watering_ml, @soils.size)
-  claim if fails Fault(fault) { fault.is_true_of(weather, has_sun, watering_ml, @soils.size) }
+  claim if fails Fault(fault) {
+    is_true_of_hour(fault, weather, has_sun, watering_ml, @soils.size)
+  }
+
   claim if fails { identical(self, old self) }
   claim identical(@section, old @section) and identical(@setup, old @setup)
 
@@ -310,7 +315,7 @@ export fn Simulation.sidewalk_summary(self, spots: [Int], first_hour: Int, end_h
   // The span is checked first. The reason is true, and names the first bad number in the list.
   claim if fails Fault(fault) {
     if is_stepped {
-      fault.is_true_of_sidewalk(spots, @section.spots.size)
+      is_true_of_sidewalk(fault, spots, @section.spots.size)
     } else {
       fault == :hours_not_stepped
     }
@@ -440,7 +445,7 @@ export fn compare_sidewalk(
 
   claim if compare(baseline, design, first_hour, end_hour) succeeds {
     succeeds == (not spots.is_empty() and are_different_spots(spots, design.section.spots.size))
-      and if fails Fault(fault) { fault.is_true_of_sidewalk(spots, design.section.spots.size) }
+      and if fails Fault(fault) { is_true_of_sidewalk(fault, spots, design.section.spots.size) }
   }
 
   claim if succeeds {

@@ -1,6 +1,6 @@
 // The setup and the weather that the tests beside this file put the fixtures' canyon through.
 
-import /src/faults { check_section }
+import /src/checks/design { check_section }
 import /src/fixtures { Extras, at, canyon, cluttered, hot_day, tree }
 import /src/section { Section }
 import /src/sun { Site }

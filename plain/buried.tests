@@ -3,7 +3,7 @@
 // Everything is drawn on a grid from -2 to 2, so that shapes often touch the outline or lie on it.
 
 import random { Rng }
-import /src/faults { check_section }
+import /src/checks/design { check_section }
 import /src/fixtures { at, awning, outline, tree }
 import /src/geometry { Point }
 import /src/section { Section, Tree }

@@ -1,4 +1,4 @@
-import ./fixtures { at, awning, canyon, outline, tree }
+import /src/fixtures { at, awning, canyon, outline, tree }
 
 fn with_crown(crown: [Point]) -> Section {
   Section { ..canyon(), trees: [Tree { ..tree(at(0, 0), at(1, 1)), crown }] }
