@@ -1,10 +1,11 @@
 // Steps sunlight and stored heat around a street's cross section, for a caller in C++.
 
 import ./src/bands { Bands }
+import ./src/checks/comparison { Terms, check_comparison, first_differ_at, have_same_spots }
 import ./src/checks/design {
   check_roofs, check_section, is_thin_roof, is_true_of_roofs, is_well_formed, is_well_placed,
 }
-import ./src/checks/hours { check_hour, is_good_hour, is_true_of_hour }
+import ./src/checks/hours { check_hour, check_span, is_good_hour, is_true_of_hour }
 import ./src/checks/sidewalk { are_different_spots, check_sidewalk, is_true_of_sidewalk }
 import ./src/faults { Fault }
 import ./src/geometry { Point }
@@ -294,12 +295,8 @@ export fn Simulation.summaries(self, first_hour: Int, end_hour: Int) -> List<Sum
     every summary in result { summary.adds_up() }
   }
 
-  @check_span(first_hour, end_hour)
+  check_span(first_hour, end_hour, @hours)
   @histories.map(history => Summary.new(@bands, history[first_hour..end_hour]))
-}
-
-fn Simulation.check_span(self, first_hour: Int, end_hour: Int) fails Fault {
-  if not 0 <= first_hour <= end_hour <= @hours { fail :hours_not_stepped }
 }
 
 // One summary for the spots that are listed by number, which all weigh the same. It has one spot's
@@ -328,7 +325,7 @@ export fn Simulation.sidewalk_summary(self, spots: [Int], first_hour: Int, end_h
       and result.is_mean_count_of(@bands, spots.map(spot => @span(spot, first_hour, end_hour)))
   }
 
-  @check_span(first_hour, end_hour)
+  check_span(first_hour, end_hour, @hours)
   check_sidewalk(spots, @histories.size)
 
   // All spots have the same number of day hours.
@@ -423,7 +420,7 @@ export fn compare(
     }
   }
 
-  check_comparison(baseline, design, first_hour, end_hour)
+  check_comparison(baseline.terms(), design.terms(), first_hour, end_hour)
   before = baseline.summaries(first_hour, end_hour)
   after = design.summaries(first_hour, end_hour)
   List.filled_by(after.size, spot => after[spot].change_from(before[spot]))
@@ -456,55 +453,19 @@ export fn compare_sidewalk(
       )
   }
 
-  check_comparison(baseline, design, first_hour, end_hour)
+  check_comparison(baseline.terms(), design.terms(), first_hour, end_hour)
   before = baseline.sidewalk_summary(spots, first_hour, end_hour)
   design.sidewalk_summary(spots, first_hour, end_hour).change_from(before)
 }
 
-fn check_comparison(baseline: Simulation, design: Simulation, first_hour: Int, end_hour: Int)
-    fails Fault {
-  is_comparable = baseline.setup.site == design.setup.site
-    and baseline.setup.start_unix_seconds == design.setup.start_unix_seconds
-    and baseline.setup.band_limits == design.setup.band_limits
-    and baseline.section.spots.size == design.section.spots.size
-  if not is_comparable { fail :not_comparable }
-
-  baseline.check_span(first_hour, end_hour)
-  design.check_span(first_hour, end_hour)
-  for spot, point in design.section.spots {
-    if baseline.section.spots[spot] != point { fail :spot_differs(spot) }
-    if baseline.section.position_of(spot) != design.section.position_of(spot) {
-      fail :spot_position_differs(spot)
-    }
+fn Simulation.terms(self) -> Terms {
+  Terms {
+    site: @setup.site,
+    start_unix_seconds: @setup.start_unix_seconds,
+    band_limits: @setup.band_limits,
+    section: @section,
+    weather: @past_weather,
   }
-
-  // Walls remember the hours before the span.
-  if first_difference(baseline.past_weather[..end_hour], design.past_weather[..end_hour])
-      is some(hour) {
-    fail :weather_differs(hour)
-  }
-}
-
-// Whether the first `count` spots are at the same points and positions in both.
-spec fn have_same_spots(a: Section, b: Section, count: Int) -> Bool {
-  count <= min(a.spots.size, b.spots.size) and every i in 0..count {
-    a.spots[i] == b.spots[i]
-      and (a.spot_positions_mm.get(i) else 0) == (b.spot_positions_mm.get(i) else 0)
-  }
-}
-
-spec fn first_differ_at<T: Exact + Equal>(a: [T], b: [T], index: Int) -> Bool {
-  0 <= index < min(a.size, b.size) and a[index] != b[index] and every i in 0..index { a[i] == b[i] }
-}
-
-fn first_difference<T: Equal>(a: [T], b: [T]) -> Size? {
-  require a.size == b.size
-
-  for index in 0..a.size {
-    if a[index] != b[index] { return index }
-  }
-
-  none
 }
 
 // Words a refusal for a person.

@@ -1,4 +1,4 @@
-// Finds what's wrong with an hour's weather and watering.
+// Finds what's wrong with an hour's weather and watering, or with a span of hours.
 
 import /src/faults { Fault }
 import /src/section { Milliliters }
@@ -54,4 +54,8 @@ pub fn check_hour(weather: Weather, is_day: Bool, watering_ml: [Int], tree_count
   }
 
   if not is_day and weather.direct_normal > max_night_beam { fail :sunshine_at_night }
+}
+
+pub fn check_span(first_hour: Int, end_hour: Int, hours_stepped: Size) fails Fault {
+  if not 0 <= first_hour <= end_hour <= hours_stepped { fail :hours_not_stepped }
 }
