@@ -3,7 +3,7 @@
 import ./src/bands { Bands }
 import ./src/checks/comparison { Terms, check_comparison, first_differ_at, have_same_spots }
 import ./src/checks/design {
-  check_roofs, check_section, is_thin_roof, is_true_of_roofs, is_well_formed, is_well_placed,
+  check_design, check_layout, is_thin_roof, is_true_of_roofs, is_well_formed, is_well_placed,
 }
 import ./src/checks/hours { check_hour, check_span, is_good_hour, is_true_of_hour }
 import ./src/checks/sidewalk { are_different_spots, check_sidewalk, is_true_of_sidewalk }
@@ -98,7 +98,7 @@ export fn Simulation.new(section: Section, setup: Setup) -> Simulation fails Fau
     setup.band_limits[i - 1] < setup.band_limits[i]
   }
 
-  spec is_otherwise_good = limits_rise and check_section(section) succeeds
+  spec is_otherwise_good = limits_rise and check_layout(section) succeeds
 
   // No heat passes from one face of the outline to another, which would make a thin roof too cool.
   spec has_thin_roof = any stretch in 0..section.outline.size { is_thin_roof(section, stretch) }
@@ -118,9 +118,7 @@ export fn Simulation.new(section: Section, setup: Setup) -> Simulation fails Fau
     every index, tree in section.trees { result.soils[index].water_ml == tree.soil_water_ml }
   }
 
-  check_section(section)
-  bands = Bands.of(setup.band_limits) else fail Fault.band_limits_not_rising
-  check_roofs(section)
+  bands = check_design(section, setup.band_limits)
   heat = Heat.new(section, setup.patch_mm, setup.start_temperature)
   views = body_views(heat.radiation.mesh, section.spots)
   soils = section.trees.map(tree => Soil.new(tree.soil_capacity_ml, tree.soil_water_ml))

@@ -1,6 +1,6 @@
 // The setup and the weather that the tests beside this file put the fixtures' canyon through.
 
-import /src/checks/design { check_section }
+import /src/checks/design { check_layout }
 import /src/fixtures { Extras, at, canyon, cluttered, hot_day, tree }
 import /src/section { Section }
 import /src/sun { Site }
@@ -42,5 +42,5 @@ pub fn with_tree(water_ml: Int) -> Section {
 
 // The cluttered street, without the shapes that are refused for being buried.
 pub fn unburied(extras: Extras) -> Section {
-  cluttered(extras.filter(extra => check_section(cluttered([extra])) succeeds))
+  cluttered(extras.filter(extra => check_layout(cluttered([extra])) succeeds))
 }

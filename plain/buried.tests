@@ -3,7 +3,7 @@
 // Everything is drawn on a grid from -2 to 2, so that shapes often touch the outline or lie on it.
 
 import random { Rng }
-import /src/checks/design { check_section }
+import /src/checks/design { check_layout }
 import /src/fixtures { at, awning, outline, tree }
 import /src/geometry { Point }
 import /src/section { Section, Tree }
@@ -95,7 +95,7 @@ fn random_outline(edit rng: Rng) -> List<Point> {
   count = 2 + rng.below(6)
   loop {
     points = random_points(edit rng, count)
-    check_section(outline(points)) catch _ { continue }
+    check_layout(outline(points)) catch _ { continue }
     return points
   }
 }
@@ -123,9 +123,9 @@ test "an awning is refused just if every step along it is underground" (
     }
 
     if is_all_underground(ends[0], ends[1], ground_under(points)) {
-      expect check_section(section) fails :awning_is_buried(0)
+      expect check_layout(section) fails :awning_is_buried(0)
     } else {
-      expect check_section(section) succeeds
+      expect check_layout(section) succeeds
     }
   }
 }
@@ -140,12 +140,12 @@ test "a crown is refused just if the ground covers all of its area" (seed: u64, 
 
     // A crown that isn't a simple shape is refused even where it's clear of the ground.
     clear = Section { ..outline([at(-9, -9), at(9, -9)]), trees: [Tree { ..planted, crown }] }
-    check_section(clear) catch _ { continue }
+    check_layout(clear) catch _ { continue }
 
     if area_in_air(places(crown), places(ground_under(points))) < 1e-9 {
-      expect check_section(section) fails :crown_is_buried(0)
+      expect check_layout(section) fails :crown_is_buried(0)
     } else {
-      expect check_section(section) succeeds
+      expect check_layout(section) succeeds
     }
   }
 }

@@ -61,7 +61,7 @@ pub data Mesh {
   rows: List<Gaps> = [],
 }
 
-// The section has to have passed `check_section`.
+// The section has to have passed `check_design`.
 pub fn Mesh.new(section: Section, patch_mm: Length) -> Mesh {
   var mesh = Mesh {}
   for index in 0..section.outline.size {

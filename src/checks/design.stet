@@ -1,9 +1,22 @@
-// Finds what's wrong with a drawing, before any physics is done on it.
+// Finds what's wrong with a drawing and its heat bands, before any physics is done on them.
 
+import /src/bands { Bands }
 import /src/faults { Fault }
 import /src/geometry { Coordinate, Edge, Point, is_just_over, signed_double_area }
 import /src/ground { Ground }
+import /src/person { Finite }
 import /src/section { Section, Tree }
+
+// Makes every check, and returns the bands. Callers see the first fault, so the order matters.
+pub fn check_design(section: Section, band_limits: [Finite]) -> Bands fails Fault {
+  check_layout(section)
+  bands = Bands.of(band_limits) else fail :band_limits_not_rising
+
+  // A thin roof makes sense, and is only more than the model can do. So it's named after all that
+  // makes no sense, even in the bands.
+  check_roofs(section)
+  bands
+}
 
 // What's asked of a drawing, but for the rules on what may touch or bury what, which are only
 // tested.
@@ -17,7 +30,8 @@ pub spec fn is_well_formed(section: Section) -> Bool {
     and every spot in section.spots { left < spot.x < right }
 }
 
-pub fn check_section(section: Section) fails Fault {
+// Whether the shapes and the spots make sense where they are. It doesn't look for thin roofs.
+pub fn check_layout(section: Section) fails Fault {
   claim if succeeds { is_well_formed(section) and is_well_placed(section) }
 
   check_outline(section)
@@ -148,7 +162,7 @@ spec fn stretch_of(section: Section, index: Int) -> Edge {
 
 // No heat passes from one face of the outline to another, so a thin roof's underside would be far
 // too cool.
-pub fn check_roofs(section: Section) fails Fault {
+fn check_roofs(section: Section) fails Fault {
   claim succeeds == every stretch in 0..section.outline.size { not is_thin_roof(section, stretch) }
   claim if fails Fault(fault) { is_true_of_roofs(fault, section) }
 

@@ -6,39 +6,39 @@ fn with_crown(crown: [Point]) -> Section {
 
 test "overhangs, repeated points and overlapping crowns are accepted" {
   arcade = [at(0, 9000), at(2000, 3000), at(2000, 3000), at(0, 3000), at(0, 0), at(9000, 0)]
-  expect check_section(Section { ..outline(arcade), spots: [at(1000, 1100)] }) succeeds
+  expect check_layout(Section { ..outline(arcade), spots: [at(1000, 1100)] }) succeeds
 
   trees = [tree(at(-1000, 3000), at(6000, 6000)), tree(at(5000, 4000), at(10_000, 7000))]
-  expect check_section(Section { ..canyon(), trees }) succeeds
-  expect check_section(with_crown([at(1, 1), at(9, 1), at(5, 9), at(1, 1)])) succeeds
+  expect check_layout(Section { ..canyon(), trees }) succeeds
+  expect check_layout(with_crown([at(1, 1), at(9, 1), at(5, 9), at(1, 1)])) succeeds
 }
 
 test "an outline has to run from left to right" {
-  expect check_section(outline([at(0, 0)])) fails :outline_not_left_to_right
-  expect check_section(outline([at(9, 0), at(0, 0)])) fails :outline_not_left_to_right
-  expect check_section(outline([at(0, 0), at(10, 5), at(9, 0)])) fails :outline_not_left_to_right
+  expect check_layout(outline([at(0, 0)])) fails :outline_not_left_to_right
+  expect check_layout(outline([at(9, 0), at(0, 0)])) fails :outline_not_left_to_right
+  expect check_layout(outline([at(0, 0), at(10, 5), at(9, 0)])) fails :outline_not_left_to_right
 }
 
 test "an outline can't cross or touch itself" {
   depth = each(-5, 0)
   knot = outline([at(0, 0), at(8, 0), at(8, 5), at(4, depth), at(2, 9), at(9, 9)])
-  expect check_section(knot) fails :outline_touches_itself(2)
+  expect check_layout(knot) fails :outline_touches_itself(2)
 }
 
 test "a stretch needs a material, and an awning a length" {
   var section = canyon()
   section.awnings = [awning(at(1, 1), at(1, 1))]
-  expect check_section(section) fails :awning_has_no_length(0)
+  expect check_layout(section) fails :awning_has_no_length(0)
   section.outline[2].material = 2
-  expect check_section(section) fails :unknown_material(2)
+  expect check_layout(section) fails :unknown_material(2)
 }
 
 test "a crown has to be a simple shape" {
   flat = [at(1, 1), at(5, 1), at(9, 1)]
-  expect check_section(with_crown(flat[..each(0..4)])) fails :crown_has_no_area(0)
+  expect check_layout(with_crown(flat[..each(0..4)])) fails :crown_has_no_area(0)
 
   bow_tie = [at(1, 1), at(9, 9), at(9, 1), at(1, 5)]
-  expect check_section(with_crown(bow_tie)) fails :crown_touches_itself(0)
+  expect check_layout(with_crown(bow_tie)) fails :crown_touches_itself(0)
 }
 
 test "a spot has to be in the open air" {
@@ -50,15 +50,15 @@ test "a spot has to be in the open air" {
     spots: [at(4000, 1100), at(6000, 1100), spot],
   }
 
-  expect check_section(section) fails :spot_not_in_open_air(2)
+  expect check_layout(section) fails :spot_not_in_open_air(2)
 }
 
 test "an outline can't double back along itself, even at an end" {
   down_the_last_wall = outline([at(0, 0), at(9, 0), at(9, 9), at(9, 5)])
-  expect check_section(down_the_last_wall) fails :outline_touches_itself(2)
+  expect check_layout(down_the_last_wall) fails :outline_touches_itself(2)
 
   up_the_first_wall = outline([at(0, 5), at(0, 0), at(0, 9), at(9, 9)])
-  expect check_section(up_the_first_wall) fails :outline_touches_itself(1)
+  expect check_layout(up_the_first_wall) fails :outline_touches_itself(1)
 }
 
 // The next tests try every small drawing on a grid of three points by three. Two lines on it can
@@ -111,17 +111,17 @@ test "every small outline is accepted just if it's simple, with spots just above
     (start, end) = (points[0], points[4])
     var section = outline(points)
     if start.x == end.x or points.any(point => point.x < start.x or point.x > end.x) {
-      expect check_section(section) fails :outline_not_left_to_right
+      expect check_layout(section) fails :outline_not_left_to_right
       continue
     }
 
     steps = walk(points) + [(Int(start.x), Int(start.z))]
     if Set.of(steps).size < steps.size {
-      expect check_section(section) fails :outline_touches_itself(_)
+      expect check_layout(section) fails :outline_touches_itself(_)
       continue
     }
 
-    expect check_section(section) succeeds
+    expect check_layout(section) succeeds
     ground = points + [at(end.x, -1), at(start.x, -1)]
     for spot in half_grid() {
       is_in_air = start.x < spot.x < end.x and not is_enclosed(spot, steps, ground)
@@ -137,11 +137,11 @@ test "every small crown is accepted just if it's simple, with spots just outside
     var section = outline([at(-1, -1), at(999, -1)])
     section.trees = with_crown(crown).trees
     if steps.is_empty() or Set.of(steps).size < steps.size {
-      expect check_section(section) fails :crown_touches_itself(0) | :crown_has_no_area(0)
+      expect check_layout(section) fails :crown_touches_itself(0) | :crown_has_no_area(0)
       continue
     }
 
-    expect check_section(section) succeeds
+    expect check_layout(section) succeeds
     for spot in half_grid() {
       expect is_in_open_air(section, spot) == not is_enclosed(spot, steps, crown)
     }
@@ -153,7 +153,7 @@ test "a roof is thin by the outline straight above its middle, even at half a mi
   (x, depth) = (each(500, 501), each(49, 50))
   notch = [at(0, 4000), at(x, 4000), at(x, 3000 + depth), at(1001, 3000 + depth)]
   section = outline(notch + [at(1001, 3000), at(0, 3000), at(0, 0), at(9000, 0)])
-  expect check_section(section) succeeds
+  expect check_layout(section) succeeds
   if x == 500 and depth == 49 {
     expect check_roofs(section) fails :roof_too_thin(4)
   } else {
