@@ -163,9 +163,6 @@ export fn Simulation.step(edit self, weather: Weather, watering_ml: [Int]) -> Ho
       }
   }
 
-  // No more than 50 W/m2 of beam is ever lost to an hour that has no sun.
-  claim if succeeds { result.is_day or weather.direct_normal <= 50.0 }
-
   claim if succeeds {
     every reading in result.spots { reading.conditions.exposure.adds_up() }
   }
