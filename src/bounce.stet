@@ -2,7 +2,7 @@
 // surface is matte.
 
 import ./factors { Factors }
-import ./mesh { Body, Face, Gaps, Mesh }
+import ./mesh { Body, Face, MeanRow, Mesh }
 import ./views { Glow, Views }
 
 // The shares of what lands on a body that it sends back, and that it lets through.
@@ -27,7 +27,7 @@ pub data Bounced {
 pub fn Bounce.new(
   mesh: Mesh,
   views: Views,
-  scattering_of: fn(Body, Gaps?) -> Scattering,
+  scattering_of: fn(Body, MeanRow?) -> Scattering,
 ) -> Bounce {
   var passages = List<Passage>(), absorbed_shares = List<F64>()
   for body in mesh.bodies {
@@ -35,8 +35,8 @@ pub fn Bounce.new(
       scattering = scattering_of(body, mesh.row_of_ends(patch))
       absorbed_shares.push(1.0 - scattering.reflected - scattering.transmitted)
       passages.push(Passage { from: patch, to: patch, gain: scattering.reflected })
-      if mesh.row_of_ends(patch) is some(gaps) {
-        passages.append(passages_through_gap(gaps, views, patch, scattering.transmitted))
+      if mesh.row_of_ends(patch) is some(row) {
+        passages.append(passages_through_gap(row, views, patch, scattering.transmitted))
       } else if scattering.transmitted > 0.0 {
         passages.append(passages_through(mesh, views, body, patch, scattering.transmitted))
       }
@@ -75,8 +75,8 @@ fn passages_through(mesh: Mesh, views: Views, body: Body, from: Size, share: F64
 // Between the ends as they're seen from above and from below. Where rows overlap, one of those can
 // be a little larger, and it sends its excess back. Otherwise heat would flow where all is equally
 // warm.
-fn passages_through_gap(gaps: Gaps, views: Views, from: Size, share: F64) -> List<Passage> {
-  to = if from == gaps.ends { gaps.ends + 1 } else { gaps.ends }
+fn passages_through_gap(row: MeanRow, views: Views, from: Size, share: F64) -> List<Passage> {
+  to = if from == row.ends { row.ends + 1 } else { row.ends }
   matched = min(views.areas[from], views.areas[to])
   if matched == 0.0 { return [Passage { from, to: from, gain: share }] }
 

@@ -6,8 +6,10 @@ part proofs/crowns
 
 import ./geometry { Edge, Point, Ray, Weights, meets, meets_at }
 
-// Crowns that repeat forever, both ways. One of them has its nearer end at `first_mm`.
-pub data Row { first_mm: Int, length_mm: Int, spacing_mm: Int } where 0 < length_mm < spacing_mm
+// A row with gaps, as one ray meets it. Its crowns repeat forever, both ways, and one of them has
+// its nearer end at `first_mm`. For all but a spot's direct sun, mesh.stet's `MeanRow` is enough.
+pub data ExactRow { first_mm: Int, length_mm: Int, spacing_mm: Int }
+  where 0 < length_mm < spacing_mm
 
 // Names one crown of a row, however far away it is.
 pub spec data Nth { index: Int }
@@ -84,7 +86,7 @@ spec fn is_right(point: Point, origin: Point, ray: Ray) -> Bool {
 }
 
 // Whether the ray from `origin` passes through or grazes a crown with these corners.
-pub fn Row.blocks(self, corners: [Point], origin: Point, ray: Ray) -> Bool {
+pub fn ExactRow.blocks(self, corners: [Point], origin: Point, ray: Ray) -> Bool {
   claim result == not misses_row(corners, @first_mm, @length_mm, @spacing_mm, origin, ray)
 
   // For each place where the ray crosses the outline in a gap, the crown before that gap.
@@ -110,7 +112,7 @@ pub fn Row.blocks(self, corners: [Point], origin: Point, ray: Ray) -> Bool {
   passed.any(crown => @near_end(crown) >= 0 and passed.count(other => other >= crown) % 2 == 1)
 }
 
-fn Row.near_end(self, crown: i128) -> i128 { @first_mm + crown * @spacing_mm }
+fn ExactRow.near_end(self, crown: i128) -> i128 { @first_mm + crown * @spacing_mm }
 
 // How far along the street a ray is when it meets an edge. Crowns begin and end at whole
 // millimeters, so nothing is lost by rounding the first point up and the last one down.

@@ -7,7 +7,7 @@ fn box() -> List<Point> { [at(-10, 100), at(10, 100), at(10, 120), at(-10, 120)]
 const slanting = Ray { right: 0, up: 1, along: 1 }
 
 fn is_shaded(first_mm: Int, length_mm: Int, spacing_mm: Int = 1000) -> Bool {
-  Row { first_mm, length_mm, spacing_mm }.blocks(box(), at(0, 0), slanting)
+  ExactRow { first_mm, length_mm, spacing_mm }.blocks(box(), at(0, 0), slanting)
 }
 
 test "a crown blocks by its side or its end, and by grazing" {
@@ -26,7 +26,7 @@ test "the largest drawing and the flattest ray don't overflow" {
   far = 10_000_000
   corners = [at(-far, far), at(far, far), at(far, 1 - far)]
   ray = Ray { right: each(0, 1, ray_scale), up: ray_scale, along: each(max_along, -max_along) }
-  row = Row { first_mm: -far, length_mm: 1, spacing_mm: 2 * far }
+  row = ExactRow { first_mm: -far, length_mm: 1, spacing_mm: 2 * far }
 
   // The upright ray only touches a corner, a whole number of spacings away, which is in a gap.
   expect row.blocks(corners, at(-far, -far), ray) == (ray.right > 0)
@@ -38,7 +38,7 @@ fn hook() -> List<Point> {
 }
 
 // Walks up the ray in strides so short that it stops on each edge and each end that it meets.
-fn walks_into(row: Row, origin: Point, ray: Ray) -> Bool {
+fn walks_into(row: ExactRow, origin: Point, ray: Ray) -> Bool {
   stride = 12
   corners = hook().map(corner => at(stride * corner.x, stride * corner.z))
   edges = List.filled_by(9, i => Edge { from: corners[i], to: corners[(i + 1) % 9] })
@@ -58,7 +58,7 @@ test "every small ray is blocked just if a walk along it gets into a crown" {
   for origin in [at(0, 0), at(-2, 0), at(1, 1), at(3, 3), at(-1, 4), at(-4, 1)] {
     for first_mm in -3..5 {
       for (length_mm, spacing_mm) in [(1, 2), (1, 4), (2, 7)] {
-        row = Row { first_mm, length_mm, spacing_mm }
+        row = ExactRow { first_mm, length_mm, spacing_mm }
         expect row.blocks(hook(), origin, ray) == walks_into(row, origin, ray)
       }
     }

@@ -25,8 +25,8 @@ pub data Body { part: Part, first: Size, end: Size }
 // Where a line of sight ends. `beyond` is the rest of the city, outside the drawing.
 pub type Sight = patch(Size) | sky | beyond
 
-// A row whose crowns have gaps between them. The lengths are in meters.
-pub data Gaps {
+// A row with gaps, as a mean along the street, so it has no position. The lengths are in meters.
+pub data MeanRow {
   gap: F64,
   spacing: F64,
   // The patch that's the crowns' ends as they're seen from above. The next is them from below.
@@ -35,20 +35,20 @@ pub data Gaps {
   facing_share: F64 = 0.0,
 }
 
-fn Gaps.new(tree: Tree, length_mm: Int, sides: [Face], ends: Size) -> Gaps {
+fn MeanRow.new(tree: Tree, length_mm: Int, sides: [Face], ends: Size) -> MeanRow {
   gap = F64(tree.spacing_mm - length_mm) / 1000.0
 
   // This is the formula for two discs, with the crown's ratio of area to outline.
   radius =
     F64(signed_double_area(tree.crown_edges()).abs()) / 1e6 / sides.sum(side => side.length())
   facing_share = (2.0 * radius / (gap + gap.hypot(2.0 * radius))).powi(2)
-  Gaps { gap, spacing: tree.spacing_meters(), ends, facing_share }
+  MeanRow { gap, spacing: tree.spacing_meters(), ends, facing_share }
 }
 
 // The share of the street that has no crown.
-pub fn Gaps.open_share(self) -> F64 { @gap / @spacing }
+pub fn MeanRow.open_share(self) -> F64 { @gap / @spacing }
 
-pub fn Gaps.ends_seen(self, from_above: Bool) -> Sight {
+pub fn MeanRow.ends_seen(self, from_above: Bool) -> Sight {
   :patch(if from_above { @ends } else { @ends + 1 })
 }
 
@@ -58,7 +58,7 @@ pub data Mesh {
   // The plain beyond each end, two sides and a bottom, which close the outline. They stand for the
   // rest of the city.
   base: List<Face> = [],
-  rows: List<Gaps> = [],
+  rows: List<MeanRow> = [],
 }
 
 // The section has to have passed `check_design`.
@@ -81,10 +81,10 @@ pub fn Mesh.new(section: Section, patch_mm: Length) -> Mesh {
     is_clockwise = signed_double_area(edges) < 0
     var crown = faces.map(face => if is_clockwise { face } else { face.reversed() })
     if tree.separate_length_mm() is some(length_mm) {
-      gaps = Gaps.new(tree, length_mm, crown, mesh.patches.size + crown.size)
+      row = MeanRow.new(tree, length_mm, crown, mesh.patches.size + crown.size)
       crown.grow_by(2, Face { ..faces[0], to: faces[0].from })
       for edit face in crown { face.row = mesh.rows.size }
-      mesh.rows.push(gaps)
+      mesh.rows.push(row)
     }
 
     mesh.add(:crown(index), crown)
@@ -95,9 +95,9 @@ pub fn Mesh.new(section: Section, patch_mm: Length) -> Mesh {
 }
 
 // The row whose ends this patch is, if any.
-pub fn Mesh.row_of_ends(self, patch: Size) -> Gaps? {
-  gaps = @rows[try @patches[patch].row]
-  if patch >= gaps.ends { gaps } else { none }
+pub fn Mesh.row_of_ends(self, patch: Size) -> MeanRow? {
+  row = @rows[try @patches[patch].row]
+  if patch >= row.ends { row } else { none }
 }
 
 fn Mesh.add(edit self, part: Part, faces: [Face]) {

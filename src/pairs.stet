@@ -4,8 +4,8 @@
 // What a solid face sees is exact, and so is how much of each crown sees another crown. Which crown
 // it sees is exact unless rows overlap, or the line goes through one outline twice.
 
-import ./gaps { Crossing, Tracer, stop_at_ends }
-import ./mesh { Gaps, Sight }
+import ./mesh { MeanRow, Sight }
+import ./tracer { Crossing, Tracer, stop_at_ends }
 
 // Some share of a face, or of a row's ends, that has yet to be paired. Two with the same `shape`
 // only hide each other.
@@ -29,7 +29,7 @@ data Exposed { side: Side, place: Size, faces_up: Bool, whole: F64 }
 
 // It's kept from one line to the next, to reuse its lists.
 pub type Pairing {
-  rows: List<Gaps>,
+  rows: List<MeanRow>,
   slant: F64,
   tracer: Tracer,
   // The rows whose outline the line is in, and the share of its lines that each keeps in a stretch.
@@ -45,7 +45,7 @@ pub type Pairing {
   rising: List<Side> = [],
 }
 
-pub fn Pairing.new(rows: [Gaps], slant: F64) -> Pairing {
+pub fn Pairing.new(rows: [MeanRow], slant: F64) -> Pairing {
   Pairing { rows, slant, tracer: Tracer.new(rows, slant) }
 }
 

@@ -6,11 +6,11 @@ fn face(patch: Size, shape: Size, height: F64, faces_up: Bool, row: Size?) -> Cr
 }
 
 // The ends of row n are patches 100 + 2n and 101 + 2n.
-fn row_of(row: Size, gap: F64) -> Gaps { Gaps { gap, spacing: 10.0, ends: 100 + 2 * row } }
+fn row_of(row: Size, gap: F64) -> MeanRow { MeanRow { gap, spacing: 10.0, ends: 100 + 2 * row } }
 
 type Seen { shares: Map<(Size, Sight), F64> }
 
-fn Seen.new(rows: [Gaps], faces: [Crossing], slant: F64) -> Seen {
+fn Seen.new(rows: [MeanRow], faces: [Crossing], slant: F64) -> Seen {
   below = Crossing { sight: :beyond, rank: 0, height: -10.0, faces_up: true }
   line = [below] + faces + [Crossing { ..below, sight: :sky, height: 10.0, faces_up: false }]
   var shares = Map<(Size, Sight), F64>(), pairing = Pairing.new(rows, slant)
@@ -80,7 +80,7 @@ test "ends that face each other count for nothing, even with another row's face 
   ]
 
   // The second row is next to nothing, and only the first's gap of 2 m in 10 leads to its ends.
-  seen = Seen([row_of(0, 2.0), Gaps { gap: 1e9 - 1.0, spacing: 1e9, ends: 102 }], faces, 1.0)
+  seen = Seen([row_of(0, 2.0), MeanRow { gap: 1e9 - 1.0, spacing: 1e9, ends: 102 }], faces, 1.0)
   expect seen.total_of(100).is_near(0.2, 1e-6) and seen.total_of(101).is_near(0.2, 1e-6)
 }
 
@@ -100,7 +100,7 @@ fn random_faces(edit rng: Rng) -> List<Crossing> {
 }
 
 test "two patches see each other equally, and each face is seen wherever it's there" (seed: u64) {
-  var rng = random.new(seed), rows = List<Gaps>()
+  var rng = random.new(seed), rows = List<MeanRow>()
   for row in 0..4 { rows.push(row_of(row, 0.001 + 9.998 * rng.float())) }
   faces = random_faces(edit rng)
   seen = Seen(rows, faces, 3.0 * rng.float())

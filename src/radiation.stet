@@ -1,7 +1,7 @@
 // Sunlight and infrared in one section, given the sun, the weather and how warm each body is.
 
 import ./bounce { Bounce, Bounced, Scattering }
-import ./mesh { Gaps, Mesh }
+import ./mesh { MeanRow, Mesh }
 import ./section { Cover, Part, Section }
 import ./sun { Sun }
 import ./sweep { Direction, lit_widths }
@@ -25,20 +25,14 @@ pub fn Radiation.new(section: Section, take mesh: Mesh) -> Radiation {
   views = Views.new(mesh)
   light = Bounce.new(mesh, views, (body, ends_of) => {
     cover = cover_of(section, body.part)
-    if ends_of is some(gaps) {
-      return scattering_by_ends(light_from_ends(cover, gaps), gaps)
-    }
+    if ends_of is some(row) { return scattering_by_ends(light_from_ends(cover, row), row) }
 
     Scattering { reflected: cover.albedo, transmitted: cover.transmittance }
   })
 
   infrared = Bounce.new(mesh, views, (body, ends_of) => {
     reflected = 1.0 - cover_of(section, body.part).emissivity
-    if ends_of is some(gaps) {
-      scattering_by_ends(reflected, gaps)
-    } else {
-      Scattering { reflected }
-    }
+    if ends_of is some(row) { scattering_by_ends(reflected, row) } else { Scattering { reflected } }
   })
 
   body_areas = mesh.bodies.map(body => views.areas[body.first..body.end].sum())
@@ -48,16 +42,16 @@ pub fn Radiation.new(section: Section, take mesh: Mesh) -> Radiation {
 
 // What the ends reflect and what they let through both go into a gap. Some of that lands on the
 // next crown's end, and so on, so less gets out of a narrow gap.
-fn light_from_ends(cover: Cover, gaps: Gaps) -> F64 {
-  (scattered, facing) = (cover.albedo + cover.transmittance, gaps.facing_share)
+fn light_from_ends(cover: Cover, row: MeanRow) -> F64 {
+  (scattered, facing) = (cover.albedo + cover.transmittance, row.facing_share)
   scattered * (1.0 - facing) / (1.0 - scattered * facing)
 }
 
 // An end sends as much up as down. But in a narrow gap, what comes from above lands near the top,
 // and gets out there more easily. The 3 is fitted to the plain model, whose ends have many
 // patches.
-fn scattering_by_ends(share: F64, gaps: Gaps) -> Scattering {
-  back = share * (1.0 + gaps.facing_share / 3.0) / 2.0
+fn scattering_by_ends(share: F64, row: MeanRow) -> Scattering {
+  back = share * (1.0 + row.facing_share / 3.0) / 2.0
   Scattering { reflected: back, transmitted: share - back }
 }
 

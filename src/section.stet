@@ -1,7 +1,7 @@
 // The cross section that the caller draws. The street is taken to look the same all along, but for
 // the gaps between trees.
 
-import ./crowns { Row, misses_row }
+import ./crowns { ExactRow, misses_row }
 import ./geometry { Edge, Point, Ray, meets }
 
 // Degrees Celsius, within a little more than the range that Earth's weather has had.
@@ -206,7 +206,7 @@ fn Tree.blocks(self, origin: Point, position_mm: Int, ray: Ray) -> Bool {
   if @separate_length_mm() is some(length_mm) {
     begins = @position_mm - position_mm
     first_mm = if ray.along >= 0 { begins } else { -(begins + length_mm) }
-    return Row { first_mm, length_mm, spacing_mm: @spacing_mm }.blocks(@crown, origin, ray)
+    return ExactRow { first_mm, length_mm, spacing_mm: @spacing_mm }.blocks(@crown, origin, ray)
   }
 
   for index in 0..@crown.size {

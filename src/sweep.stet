@@ -6,9 +6,9 @@
 //
 // A strip that goes through a row with gaps is shared out by pairs.stet, which keeps that promise.
 
-import ./gaps { Crossing, Tracer }
 import ./mesh { Face, Mesh, Place, Sight }
 import ./pairs { Pairing }
+import ./tracer as gaps { Crossing, Tracer }
 
 // A unit vector that points above the horizon. The lines that it stands for go `slant` meters along
 // the street for each meter in the section, which only matters where there are gaps.

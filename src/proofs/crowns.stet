@@ -1,4 +1,4 @@
-// Why `Row.blocks` finds just the rays that meet a crown.
+// Why `ExactRow.blocks` finds just the rays that meet a crown.
 
 part of crowns
 
@@ -162,16 +162,16 @@ proof fn rounding_describes(contact: Contact, edge: Edge, origin: Point, ray: Ra
   }
 }
 
-spec fn Row.begins(self, nth: Nth) -> Int { @first_mm + nth.index * @spacing_mm }
+spec fn ExactRow.begins(self, nth: Nth) -> Int { @first_mm + nth.index * @spacing_mm }
 
-spec fn Row.is_missed(self, corners: [Point], origin: Point, ray: Ray) -> Bool {
+spec fn ExactRow.is_missed(self, corners: [Point], origin: Point, ray: Ray) -> Bool {
   misses_row(corners, @first_mm, @length_mm, @spacing_mm, origin, ray)
 }
 
 spec fn from_on(passed: [i128], crown: Int) -> Int { passed.count(other => other >= crown) }
 
 // Whether the first `count` edges have no side on the ray, and `passed` has their crossings.
-spec fn Row.has_passed(
+spec fn ExactRow.has_passed(
   self,
   passed: [i128],
   corners: [Point],
@@ -183,7 +183,7 @@ spec fn Row.has_passed(
     and every nth: Nth { @has_passed_one(nth, passed, corners, count, origin, ray) }
 }
 
-spec fn Row.has_passed_one(
+spec fn ExactRow.has_passed_one(
   self,
   nth: Nth,
   passed: [i128],
@@ -201,7 +201,7 @@ spec fn Row.has_passed_one(
 }
 
 proof fn a_missed_edge_changes_nothing(
-  row: Row,
+  row: ExactRow,
   passed: [i128],
   corners: [Point],
   index: Int,
@@ -216,7 +216,7 @@ proof fn a_missed_edge_changes_nothing(
 
 // If any crown has its side on the ray at this edge, the last one that the contact gets to does.
 proof fn the_last_crown_decides(
-  row: Row,
+  row: ExactRow,
   passed: [i128],
   corners: [Point],
   index: Int,
@@ -264,7 +264,7 @@ proof fn use_contact(contact: Contact, edge: Edge, origin: Point, ray: Ray, exte
   claim describes_extent(contact, edge, origin, ray, extent.near, extent.far)
 }
 
-proof fn one_crown_is_enough(row: Row, nth: Nth, corners: [Point], origin: Point, ray: Ray) {
+proof fn one_crown_is_enough(row: ExactRow, nth: Nth, corners: [Point], origin: Point, ray: Ray) {
   spec near = row.begins(nth)
 
   claim if row.is_missed(corners, origin, ray) {
@@ -274,14 +274,14 @@ proof fn one_crown_is_enough(row: Row, nth: Nth, corners: [Point], origin: Point
   }
 }
 
-spec fn Row.has_odd_end(self, passed: [i128]) -> Bool {
+spec fn ExactRow.has_odd_end(self, passed: [i128]) -> Bool {
   any crown in passed {
     @begins(Nth { index: crown }) >= 0 and from_on(passed, crown) % 2 == 1
   }
 }
 
 // Only the crowns just before a crossing have to be tried, since the others have the same counts.
-proof fn the_ends_decide(row: Row, passed: [i128], corners: [Point], origin: Point, ray: Ray) {
+proof fn the_ends_decide(row: ExactRow, passed: [i128], corners: [Point], origin: Point, ray: Ray) {
   require row.has_passed(passed, corners, corners.size, origin, ray)
 
   claim row.is_missed(corners, origin, ray) == not row.has_odd_end(passed)
@@ -296,7 +296,7 @@ proof fn the_ends_decide(row: Row, passed: [i128], corners: [Point], origin: Poi
   }
 }
 
-proof fn an_odd_count_has_a_crown(row: Row, passed: [i128], nth: Nth) {
+proof fn an_odd_count_has_a_crown(row: ExactRow, passed: [i128], nth: Nth) {
   decreases i128.max_value() - nth.index
 
   claim if row.begins(nth) >= 0 and from_on(passed, nth.index) % 2 == 1 { row.has_odd_end(passed) }

@@ -14,14 +14,14 @@ fn line_of(faces: [(F64, Bool, Size?)]) -> List<Crossing> {
   })
 }
 
-fn rows_of(gaps_and_spacings: [(F64, F64)]) -> List<Gaps> {
+fn rows_of(gaps_and_spacings: [(F64, F64)]) -> List<MeanRow> {
   List.filled_by(gaps_and_spacings.size, row => {
     (gap, spacing) = gaps_and_spacings[row]
-    Gaps { gap, spacing, ends: 100 + 2 * row }
+    MeanRow { gap, spacing, ends: 100 + 2 * row }
   })
 }
 
-fn seen_from_below(rows: [Gaps], line: [Crossing], slant: F64) -> Map<Sight, F64> {
+fn seen_from_below(rows: [MeanRow], line: [Crossing], slant: F64) -> Map<Sight, F64> {
   var seen = Map<Sight, F64>(), tracer = Tracer.new(rows, slant)
   tracer.look(line, 0, [], stop => { seen.get_or_insert(stop.sight, 0.0) += stop.share })
   seen
@@ -62,14 +62,14 @@ fn random_line(edit rng: Rng) -> List<Crossing> {
   line_of(faces.sorted_by(face => face.0))
 }
 
-fn random_rows(edit rng: Rng) -> List<Gaps> {
+fn random_rows(edit rng: Rng) -> List<MeanRow> {
   spacings = [1.0 + 9.0 * rng.float(), 1.0 + 9.0 * rng.float()]
   shares = [0.05 + 0.9 * rng.float(), 0.05 + 0.9 * rng.float()]
   rows_of([0, 1].map(row => (shares[row] * spacings[row], spacings[row])))
 }
 
 // Follows one real line up from the ground. It starts this far past the start of a gap in each row.
-fn first_met(rows: [Gaps], line: [Crossing], slant: F64, offsets: [F64]) -> Sight {
+fn first_met(rows: [MeanRow], line: [Crossing], slant: F64, offsets: [F64]) -> Sight {
   var met = line[line.size - 1].sight, nearest = F64.infinity()
   for index, entry in line {
     row = entry.row else continue

@@ -5,7 +5,7 @@
 // a gap, and are stopped by an end if they drift onto one before they're out. Different rows' gaps
 // are unrelated, so the shares that they let by are multiplied.
 
-import ./mesh { Gaps, Sight }
+import ./mesh { MeanRow, Sight }
 
 // Where the line crosses a face. They're listed from the lowest up.
 pub data Crossing {
@@ -25,7 +25,7 @@ data Window { low: F64, high: F64 }
 
 // Follows lines at one slant. It's kept from one line to the next, to reuse its lists.
 pub type Tracer {
-  rows: List<Gaps>,
+  rows: List<MeanRow>,
   // Meters along the street for each meter in the section.
   slant: F64,
   // For each row, its windows, and the meters of each spacing that they add up to.
@@ -37,7 +37,7 @@ pub type Tracer {
   kept: List<F64> = [],
 }
 
-pub fn Tracer.new(rows: [Gaps], slant: F64) -> Tracer {
+pub fn Tracer.new(rows: [MeanRow], slant: F64) -> Tracer {
   Tracer { rows, slant, windows: rows.map(_ => []), rooms: rows.map(_ => 0.0) }
 }
 
@@ -49,7 +49,7 @@ pub data Stop { place: Size, sight: Sight, share: F64 }
 pub fn Tracer.look(edit self, line: [Crossing], from: Size, within: [Size], visit: fn(Stop)) {
   is_up = line[from].faces_up
   @inside.clear()
-  for row, gaps in @rows { @rooms[row] = gaps.spacing }
+  for index, row in @rows { @rooms[index] = row.spacing }
 
   var clear = 1.0, drift = 0.0, at: Int = from
   for row in within { clear *= @enter(row, 0.0) }
