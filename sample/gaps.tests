@@ -1,8 +1,6 @@
 // Separate trees, with gaps between them.
 
-import /src/fixtures { at }
 import /src/section { Section, Tree }
-import /street { Hour, Setup, Simulation }
 import ./seville { Run, box, each_meter_of, north_trees, planted, separate_trees, seville }
 
 test "each spot has its own sunny minutes, and all have the same means" {

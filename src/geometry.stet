@@ -111,6 +111,9 @@ pub fn Edge.side_of(self, point: Point) -> Int {
   (@to.x - @from.x) * (point.z - @from.z) - (@to.z - @from.z) * (point.x - @from.x)
 }
 
+// Unlike the rest of this module, this is rounded.
+pub fn Edge.length_mm(self) -> F64 { F64(@to.x - @from.x).hypot(F64(@to.z - @from.z)) }
+
 pub fn Edge.is_point(self) -> Bool { @from == @to }
 
 pub fn Edge.has(self, point: Point) -> Bool {

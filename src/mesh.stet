@@ -1,7 +1,8 @@
 // Cuts a drawing into short patches, each of which is taken to be evenly lit and evenly warm.
 
 import ./geometry { Edge, Point, signed_double_area }
-import ./section { Awning, Length, Part, Section, Tree }
+import ./section { Length, Part, Section, Tree }
+import ./slats { slat_pieces }
 
 // A place in the cross section, in meters.
 pub data Place { x: F64, z: F64 }
@@ -105,37 +106,12 @@ fn Mesh.add(edit self, part: Part, faces: [Face]) {
   @patches.extend(faces)
 }
 
-// A patch spreads the light that lands on one end of it over all of it, which lets too much between
-// slats. So an awning's pieces are shorter than the gap from its middle to the next awning that it
-// isn't joined to. More than five, or any much under 50 mm, would cost more time than they're
-// worth.
-fn slat_pieces(slat: Edge, awnings: [Awning]) -> F64 {
-  var gap_mm = F64.infinity()
-  for other in awnings {
-    if not other.edge().touches(slat) { gap_mm = min(gap_mm, clearance(slat, other.edge())) }
-  }
-
-  min(length_of(slat) / max(0.8 * gap_mm, 50.0), 5.0)
-}
-
-fn length_of(edge: Edge) -> F64 {
-  F64(edge.to.x - edge.from.x).hypot(F64(edge.to.z - edge.from.z))
-}
-
-// Millimeters from the middle of one edge to the nearest point of another, which has some length.
-fn clearance(edge: Edge, other: Edge) -> F64 {
-  x = F64(edge.from.x + edge.to.x) / 2.0 - F64(other.from.x)
-  z = F64(edge.from.z + edge.to.z) / 2.0 - F64(other.from.z)
-  (run, rise) = (F64(other.to.x - other.from.x), F64(other.to.z - other.from.z))
-  share = ((x * run + z * rise) / (run * run + rise * rise)).clamp(0.0, 1.0)
-  (x - share * run).hypot(z - share * rise)
-}
-
 // Cuts it into patches, and into at least `pieces`. Neighbors get exactly the same corner, so no
 // light leaks between them.
-fn cut(edge: Edge, patch_mm: Length, rank: Size, pieces: F64 = 0.0) -> List<Face> {
-  count = max(length_of(edge) / F64(patch_mm), pieces).ceil().to_int(0, 1 << 30)
+fn cut(edge: Edge, patch_mm: Length, rank: Size, pieces: Int = 0) -> List<Face> {
+  patches = (edge.length_mm() / F64(patch_mm)).ceil().to_int(0, 1 << 30)
     else panic("a drawing is 20 km wide")
+  count = max(patches, pieces)
   (from, to) = (place_of(edge.from), place_of(edge.to))
   List.filled_by(count, index => Face {
     from: between(from, to, F64(index) / F64(count)),

@@ -1,4 +1,5 @@
 import ./fixtures { at, awning, canyon, outline, tree }
+import ./section { Awning }
 
 test "the outline is cut evenly into patches of at most the given size" {
   mesh = Mesh.new(canyon(), 3000)
