@@ -35,10 +35,12 @@ pub fn Bounce.new(
       scattering = scattering_of(body, mesh.row_of_ends(patch))
       absorbed_shares.push(1.0 - scattering.reflected - scattering.transmitted)
       passages.push(Passage { from: patch, to: patch, gain: scattering.reflected })
-      if mesh.row_of_ends(patch) is some(row) {
-        passages.append(passages_through_gap(row, views, patch, scattering.transmitted))
-      } else if scattering.transmitted > 0.0 {
-        passages.append(passages_through(mesh, views, body, patch, scattering.transmitted))
+      share = scattering.transmitted
+      match mesh.patches[patch] {
+        :ends(row) => passages.append(passages_through_gap(mesh.rows[row], views, patch, share))
+        :face(face) => if share > 0.0 {
+          passages.append(passages_through(mesh, views, body, patch, face, share))
+        }
       }
     }
   }
@@ -55,13 +57,20 @@ pub fn Bounce.new(
   Bounce { passages, absorbed_shares, factors: Factors.new(matrix) }
 }
 
-// Light that gets through a body comes out of the patches that face the opposite way.
-fn passages_through(mesh: Mesh, views: Views, body: Body, from: Size, share: F64) -> List<Passage> {
+// Light that gets through a body comes out of the patches that face the opposite way. `lit` is the
+// face of the patch `from`.
+fn passages_through(
+  mesh: Mesh,
+  views: Views,
+  body: Body,
+  from: Size,
+  lit: Face,
+  share: F64,
+) -> List<Passage> {
   var passages = List<Passage>(), total = 0.0
   for to in body.first..body.end {
-    if mesh.row_of_ends(to) is not none { continue }
-
-    weight = -alignment(mesh.patches[from], mesh.patches[to])
+    :face(face) = mesh.patches[to] else continue
+    weight = -alignment(lit, face)
     if weight > 0.0 {
       passages.push(Passage { from, to, gain: weight })
       total += weight * views.areas[to]
@@ -76,7 +85,7 @@ fn passages_through(mesh: Mesh, views: Views, body: Body, from: Size, share: F64
 // be a little larger, and it sends its excess back. Otherwise heat would flow where all is equally
 // warm.
 fn passages_through_gap(row: MeanRow, views: Views, from: Size, share: F64) -> List<Passage> {
-  to = if from == row.ends { row.ends + 1 } else { row.ends }
+  to = row.other_ends(from)
   matched = min(views.areas[from], views.areas[to])
   if matched == 0.0 { return [Passage { from, to: from, gain: share }] }
 

@@ -1,6 +1,7 @@
 // Simple streets and their parts, for the other tests to share. The sample's street is in sample/.
 
 import ./geometry { Coordinate, Point }
+import ./mesh { Face, Patch }
 import ./section { Awning, Cover, Layer, Material, Milliliters, Section, Stretch, Tree }
 import ./weather { Weather }
 
@@ -88,6 +89,12 @@ pub fn with_gaps(take section: Section, lengths: CrownLengths) -> Section {
   var planted = section
   for index, edit row in planted.trees { row.length_mm = lengths[index] }
   planted
+}
+
+// For a mesh that has no rows with gaps.
+pub fn face_of(patch: Patch) -> Face {
+  :face(face) = patch else panic("it's the ends of some crowns")
+  face
 }
 
 // A hot, dry, clear day with a light wind.

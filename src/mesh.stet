@@ -7,17 +7,21 @@ import ./slats { slat_pieces }
 // A place in the cross section, in meters.
 pub data Place { x: F64, z: F64 }
 
-// One side of something solid. The air is on the left of someone who walks from `from` to `to`. The
-// ends of a row's crowns are two faces with no length, since the section has them edge-on.
+// One side of something solid. The air is on the left of someone who walks from `from` to `to`.
 pub data Face {
   from: Place,
   to: Place,
-  // Each shape has its own, and the outline and its base are one shape. Where two lie flush, the
-  // one with the higher rank is in front: an awning before a crown, and a crown before a wall.
+  // Which shape it's of, and which is in front where two lie flush. See `rank_of`.
   rank: Size,
   // For a crown with gaps, its position in the mesh's rows.
   row: Size? = none,
 }
+
+pub type Patch =
+  | face(Face)
+  // The flat ends of this row's crowns, as they're seen from above or from below. The section has
+  // them edge-on, so they have no place in it, and only a slanting line gets to them.
+  | ends(Size)
 
 // The patches from `first` up to `end`, which share one temperature. They're a piece of the
 // outline, the two sides of a piece of awning, or a whole crown.
@@ -30,31 +34,35 @@ pub type Sight = patch(Size) | sky | beyond
 pub data MeanRow {
   gap: F64,
   spacing: F64,
-  // The patch that's the crowns' ends as they're seen from above. The next is them from below.
-  ends: Size,
+  // The two patches that are the crowns' ends.
+  ends_from_above: Size,
+  ends_from_below: Size,
   // The share of an end's view that the next crown's end fills.
   facing_share: F64 = 0.0,
 }
 
-fn MeanRow.new(tree: Tree, length_mm: Int, sides: [Face], ends: Size) -> MeanRow {
-  gap = F64(tree.spacing_mm - length_mm) / 1000.0
-
-  // This is the formula for two discs, with the crown's ratio of area to outline.
-  radius =
-    F64(signed_double_area(tree.crown_edges()).abs()) / 1e6 / sides.sum(side => side.length())
-  facing_share = (2.0 * radius / (gap + gap.hypot(2.0 * radius))).powi(2)
-  MeanRow { gap, spacing: tree.spacing_meters(), ends, facing_share }
+// The share of an end's view that the next crown's end fills, `gap` meters away. This is the
+// formula for two discs, with the crown's ratio of area to outline.
+fn facing_share(tree: Tree, sides: [Face], gap: F64) -> F64 {
+  area = F64(signed_double_area(tree.crown_edges()).abs()) / 2e6
+  radius = 2.0 * area / sides.sum(side => side.length())
+  (2.0 * radius / (gap + gap.hypot(2.0 * radius))).powi(2)
 }
 
 // The share of the street that has no crown.
 pub fn MeanRow.open_share(self) -> F64 { @gap / @spacing }
 
 pub fn MeanRow.ends_seen(self, from_above: Bool) -> Sight {
-  :patch(if from_above { @ends } else { @ends + 1 })
+  :patch(if from_above { @ends_from_above } else { @ends_from_below })
+}
+
+// Given one of the two patches that are its ends, returns the other.
+pub fn MeanRow.other_ends(self, patch: Size) -> Size {
+  if patch == @ends_from_above { @ends_from_below } else { @ends_from_above }
 }
 
 pub data Mesh {
-  patches: List<Face> = [],
+  patches: List<Patch> = [],
   bodies: List<Body> = [],
   // The plain beyond each end, two sides and a bottom, which close the outline. They stand for the
   // rest of the city.
@@ -66,44 +74,87 @@ pub data Mesh {
 pub fn Mesh.new(section: Section, patch_mm: Length) -> Mesh {
   var mesh = Mesh {}
   for index in 0..section.outline.size {
-    for face in cut(section.stretch_edge(index), patch_mm, 0) { mesh.add(:stretch(index), [face]) }
+    for face in cut(section.stretch_edge(index), patch_mm, outline_rank) {
+      mesh.add_body(:stretch(index), [face])
+    }
   }
 
   for index, awning in section.awnings {
     pieces = slat_pieces(awning.edge(), section.awnings)
-    for face in cut(awning.edge(), patch_mm, 1 + section.trees.size + index, pieces) {
-      mesh.add(:awning(index), [face, face.reversed()])
+    for face in cut(awning.edge(), patch_mm, rank_of(section, :awning(index)), pieces) {
+      mesh.add_body(:awning(index), [face, face.reversed()])
     }
   }
 
   for index, tree in section.trees {
-    edges = tree.crown_edges()
-    faces = edges.flat_map(edge => cut(edge, patch_mm, 1 + index))
-    is_clockwise = signed_double_area(edges) < 0
-    var crown = faces.map(face => if is_clockwise { face } else { face.reversed() })
+    sides = crown_sides(tree, patch_mm, rank_of(section, :crown(index)))
     if tree.separate_length_mm() is some(length_mm) {
-      row = MeanRow.new(tree, length_mm, crown, mesh.patches.size + crown.size)
-      crown.grow_by(2, Face { ..faces[0], to: faces[0].from })
-      for edit face in crown { face.row = mesh.rows.size }
-      mesh.rows.push(row)
+      mesh.add_row(:crown(index), tree, length_mm, sides)
+    } else {
+      mesh.add_body(:crown(index), sides)
     }
-
-    mesh.add(:crown(index), crown)
   }
 
   mesh.base = base_around(mesh.patches, place_of(section.start), place_of(section.end()))
   mesh
 }
 
-// The row whose ends this patch is, if any.
-pub fn Mesh.row_of_ends(self, patch: Size) -> MeanRow? {
-  row = @rows[try @patches[patch].row]
-  if patch >= row.ends { row } else { none }
+// The outline and its base are one shape.
+const outline_rank = 0
+
+// Each shape has a rank of its own. Where two lie flush, the one with the higher rank is in front:
+// an awning before a crown, a crown before a wall, and a later one before an earlier of its kind.
+fn rank_of(section: Section, part: Part) -> Size {
+  first_crown = outline_rank + 1
+  first_awning = first_crown + section.trees.size
+  match part {
+    :stretch(_) => outline_rank
+    :crown(index) => first_crown + index
+    :awning(index) => first_awning + index
+  }
 }
 
-fn Mesh.add(edit self, part: Part, faces: [Face]) {
-  @bodies.push(Body { part, first: @patches.size, end: @patches.size + faces.size })
-  @patches.extend(faces)
+// The row whose ends this patch is, if any.
+pub fn Mesh.row_of_ends(self, patch: Size) -> MeanRow? {
+  :ends(row) = @patches[patch] else return none
+  @rows[row]
+}
+
+fn Mesh.add_body(edit self, part: Part, faces: [Face]) {
+  first = @patches.size
+  for face in faces { @patches.push(:face(face)) }
+  @bodies.push(Body { part, first, end: @patches.size })
+}
+
+// Adds separate crowns, whose sides and ends are one body.
+fn Mesh.add_row(edit self, part: Part, tree: Tree, length_mm: Int, sides: [Face]) {
+  (first, row) = (@patches.size, @rows.size)
+  for side in sides { @patches.push(:face(Face { ..side, row })) }
+  ends_from_above = @add_ends(row)
+  ends_from_below = @add_ends(row)
+  @bodies.push(Body { part, first, end: @patches.size })
+
+  gap = F64(tree.spacing_mm - length_mm) / 1000.0
+  @rows.push(MeanRow {
+    gap,
+    spacing: tree.spacing_meters(),
+    ends_from_above,
+    ends_from_below,
+    facing_share: facing_share(tree, sides, gap),
+  })
+}
+
+// Returns the new patch.
+fn Mesh.add_ends(edit self, row: Size) -> Size {
+  @patches.push(:ends(row))
+  @patches.size - 1
+}
+
+// They face outward, whichever way the crown was drawn.
+fn crown_sides(tree: Tree, patch_mm: Length, rank: Size) -> List<Face> {
+  edges = tree.crown_edges()
+  sides = edges.flat_map(edge => cut(edge, patch_mm, rank))
+  if signed_double_area(edges) < 0 { sides } else { sides.map(side => side.reversed()) }
 }
 
 // Cuts it into patches, and into at least `pieces`. Neighbors get exactly the same corner, so no
@@ -126,13 +177,14 @@ fn between(from: Place, to: Place, share: F64) -> Place {
 
 // It reaches past all that's drawn, so that nothing can stick out behind a wall or under the ground
 // and be lit there.
-fn base_around(patches: [Face], start: Place, end: Place) -> List<Face> {
-  // Every corner but `end` begins a patch.
+fn base_around(patches: [Patch], start: Place, end: Place) -> List<Face> {
+  // Every corner but `end` begins a face.
   var left = start.x, right = end.x, bottom = end.z
   for patch in patches {
-    left = min(left, patch.from.x)
-    right = max(right, patch.from.x)
-    bottom = min(bottom, patch.from.z)
+    :face(face) = patch else continue
+    left = min(left, face.from.x)
+    right = max(right, face.from.x)
+    bottom = min(bottom, face.from.z)
   }
 
   corners = [
@@ -144,7 +196,11 @@ fn base_around(patches: [Face], start: Place, end: Place) -> List<Face> {
     start,
   ]
 
-  List.filled_by(5, index => Face { from: corners[index], to: corners[index + 1], rank: 0 })
+  List.filled_by(5, index => Face {
+    from: corners[index],
+    to: corners[index + 1],
+    rank: outline_rank,
+  })
 }
 
 pub fn place_of(point: Point) -> Place {

@@ -1,13 +1,12 @@
-import ./fixtures { at, awning, canyon, outline, tree }
+import ./fixtures { at, awning, canyon, face_of, outline, tree }
 import ./section { Awning }
 
 test "the outline is cut evenly into patches of at most the given size" {
   mesh = Mesh.new(canyon(), 3000)
-  expect mesh.patches.size == 12 and mesh.patches.all(patch => patch.length().is_near(2.5, 1e-12))
+  faces = mesh.patches.map(face_of)
+  expect faces.size == 12 and faces.all(face => face.length().is_near(2.5, 1e-12))
   expect mesh.bodies[4] == Body { part: :stretch(1), first: 4, end: 5 }
-  for index in 1..12 {
-    expect mesh.patches[index].from == mesh.patches[index - 1].to
-  }
+  for index in 1..12 { expect faces[index].from == faces[index - 1].to }
 }
 
 test "a repeated point makes no patch" {
@@ -17,7 +16,7 @@ test "a repeated point makes no patch" {
 test "each piece of an awning has two sides" {
   mesh = Mesh.new(Section { ..canyon(), awnings: [awning(at(0, 3000), at(2000, 3000))] }, 10_000)
   expect mesh.bodies[3] == Body { part: :awning(0), first: 3, end: 5 }
-  expect mesh.patches[3] == mesh.patches[4].reversed()
+  expect face_of(mesh.patches[3]) == face_of(mesh.patches[4]).reversed()
 }
 
 test "a crown faces outward, whichever way it was drawn" {
@@ -25,7 +24,8 @@ test "a crown faces outward, whichever way it was drawn" {
   if each(false, true) { drawn.crown.reverse() }
   mesh = Mesh.new(Section { ..canyon(), trees: [drawn] }, 10_000)
   expect mesh.bodies[3] == Body { part: :crown(0), first: 3, end: 7 }
-  expect mesh.patches.any(top => top.from == Place { x: 4.0, z: 6.0 } and top.to.x == 6.0)
+  expect mesh.patches.map(face_of)
+    .any(top => top.from == Place { x: 4.0, z: 6.0 } and top.to.x == 6.0)
 }
 
 // How many pieces the first awning is cut into.

@@ -6,7 +6,9 @@ fn face(patch: Size, shape: Size, height: F64, faces_up: Bool, row: Size?) -> Cr
 }
 
 // The ends of row n are patches 100 + 2n and 101 + 2n.
-fn row_of(row: Size, gap: F64) -> MeanRow { MeanRow { gap, spacing: 10.0, ends: 100 + 2 * row } }
+fn row_of(row: Size, gap: F64) -> MeanRow {
+  MeanRow { gap, spacing: 10.0, ends_from_above: 100 + 2 * row, ends_from_below: 101 + 2 * row }
+}
 
 type Seen { shares: Map<(Size, Sight), F64> }
 
@@ -80,7 +82,7 @@ test "ends that face each other count for nothing, even with another row's face 
   ]
 
   // The second row is next to nothing, and only the first's gap of 2 m in 10 leads to its ends.
-  seen = Seen([row_of(0, 2.0), MeanRow { gap: 1e9 - 1.0, spacing: 1e9, ends: 102 }], faces, 1.0)
+  seen = Seen([row_of(0, 2.0), MeanRow { ..row_of(1, 1e9 - 1.0), spacing: 1e9 }], faces, 1.0)
   expect seen.total_of(100).is_near(0.2, 1e-6) and seen.total_of(101).is_near(0.2, 1e-6)
 }
 

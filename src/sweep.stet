@@ -52,9 +52,11 @@ fn Span.height_at(self, offset: F64) -> F64 { @left_height + @slope * (offset - 
 
 // A face that's exactly edge-on has no width, and is left out.
 fn spans_of(mesh: Mesh, direction: Direction) -> List<Span> {
-  var spans = List.filled_by(mesh.patches.size, index => {
-    Span.new(mesh.patches[index], :patch(index), direction)
-  })
+  var spans = List<Span>()
+  spans.reserve(mesh.patches.size + mesh.base.size)
+  for index, patch in mesh.patches {
+    if patch is :face(face) { spans.push(Span.new(face, :patch(index), direction)) }
+  }
 
   for face in mesh.base { spans.push(Span.new(face, :beyond, direction)) }
   spans.retain(span => span.left < span.right)
@@ -149,7 +151,7 @@ fn buried_sight(strip: [Span], index: Size) -> Sight {
 }
 
 fn Span.row_in(self, mesh: Mesh) -> Size? {
-  if @sight is :patch(patch) { mesh.patches[patch].row } else { none }
+  if @sight is :patch(patch) and mesh.patches[patch] is :face(face) { face.row } else { none }
 }
 
 fn has_gaps(mesh: Mesh, strip: [Span]) -> Bool {

@@ -1,4 +1,4 @@
-import ./fixtures { Extras, at, awning, canyon, cluttered, tree }
+import ./fixtures { Extras, at, awning, canyon, cluttered, face_of, tree }
 import ./geometry { Ray }
 import ./mesh { place_of }
 import ./section { Section }
@@ -71,7 +71,7 @@ test "two patches see each other equally, and each is seen over its whole width"
     expect width.is_near(seen.get((other, patch)) else 0.0, 1e-9)
   }
 
-  widths = mesh.patches.map(face => {
+  widths = mesh.patches.map(face_of).map(face => {
     ((face.to.x - face.from.x) * direction.z - (face.to.z - face.from.z) * direction.x).abs()
   })
 

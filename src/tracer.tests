@@ -17,7 +17,7 @@ fn line_of(faces: [(F64, Bool, Size?)]) -> List<Crossing> {
 fn rows_of(gaps_and_spacings: [(F64, F64)]) -> List<MeanRow> {
   List.filled_by(gaps_and_spacings.size, row => {
     (gap, spacing) = gaps_and_spacings[row]
-    MeanRow { gap, spacing, ends: 100 + 2 * row }
+    MeanRow { gap, spacing, ends_from_above: 100 + 2 * row, ends_from_below: 101 + 2 * row }
   })
 }
 
@@ -79,7 +79,8 @@ fn first_met(rows: [MeanRow], line: [Crossing], slant: F64, offsets: [F64]) -> S
     to_go = rows[row].gap - (offsets[row] + slant * entry.height).floor_mod(rows[row].spacing)
     height = entry.height + max(to_go, 0.0) / slant
     if height < min(exit.height, nearest) {
-      (met, nearest) = (if to_go <= 0.0 { entry.sight } else { :patch(rows[row].ends + 1) }, height)
+      (met, nearest) =
+        (if to_go <= 0.0 { entry.sight } else { :patch(rows[row].ends_from_below) }, height)
     }
   }
 

@@ -1,4 +1,4 @@
-import ./fixtures { CrownLengths, Extras, at, canyon, cluttered, outline, tree, with_gaps }
+import ./fixtures { CrownLengths, Extras, at, canyon, cluttered, face_of, outline, tree, with_gaps }
 import ./section { Section, Tree }
 
 test "a canyon's views are those of Hottel's crossed strings" {
@@ -24,7 +24,7 @@ test "what one patch sends to another is what arrives" (extras: Extras) {
   mesh = Mesh.new(cluttered(extras), 20_000)
   views = Views.new(mesh)
   for i, view in views.of {
-    expect views.areas[i].is_near(mesh.patches[i].length(), 1e-4 * views.areas[i])
+    expect views.areas[i].is_near(face_of(mesh.patches[i]).length(), 1e-4 * views.areas[i])
     for j, share in view.patches {
       expect (views.areas[i] * share).is_near(views.areas[j] * views.of[j].patches[i], 1e-9)
     }
@@ -38,9 +38,11 @@ test "so it is with gaps, where a crown's side is as large as its share of the s
   mesh = Mesh.new(with_gaps(cluttered(extras), lengths), 20_000)
   views = Views.new(mesh)
   for i, view in views.of {
-    face = mesh.patches[i]
-    area = face.length() * (1.0 - (face.row.map(row => mesh.rows[row].open_share()) else 0.0))
-    expect mesh.row_of_ends(i) is not none or views.areas[i].is_near(area, 3e-4 * area)
+    if mesh.patches[i] is :face(face) {
+      area = face.length() * (1.0 - (face.row.map(row => mesh.rows[row].open_share()) else 0.0))
+      expect views.areas[i].is_near(area, 3e-4 * area)
+    }
+
     for j, share in view.patches {
       expect (views.areas[i] * share).is_near(views.areas[j] * views.of[j].patches[i], 1e-9)
     }
@@ -52,6 +54,8 @@ test "a crown's ends count as far as they look out of the gap" {
   (gap_mm, exposed) = each((2_000_000, 1.0), (2000, 0.8002), (1, 0.001))
   row = Tree { ..tree(at(4000, 3000), at(6000, 5000)), length_mm: 1000, spacing_mm: 1000 + gap_mm }
   mesh = Mesh.new(Section { ..canyon(), trees: [row] }, 500)
-  found = Views.new(mesh).areas[mesh.rows[0].ends..].sum() * row.spacing_meters() / 8.0
+  areas = Views.new(mesh).areas
+  ends_area = areas[mesh.rows[0].ends_from_above] + areas[mesh.rows[0].ends_from_below]
+  found = ends_area * row.spacing_meters() / 8.0
   expect found.is_near(exposed, 0.02 * exposed)
 }
