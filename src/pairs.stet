@@ -5,7 +5,7 @@
 // it sees is exact unless rows overlap, or the line goes through one outline twice.
 
 import ./mesh { MeanRow, Sight }
-import ./tracer { Crossing, Tracer, stop_at_ends }
+import ./tracer { Crossing, Start, Tracer, stop_at_ends }
 
 // Some share of a face, or of a row's ends, that has yet to be paired. Two with the same `shape`
 // only hide each other.
@@ -117,7 +117,7 @@ fn Pairing.bury(edit self, crossing: Crossing, share: F64, visit: fn(Size, Sight
 fn Pairing.look_from(edit self, line: [Crossing], from: Size, visit: fn(Size, Sight, F64)) {
   (own, is_up) = (line[from].sight, line[from].faces_up)
   edit taken = @taken
-  @tracer.look(line, from, @within, stop => {
+  @tracer.look(line, Start.at_face(line, from), @within, stop => {
     is_solid = stop.place % 2 == 0 and line[stop.place / 2].row is none
     taken[stop.place][Int(not is_up)] += stop.share
 

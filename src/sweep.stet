@@ -8,7 +8,7 @@
 
 import ./mesh { Face, Mesh, Place, Sight }
 import ./pairs { Pairing }
-import ./tracer as gaps { Crossing, Tracer }
+import ./tracer as gaps { Crossing, Start, Tracer }
 
 // A unit vector that points above the horizon. The lines that it stands for go `slant` meters along
 // the street for each meter in the section, which only matters where there are gaps.
@@ -227,18 +227,14 @@ pub fn mean_sights_from(
       continue
     }
 
-    // The place is given a face each way, from which to look.
+    // The line begins with the city below, so the faces under the place end at `below`.
     set_line(edit line, mesh, strip, offset)
-    line.insert(below + 1, Crossing { sight: :sky, rank: 0, height, faces_up: false })
-    line.insert(below + 2, Crossing { sight: :sky, rank: 0, height, faces_up: true })
+    down = Start { behind: below + 1, height, is_up: false }
+    up = Start { behind: below, height, is_up: true }
     for at, edit tracer in tracers {
-      for from in [below + 1, below + 2] {
-        tracer.look(
-          line,
-          from,
-          [],
-          stop => visit(index, stop.sight, glances[at].weight * stop.share),
-        )
+      weight = glances[at].weight
+      for start in [down, up] {
+        tracer.look(line, start, [], stop => visit(index, stop.sight, weight * stop.share))
       }
     }
   }
@@ -250,7 +246,7 @@ pub fn lit_widths(mesh: Mesh, direction: Direction) -> List<F64> {
   var tracer = Tracer.new(mesh.rows, direction.slant), line = List<Crossing>()
   each_strip(mesh, direction, (strip, middle, width) => if has_gaps(mesh, strip) {
     set_line(edit line, mesh, strip, middle)
-    tracer.look(line, line.size - 1, [], stop => {
+    tracer.look(line, Start.at_face(line, line.size - 1), [], stop => {
       if stop.sight is :patch(patch) { widths[patch] += stop.share * width }
     })
   } else {

@@ -44,20 +44,29 @@ pub fn Tracer.new(rows: [MeanRow], slant: F64) -> Tracer {
 // Where a share of the lines stops. Place 2n is crossing n, and the next is the stretch above it.
 pub data Stop { place: Size, sight: Sight, share: F64 }
 
-// Calls `visit` with what the solid face at `from` sees. `within` has the rows whose outline that
-// face is in, whose crowns cover the rest of it. The lines have to end at another solid face.
-pub fn Tracer.look(edit self, line: [Crossing], from: Size, within: [Size], visit: fn(Stop)) {
-  is_up = line[from].faces_up
+// Where a look begins, and which way it goes. `behind` is the crossing that it's at, or else the
+// nearest one at its back.
+pub data Start { behind: Size, height: F64, is_up: Bool }
+
+// From a solid face, out into the air.
+pub fn Start.at_face(line: [Crossing], index: Size) -> Start {
+  Start { behind: index, height: line[index].height, is_up: line[index].faces_up }
+}
+
+// Calls `visit` with what's seen from the start. `within` has the rows whose outline that's in,
+// whose crowns cover the rest of it. The lines have to end at a solid face.
+pub fn Tracer.look(edit self, line: [Crossing], start: Start, within: [Size], visit: fn(Stop)) {
+  is_up = start.is_up
   @inside.clear()
   for index, row in @rows { @rooms[index] = row.spacing }
 
-  var clear = 1.0, drift = 0.0, at: Int = from
+  var clear = 1.0, drift = 0.0, at: Int = start.behind
   for row in within { clear *= @enter(row, 0.0) }
   while clear > 0.0 {
     stretch = if is_up { 2 * at + 1 } else { 2 * at - 1 }
     at += if is_up { 1 } else { -1 }
     next = line[at]
-    at_next = @slant * (next.height - line[from].height).abs()
+    at_next = @slant * (next.height - start.height).abs()
     while drift < at_next and clear > 0.0 and not @inside.is_empty() {
       drift = @next_change(drift, at_next)
       @kept.clear()

@@ -23,7 +23,10 @@ fn rows_of(gaps_and_spacings: [(F64, F64)]) -> List<MeanRow> {
 
 fn seen_from_below(rows: [MeanRow], line: [Crossing], slant: F64) -> Map<Sight, F64> {
   var seen = Map<Sight, F64>(), tracer = Tracer.new(rows, slant)
-  tracer.look(line, 0, [], stop => { seen.get_or_insert(stop.sight, 0.0) += stop.share })
+  tracer.look(line, Start.at_face(line, 0), [], stop => {
+    seen.get_or_insert(stop.sight, 0.0) += stop.share
+  })
+
   seen
 }
 
