@@ -4,10 +4,10 @@ import math
 import ./air { Air }
 import ./geometry { Point }
 import ./heat { Scene }
-import ./mesh { Mesh, Place, place_of }
+import ./mesh { Mesh, place_of }
 import ./section { Section }
 import ./sun { Sun }
-import ./sweep { Direction, Glance, mean_sights_from, sights_from }
+import ./sweep { Glance, sights_from }
 import ./views { View, direction, direction_count, slant_rank }
 import ./weather { black_body, black_body_temperature, step_minutes, steps_per_hour }
 
@@ -52,16 +52,9 @@ pub fn body_views(mesh: Mesh, spots: [Point]) -> List<View> {
   places = spots.map(place_of)
   var views = spots.map(_ => View.new(mesh.patches.size))
   for index in 0..direction_count {
-    if not mesh.rows.is_empty() {
-      add_mean_sights(edit views, mesh, places, index)
-      continue
-    }
-
-    weight = weight_across(direction(index)) + weight_along
-    for spot, (along, against) in sights_from(mesh, places, direction(index)) {
-      views[spot].add(along, weight)
-      views[spot].add(against, weight)
-    }
+    sights_from(mesh, places, direction(index), glances_toward(index), (spot, sight, weight) => {
+      views[spot].add(sight, weight)
+    })
   }
 
   for edit view in views { _ = view.normalize() }
@@ -69,28 +62,17 @@ pub fn body_views(mesh: Mesh, spots: [Point]) -> List<View> {
 }
 
 // A standing body is like a box that takes 22% from each of its four sides, and 6% from above and
-// from below. This is for all but the two sides that face along the street.
-fn weight_across(toward: Direction) -> F64 { 0.22 * toward.x.abs() / 2.0 + 0.06 * toward.z / 2.0 }
-
-// Those two see every direction of the section alike.
-const weight_along = 2.0 * 0.22 / math.tau
-
-// They also look at greater slants, so they see more of the crowns' ends. The share of their view
-// that's within an angle of the section is the square of its sine.
-fn add_mean_sights(edit views: [View], mesh: Mesh, places: [Place], index: Size) {
+// from below. The first glance is for all but the two sides that face along the street.
+//
+// Those two see every direction of the section alike. They also look at greater slants, so they see
+// more of the crowns' ends. The share of their view that's within an angle of the section is the
+// square of its sine.
+fn glances_toward(index: Size) -> [Glance; 2] {
   (toward, share) = (direction(index), slant_rank(index))
-  glances = [
-    Glance { slant: toward.slant, weight: weight_across(toward) },
-    Glance { slant: (share / (1.0 - share)).sqrt(), weight: weight_along },
+  [
+    Glance { slant: toward.slant, weight: 0.22 * toward.x.abs() / 2.0 + 0.06 * toward.z / 2.0 },
+    Glance { slant: (share / (1.0 - share)).sqrt(), weight: 2.0 * 0.22 / math.tau },
   ]
-
-  mean_sights_from(
-    mesh,
-    places,
-    toward,
-    glances,
-    (spot, sight, weight) => views[spot].add(sight, weight),
-  )
 }
 
 // An hour's direct sun at one spot.

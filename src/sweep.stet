@@ -176,32 +176,12 @@ fn set_line(edit line: List<Crossing>, mesh: Mesh, strip: [Span], offset: F64) {
   line.push(Crossing { sight: :sky, rank: 0, height: line[strip.size].height, faces_up: false })
 }
 
-// For each place in the open air, what it sees along the direction, and what it sees against it.
-pub fn sights_from(mesh: Mesh, places: [Place], direction: Direction) -> List<(Sight, Sight)> {
-  spans = spans_of(mesh, direction)
-  places.map(place => {
-    (offset, own_height) = (direction.offset_of(place), direction.height_of(place))
-    var above = Sight.sky, ceiling = F64.infinity(), below = Sight.beyond, floor = -F64.infinity()
-    for span in spans {
-      if not span.left <= offset < span.right { continue }
-
-      height = span.height_at(offset)
-      if span.faces_up and floor < height <= own_height { (below, floor) = (span.sight, height) }
-      if not span.faces_up and own_height <= height < ceiling {
-        (above, ceiling) = (span.sight, height)
-      }
-    }
-
-    (above, below)
-  })
-}
-
 // One of the slants at which a place looks, and how much that counts.
 pub data Glance { slant: F64, weight: F64 }
 
-// The same where there are gaps. Calls `visit` with a place's index, something that it sees along
-// the direction or against it, and its mean weight along the street.
-pub fn mean_sights_from(
+// For places in the open air. Calls `visit` with a place's index, something that it sees along the
+// direction or against it, and its weight. With gaps, that's a mean along the street.
+pub fn sights_from(
   mesh: Mesh,
   places: [Place],
   direction: Direction,
@@ -209,35 +189,50 @@ pub fn mean_sights_from(
   visit: fn(Size, Sight, F64),
 ) {
   spans = spans_of(mesh, direction)
+  whole_weight = glances.sum(glance => glance.weight)
   var tracers = glances.map(glance => Tracer.new(mesh.rows, glance.slant))
   var strip = List<Span>(), line = List<Crossing>()
   for index, place in places {
     (offset, height) = (direction.offset_of(place), direction.height_of(place))
-    strip.clear()
-    for span in spans {
-      if span.left <= offset < span.right { strip.push(span) }
-    }
-
-    put_in_order(edit strip, offset)
-    below = strip.count(span => span.height_at(offset) <= height)
-    if not has_gaps(mesh, strip) {
-      weight = glances.sum(glance => glance.weight)
-      visit(index, strip.get(below)?.sight else :sky, weight)
-      visit(index, strip.get(below - 1)?.sight else :beyond, weight)
-      continue
-    }
-
-    // The line begins with the city below, so the faces under the place end at `below`.
-    set_line(edit line, mesh, strip, offset)
-    down = Start { behind: below + 1, height, is_up: false }
-    up = Start { behind: below, height, is_up: true }
-    for at, edit tracer in tracers {
-      weight = glances[at].weight
-      for start in [down, up] {
-        tracer.look(line, start, [], stop => visit(index, stop.sight, weight * stop.share))
+    set_strip(edit strip, mesh, spans, offset, height)
+    if has_gaps(mesh, strip) {
+      put_in_order(edit strip, offset)
+      set_line(edit line, mesh, strip, offset)
+      for at, edit tracer in tracers {
+        weight = glances[at].weight
+        tracer.look_both_ways(line, height, stop => visit(index, stop.sight, weight * stop.share))
       }
+    } else {
+      // Every glance sees the same.
+      (above, below) = nearest_sights(strip, offset, height)
+      visit(index, above, whole_weight)
+      visit(index, below, whole_weight)
     }
   }
+}
+
+// Lists the faces on the line through a place, in no order. Unless the street has gaps, no line
+// gets into a shape, so those that are turned away from the place are left out.
+fn set_strip(edit strip: List<Span>, mesh: Mesh, spans: [Span], offset: F64, height: F64) {
+  strip.clear()
+  for span in spans {
+    if not span.left <= offset < span.right { continue }
+    if not mesh.rows.is_empty() or span.faces_up == (span.height_at(offset) <= height) {
+      strip.push(span)
+    }
+  }
+}
+
+// What's next above that height, and what's next below it.
+fn nearest_sights(strip: [Span], offset: F64, height: F64) -> (Sight, Sight) {
+  var above = Sight.sky, ceiling = F64.infinity(), below = Sight.beyond, floor = -F64.infinity()
+  for span in strip {
+    crossed = span.height_at(offset)
+    if floor < crossed <= height { (below, floor) = (span.sight, crossed) }
+    if height < crossed < ceiling { (above, ceiling) = (span.sight, crossed) }
+  }
+
+  (above, below)
 }
 
 // The width of the beam from that direction that lands on each patch, in meters.

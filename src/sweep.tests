@@ -1,5 +1,5 @@
 import ./fixtures { Extras, at, awning, canyon, cluttered, face_of, tree }
-import ./geometry { Ray }
+import ./geometry { Point, Ray }
 import ./mesh { place_of }
 import ./section { Section }
 
@@ -78,10 +78,18 @@ test "two patches see each other equally, and each is seen over its whole width"
   expect is_close(totals, widths)
 }
 
+// What a spot sees along the direction, and then against it.
+fn seen_from(spot: Point, mesh: Mesh, direction: Direction) -> List<Sight> {
+  var sights = List<Sight>()
+  glance = Glance { slant: 0.0, weight: 1.0 }
+  sights_from(mesh, [place_of(spot)], direction, [glance], (_, sight, _) => sights.push(sight))
+  sights
+}
+
 test "a spot sees the sky just where exact geometry says so" (extras: Extras, slant: Slant) {
   section = cluttered(extras)
   (spot, ray) = (section.spots[0], ray_of(slant))
-  (above, _) = sights_from(Mesh.new(section, 2500), [place_of(spot)], toward(ray))[0]
+  above = seen_from(spot, Mesh.new(section, 2500), toward(ray))[0]
   expect (above is :sky) == section.is_open(spot, ray)
 }
 
@@ -101,6 +109,6 @@ test "the road is lit just where exact geometry says so" (extras: Extras, slant:
 
 test "a line of sight can't slip between two patches" {
   mesh = Mesh.new(canyon(), 5000)
-  sights = sights_from(mesh, [place_of(at(5000, 1100))], Direction { x: 0.0, z: 1.0 })
-  expect sights == [(:sky, :patch(3))]
+  sights = seen_from(at(5000, 1100), mesh, Direction { x: 0.0, z: 1.0 })
+  expect sights == [:sky, :patch(3)]
 }

@@ -93,6 +93,14 @@ pub fn Tracer.look(edit self, line: [Crossing], start: Start, within: [Size], vi
   }
 }
 
+// Looks down and then up from a place in the open air, which is between the line's first crossing
+// and its last.
+pub fn Tracer.look_both_ways(edit self, line: [Crossing], height: F64, visit: fn(Stop)) {
+  below = line[1..line.size - 1].count(crossing => crossing.height <= height)
+  @look(line, Start { behind: below + 1, height, is_up: false }, [], visit)
+  @look(line, Start { behind: below, height, is_up: true }, [], visit)
+}
+
 // Takes the lines into a row's outline, and returns the share of them that find a gap.
 fn Tracer.enter(edit self, row: Size, drift: F64) -> F64 {
   @inside.push(row)
