@@ -27,12 +27,12 @@ pub spec fn misses_row(
   every nth: Nth {
     near = first_mm + nth.index * spacing_mm
     not meets_end(corners, origin, ray, near) and every i in 0..corners.size {
-      not meets_side(side_of(corners, i), origin, ray, near, near + length_mm)
+      not meets_side(edge_of(corners, i), origin, ray, near, near + length_mm)
     }
   }
 }
 
-spec fn side_of(corners: [Point], index: Int) -> Edge {
+spec fn edge_of(corners: [Point], index: Int) -> Edge {
   require 0 <= index < corners.size
 
   Edge { from: corners[index], to: corners[(index + 1) % corners.size] }
@@ -70,7 +70,7 @@ spec fn crossings_past(
 ) -> Int {
   if not 0 < count <= corners.size { return 0 }
   crossings_past(corners, count - 1, origin, ray, distance)
-    + Int(crosses_past(side_of(corners, count - 1), origin, ray, distance))
+    + Int(crosses_past(edge_of(corners, count - 1), origin, ray, distance))
 }
 
 // A corner that's on the ray counts as left of it, so it's crossed once if the outline goes

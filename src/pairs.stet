@@ -66,7 +66,7 @@ pub fn Pairing.pair_up(edit self, line: [Crossing], visit: fn(Size, Sight, F64))
 
     air = if solids == 0 { @air() } else { 0.0 }
     present = if crossing.row is some(row) { 1.0 - @rows[row].open_share() } else { 1.0 }
-    @bury(crossing, present * (1.0 - air), visit)
+    @pair_covered(crossing, present * (1.0 - air), visit)
     if solids == 0 and crossing.row is none {
       @look_from(line, index, visit)
     } else if solids == 0 {
@@ -98,8 +98,8 @@ fn Pairing.air(self) -> F64 {
   air
 }
 
-// Where shapes touch or overlap, the rule is that of `buried_sight`, for the share that's covered.
-fn Pairing.bury(edit self, crossing: Crossing, share: F64, visit: fn(Size, Sight, F64)) {
+// Where shapes touch or overlap, the rule is that of `covered_sight`, for the share that's covered.
+fn Pairing.pair_covered(edit self, crossing: Crossing, share: F64, visit: fn(Size, Sight, F64)) {
   if share == 0.0 { return }
   if not crossing.faces_up {
     @brackets.open.push(Side { sight: crossing.sight, share, shape: crossing.rank })

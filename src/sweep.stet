@@ -117,7 +117,7 @@ fn visit_strip(strip: [Span], width: F64, visit: fn(Size, Sight, F64)) {
 
     if span.sight is :patch(patch) {
       sight: Sight = if shapes_inside != 0 {
-        buried_sight(strip, index)
+        covered_sight(strip, index)
       } else if span.faces_up {
         strip.get(index + 1)?.sight else :sky
       } else {
@@ -134,7 +134,7 @@ fn visit_strip(strip: [Span], width: F64, visit: fn(Size, Sight, F64)) {
 // Where two shapes touch or overlap, the face at which a line enters one sees the face at which it
 // leaves the other, as it would across a thin gap. Such faces pair up like brackets, so each sees
 // the other. One whose partner is of its own shape is wholly enclosed there, and sees itself.
-fn buried_sight(strip: [Span], index: Size) -> Sight {
+fn covered_sight(strip: [Span], index: Size) -> Sight {
   own = strip[index]
   var at: Int = index, unmatched = 0
   while strip.get(at) is some(span) {

@@ -90,13 +90,14 @@ fn check_crown(tree: Tree, index: Size) fails Fault {
 
 fn is_in_open_air(section: Section, spot: Point) -> Bool {
   section.start.x < spot.x < section.end().x
-    and is_outside(section.outline_edges(), spot)
-    and section.trees.all(tree => is_outside(tree.crown_edges(), spot))
+    and is_clear_of(section.outline_edges(), spot)
+    and section.trees.all(tree => is_clear_of(tree.crown_edges(), spot))
     and not section.awnings.any(awning => awning.edge().has(spot))
 }
 
-// A point is outside if an even number of edges are between it and the sky.
-fn is_outside(edges: [Edge], point: Point) -> Bool {
+// A point is clear of a shape if it's on no edge, and an even number of them are between it and the
+// sky.
+fn is_clear_of(edges: [Edge], point: Point) -> Bool {
   not edges.any(edge => edge.has(point)) and edges.count(edge => edge.is_over(point)) % 2 == 0
 }
 

@@ -196,7 +196,7 @@ spec fn ExactRow.has_passed_one(
   0 <= count <= corners.size
     and from_on(passed, nth.index) == crossings_past(corners, count, origin, ray, near)
     and every i in 0..count {
-      not meets_side(side_of(corners, i), origin, ray, near, near + @length_mm)
+      not meets_side(edge_of(corners, i), origin, ray, near, near + @length_mm)
     }
 }
 
@@ -209,7 +209,7 @@ proof fn a_missed_edge_changes_nothing(
   ray: Ray,
 ) {
   require 0 <= index < corners.size, row.has_passed(passed, corners, index, origin, ray)
-  require not meets(side_of(corners, index), origin, ray)
+  require not meets(edge_of(corners, index), origin, ray)
 
   claim row.has_passed(passed, corners, index + 1, origin, ray)
 }
@@ -229,7 +229,7 @@ proof fn the_last_crown_decides(
   spec next = if contact.is_crossing { passed + [crown] } else { passed }
 
   require 0 <= index < corners.size, row.has_passed(passed, corners, index, origin, ray)
-  require describes(contact, side_of(corners, index), origin, ray)
+  require describes(contact, edge_of(corners, index), origin, ray)
   require begins <= contact.last_mm < begins + row.spacing_mm
 
   claim if contact.first_mm <= begins + row.length_mm {
@@ -238,7 +238,7 @@ proof fn the_last_crown_decides(
     row.has_passed(next, corners, index + 1, origin, ray)
   }
 
-  edge = side_of(corners, index)
+  edge = edge_of(corners, index)
   if contact.first_mm <= begins + row.length_mm {
     use_contact(contact, edge, origin, ray, Extent { near: begins, far: begins + row.length_mm })
     one_crown_is_enough(row, Nth { index: crown }, corners, origin, ray)
@@ -269,7 +269,7 @@ proof fn one_crown_is_enough(row: ExactRow, nth: Nth, corners: [Point], origin: 
 
   claim if row.is_missed(corners, origin, ray) {
     not meets_end(corners, origin, ray, near) and every i in 0..corners.size {
-      not meets_side(side_of(corners, i), origin, ray, near, near + row.length_mm)
+      not meets_side(edge_of(corners, i), origin, ray, near, near + row.length_mm)
     }
   }
 }
