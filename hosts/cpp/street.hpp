@@ -227,7 +227,9 @@ struct FreeHeap {
 // different threads.
 class Simulation {
  public:
-  // A call that would take it past `memory_limit` bytes throws std::bad_alloc. 0 means no limit.
+  // Setting up or stepping throws std::bad_alloc if it would take it past `memory_limit` bytes, where 0
+  // means no limit. Such a step loses the simulation, with all its earlier hours, and every later call
+  // throws Stopped. Each hour takes more memory, so read any summaries that you need as you go.
   Simulation(const Section &section, const Setup &setup, size_t memory_limit = 0) : heap_(new street_Heap{}) {
     using namespace detail;
     heap_->limit = memory_limit;
