@@ -15,9 +15,8 @@
    moving one row by whole spacings.
 10. A row with no length, or a length of at least its spacing, is an endless hedge, whatever the
     positions. As gaps close, the means approach the hedge's, with no jump beyond 0.01 C.
-11. With gaps, all but a spot's direct sun is a mean along the street, which takes different rows'
-    gaps as unrelated. It's within 0.25 C of that mean's "feels like" in a summary, and within 5% of
-    its water.
+11. With gaps, all but a spot's direct sun is a mean along the street, to within 0.25 C of "feels
+    like" in a summary and 5% of the water. That mean takes different rows' gaps as unrelated.
 12. The order of a sidewalk's list changes no number, and a list of one spot gives exactly that spot's
     summary and change. A sidewalk's change is exactly the difference of its two summaries, but for
     the last bits of its total exposure, which goes by rule 6.
@@ -46,8 +45,6 @@
 - What filters through leaves or cloth arrives as scattered light, under reflections. The sky's
   daylight counts as sun and its infrared as a warm surface. Direct sun and the sky's infrared are
   also given by themselves.
-- Heat bands are of Steadman's apparent ("feels like") temperature, which takes in radiation, air
-  temperature, humidity and wind. The caller gives the bands' limits.
 - A temperature that's right on a band's limit is in the hotter band.
 - A sidewalk's bands are rounded down, and the hours left over go to those that lost the most. In a
   tie, the hotter band gets the hour.

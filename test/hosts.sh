@@ -19,6 +19,13 @@ dist/refusals
 build test/cpp/lane.cpp
 dist/lane < plain/lane_hour.txt
 
+# README.md shows this example whole, with what it prints.
+shown_as() { sed -n "/^\`\`\`$1\$/,/^\`\`\`\$/p" README.md | sed '1d;$d'; }
+build hosts/cpp/compare.cpp
+dist/compare > dist/compare.txt
+shown_as cpp | diff hosts/cpp/compare.cpp -
+shown_as text | diff dist/compare.txt -
+
 build hosts/cpp/heat_wave.cpp
 dist/heat_wave > dist/heat_wave.txt
 grep -q '^Watered trees: .* on day 10 of 10' dist/heat_wave.txt
